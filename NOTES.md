@@ -1,0 +1,17 @@
+# Notes
+
+## Open questions
+SPEC.md is silent on these. Each has the answer that the package gives today.
+- **Does a blade that crosses itself cut out the loop?** Yes. The loop separates something, so it becomes a piece, and leaves a hole in the piece around it.
+- **Is a slit that separates nothing kept anywhere?** Only in the blade's stretches. That includes a slit from the outline to a hole, so two drags that would only separate a piece together don't separate it.
+- **Who made an edge that the blade runs along?** The shape, since the edge was there before the cut.
+- **Is touching the border at one point a stretch?** No. A stretch has some length, unless the whole blade has none.
+
+## Rules that must always hold
+1. The pieces' areas add up exactly to the original's.
+2. No two pieces overlap, and no piece reaches outside the original.
+3. Two spots end up in the same piece exactly when the blade didn't separate them. So a blade that separates nothing leaves the polygon whole.
+4. Every edge of a piece lies on the edge of the shape, or the segment of the blade, that it names as its origin.
+5. The blade's stretches, joined in order, give back the whole blade, and each one is wholly where it says: inside, outside or on the border.
+6. Nothing is rounded, however large or fine the coordinates are.
+7. Every piece is a valid polygon, which can be cut again.
