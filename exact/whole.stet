@@ -95,6 +95,8 @@ pub fn compare_products(a: Whole, b: Whole, c: Whole, d: Whole) -> Int {
 
 // Returns the greatest common divisor, which is positive unless both numbers are 0.
 pub fn Whole.gcd(self, other: Whole) -> Whole {
+  claim result.value() >= 0
+
   if @form is :small(a) and other.form is :small(b) and min(a, b) > Int.min_value() {
     return Whole(a.gcd(b))
   }
