@@ -3,5 +3,7 @@
 pub module
 
 import ./exact/fraction
+import ./exact/plane
 
 pub type Fraction = fraction.Fraction
+pub type Point = plane.Point

@@ -1,0 +1,122 @@
+// Points and lines. Throughout the package, words such as "above" and "counterclockwise" take y to
+// point up.
+
+import ./fraction { Fraction }
+import ./whole { Whole, compare_products, sign_of }
+
+pub data Point { x: Fraction, y: Fraction }
+
+pub Point is Shown {
+  fn text(self) -> Text { "({@x}, {@y})" }
+}
+
+pub fn Point.new(x: Int, y: Int) -> Point { Point { x: Fraction(x), y: Fraction(y) } }
+
+// Returns the point at exactly these coordinates, or none if one is a NaN or an infinity.
+pub fn Point.from_floats(x: F64, y: F64) -> Point? {
+  Point { x: try Fraction.from_float(x), y: try Fraction.from_float(y) }
+}
+
+// Orders points from left to right, and those with the same x from bottom to top.
+pub fn is_before(a: Point, b: Point) -> Bool {
+  by_x = a.x.compare(b.x)
+  by_x < 0 or (by_x == 0 and a.y.compare(b.y) < 0)
+}
+
+// A line with a direction. a * x + b * y + c is 0 on it, and positive to its left. The coefficients
+// are integers, so that testing a point never has to reduce a fraction.
+pub type Line { a: Whole, b: Whole, c: Whole }
+
+pub fn Line.through(start: Point, end: Point) -> Line {
+  claim result.offset(start) == 0 and result.offset(end) == 0
+  claim result.a.value() == -gap(start.y, end.y) * start.x.bottom.value() * end.x.bottom.value()
+  claim result.b.value() == gap(start.x, end.x) * start.y.bottom.value() * end.y.bottom.value()
+  claim result.c.value()
+    == start.x.top.value() * start.y.bottom.value() * end.y.top.value() * end.x.bottom.value()
+      - end.x.top.value() * end.y.bottom.value() * start.y.top.value() * start.x.bottom.value()
+
+  (p, q) = (scaled(start), scaled(end))
+  Line {
+    a: p.y.mul(q.scale).sub(q.y.mul(p.scale)),
+    b: q.x.mul(p.scale).sub(p.x.mul(q.scale)),
+    c: p.x.mul(q.y).sub(q.x.mul(p.y)),
+  }
+}
+
+// Returns 1 if the point is to the line's left, -1 if it's to the right, and 0 if it's on the line.
+pub fn Line.side(self, point: Point) -> Int {
+  claim result == sign_of(@offset(point))
+
+  p = scaled(point)
+  @a.mul(p.x).add(@b.mul(p.y)).add(@c.mul(p.scale)).sign()
+}
+
+// Returns 1 if the other line heads to the left of this one, -1 if it heads to the right, and 0 if
+// they're parallel.
+pub fn Line.turn(self, other: Line) -> Int { compare_products(@a, other.b, other.a, @b) }
+
+// Returns the point where two lines cross.
+pub fn Line.crossing(self, other: Line) -> Point {
+  require @turn(other) != 0
+  claim @offset(result) == 0 and other.offset(result) == 0
+
+  scale = @a.mul(other.b).sub(other.a.mul(@b))
+  x = @b.mul(other.c).sub(other.b.mul(@c))
+  y = @c.mul(other.a).sub(other.c.mul(@a))
+  point = Point { x: Fraction.reduced(x, scale), y: Fraction.reduced(y, scale) }
+  proof stays_on_line(self, point, x.value(), y.value(), scale.value())
+  proof stays_on_line(other, point, x.value(), y.value(), scale.value())
+  point
+}
+
+// The point (x / scale, y / scale), where scale is positive.
+data Scaled { x: Whole, y: Whole, scale: Whole }
+
+fn scaled(point: Point) -> Scaled {
+  Scaled {
+    x: point.x.top.mul(point.y.bottom),
+    y: point.y.top.mul(point.x.bottom),
+    scale: point.x.bottom.mul(point.y.bottom),
+  }
+}
+
+// a * x + b * y + c, multiplied by the point's two denominators.
+pub spec fn Line.offset(self, point: Point) -> Int {
+  (x, y) = (point.x, point.y)
+  @a.value() * x.top.value() * y.bottom.value()
+    + @b.value() * y.top.value() * x.bottom.value()
+    + @c.value() * x.bottom.value() * y.bottom.value()
+}
+
+// If (x / scale, y / scale) is on a line, it still is once its fractions have been reduced.
+proof fn stays_on_line(line: Line, point: Point, x: Int, y: Int, scale: Int) {
+  require scale != 0, point.x.is_ratio(x, scale), point.y.is_ratio(y, scale)
+  require line.a.value() * x + line.b.value() * y + line.c.value() * scale == 0
+  claim line.offset(point) == 0
+
+  spec (a, b, c) = (line.a.value(), line.b.value(), line.c.value())
+  spec (x_bottom, y_bottom) = (point.x.bottom.value(), point.y.bottom.value())
+  multiply_both_sides(point.x.top.value() * scale, x * x_bottom, a * y_bottom)
+  multiply_both_sides(point.y.top.value() * scale, y * y_bottom, b * x_bottom)
+  multiply_both_sides(a * x + b * y + c * scale, 0, x_bottom * y_bottom)
+  prove line.offset(point) * scale == 0
+}
+
+// A point's side is the sign of the textbook cross product.
+pub proof fn side_is_exact(start: Point, end: Point, point: Point) {
+  claim Line.through(start, end).side(point) == sign_of(cross_product(start, end, point))
+
+  spec line = Line.through(start, end)
+  prove line.offset(point) == cross_product(start, end, point)
+}
+
+// (end - start) × (point - start), multiplied by all six denominators, which are positive.
+pub spec fn cross_product(start: Point, end: Point, point: Point) -> Int {
+  gap(start.x, end.x) * gap(start.y, point.y) * end.y.bottom.value() * point.x.bottom.value()
+    - gap(start.y, end.y) * gap(start.x, point.x) * end.x.bottom.value() * point.y.bottom.value()
+}
+
+// end - start, multiplied by both denominators.
+spec fn gap(start: Fraction, end: Fraction) -> Int {
+  end.top.value() * start.bottom.value() - start.top.value() * end.bottom.value()
+}
