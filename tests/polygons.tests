@@ -1,0 +1,85 @@
+import knife { Fraction, Point, Polygon }
+import random
+import ./shapes { box, path }
+
+fn refusal(outline: List<Point>, holes: List<List<Point>> = []) -> Text {
+  _ = Polygon(copy outline, copy holes) catch problem { return "{problem}" }
+  "accepted"
+}
+
+test "rings may run either way" {
+  is_clockwise = each(false, true)
+  outline = if is_clockwise { box(0, 0, 9, 9).reversed() } else { box(0, 0, 9, 9) }
+  hole = path([(1, 1), (4, 1), (1, 4)])
+  polygon = Polygon(outline, [if each(false, true) { hole.reversed() } else { hole }])
+  expect polygon.area() == Fraction(153, 2)
+  expect polygon.is_clockwise == is_clockwise
+}
+
+test "repeated points are kept, so that edges keep the caller's numbers" {
+  polygon = Polygon(path([(0, 0), (0, 0), (4, 0), (0, 4), (0, 0)]))
+  expect polygon.area() == Fraction(8)
+  expect polygon.edges()[2].start == Point(4, 0)
+    and polygon.edges()[2].origin == :shape(:outline, 2)
+}
+
+test "rings may touch at points" {
+  expect refusal(box(0, 0, 9, 9), [path([(0, 0), (4, 1), (1, 4)])]) == "accepted"
+  expect refusal(box(0, 0, 9, 9), [path([(9, 4), (7, 3), (7, 5)])]) == "accepted"
+  expect refusal(box(0, 0, 9, 9), [box(1, 1, 3, 3), box(3, 3, 5, 5)]) == "accepted"
+
+  with_pocket = path([(0, 0), (4, 0), (3, 2), (5, 2), (4, 0), (8, 0), (8, 8), (0, 8)])
+  expect Polygon(with_pocket).area() == Fraction(62)
+}
+
+test "a ring needs three corners" {
+  expect refusal([]) == "the outline has fewer than three corners"
+  expect Polygon(path([(1, 1), (1, 1), (1, 1)])) fails :too_few_corners(:outline)
+  expect Polygon(box(0, 0, 9, 9), [path([(1, 1), (2, 2), (1, 1)])]) fails :too_few_corners(:hole(0))
+}
+
+test "edges may not overlap" {
+  expect Polygon(path([(0, 0), (1, 1), (2, 2)])) fails :edges_overlap(_, _)
+  expect refusal(box(0, 0, 9, 9), [box(2, 5, 4, 9)])
+    == "edge 2 of the outline runs along edge 2 of hole 0"
+}
+
+test "edges may not cross, even at a corner" {
+  expect refusal(path([(0, 0), (1, 1), (1, 0), (0, 1)]))
+    == "the polygon's edges cross at (1/2, 1/2)"
+  expect refusal(path([(0, 0), (1, 1), (2, 2), (2, 0), (1, 1), (0, 2)]))
+    == "the polygon's edges cross at (1, 1)"
+  expect refusal(box(0, 0, 9, 9), [box(7, 2, 11, 4)]) == "the polygon's edges cross at (9, 2)"
+}
+
+test "a hole has to be in the polygon" {
+  expect refusal(box(0, 0, 9, 9), [box(11, 1, 12, 2)])
+    == "hole 0 reaches outside the outline, or into another hole"
+  expect Polygon(box(1, 1, 2, 2), [box(0, 0, 9, 9)]) fails :misplaced_hole(0)
+  expect Polygon(box(0, 0, 9, 9), [box(1, 1, 8, 8), box(3, 3, 4, 4)]) fails :misplaced_hole(1)
+}
+
+test "holes may not split the polygon" {
+  expect Polygon(box(0, 0, 8, 8), [path([(0, 4), (4, 3), (8, 4), (4, 5)])]) fails :disconnected
+}
+
+test "a scribble with millions of crossings is refused at once" {
+  var rng = random.new(1)
+  scribble = List.filled_by(5_000, _ => Point(rng.below(1_000_000), rng.below(1_000_000)))
+  expect Polygon(scribble) fails :edges_cross(_)
+}
+
+test "a point is inside, outside or on the border" {
+  polygon = Polygon(box(0, 0, 6, 6), [box(2, 2, 4, 4)])
+  for x in -1..=7 {
+    for y in -1..=7 {
+      expected = match max((x - 3).abs(), (y - 3).abs()) {
+        1 | 3 => knife.Place.border
+        2 => :inside
+        else => :outside
+      }
+
+      expect polygon.locate(Point(x, y)) == expected
+    }
+  }
+}
