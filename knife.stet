@@ -3,6 +3,7 @@
 pub module
 
 import ./cutting/overlay { Overlay }
+import ./cutting/pieces { find_pieces }
 import ./cutting/polygon
 import ./cutting/stretches { find_stretches, joins_into }
 import ./exact/fraction
@@ -16,7 +17,19 @@ pub type Edge = polygon.Edge
 pub type Origin = polygon.Origin
 pub type Ring = polygon.Ring
 pub type Place = polygon.Place
+pub type Piece = pieces.Piece
 pub type Stretch = stretches.Stretch
+
+pub data Cut { pieces: List<Piece>, stretches: List<Stretch> }
+
+// Cuts a polygon along a blade, which may be any list of points. If the blade separates nothing,
+// there's one piece, which is the polygon just as it was given.
+pub fn cut(shape: Polygon, blade: [Point]) -> Cut {
+  claim joins_into(result.stretches, blade)
+
+  both = Overlay(shape, blade)
+  Cut { pieces: find_pieces(both, shape), stretches: find_stretches(both, shape, blade) }
+}
 
 // Divides a polyline into its stretches inside the polygon, outside it and on its border, in order.
 pub fn divide(shape: Polygon, blade: [Point]) -> List<Stretch> {

@@ -24,7 +24,8 @@ pub fn Faces.of(arrangement: Arrangement) -> Faces {
 
 pub fn Faces.left_of(self, dart: Dart) -> Size { @labels[dart.number] }
 
-// A closed path that passes no vertex twice, and has its face on the left.
+// A closed path that passes no vertex twice, and has its face on the left. It starts at its
+// leftmost vertex.
 pub data Loop { face: Size, darts: List<Dart>, is_hole: Bool }
 
 // Returns the borders of all the faces. A link with the same face on both sides separates nothing,
@@ -46,7 +47,7 @@ pub fn Faces.loops(self, arrangement: Arrangement) -> List<Loop> {
       if position_of[arrangement.end_of(dart)] is some(position) {
         darts = path.split_off(position)
         for each in darts { position_of[arrangement.start_of(each)] = none }
-        loops.push(Loop { face: @left_of(dart), is_hole: is_clockwise(darts), darts })
+        loops.push(Loop.of(@left_of(dart), darts))
       }
 
       dart = @next_on_border(arrangement, dart)
@@ -64,8 +65,11 @@ fn Faces.next_on_border(self, arrangement: Arrangement, dart: Dart) -> Dart {
   next
 }
 
-// A loop's first link is the lower of the two at its leftmost vertex, so it encloses what's above.
-fn is_clockwise(darts: [Dart]) -> Bool {
-  first = darts.min_by(dart => dart.number) else panic("a loop isn't empty")
-  not first.is_rightward()
+// The link with the lowest number is the lower of the two at the loop's leftmost vertex. A hole
+// runs clockwise, so it arrives there by that link, and any other loop leaves by it.
+fn Loop.of(face: Size, darts: [Dart]) -> Loop {
+  lowest = darts.find_min_by(dart => dart.number) else panic("a loop isn't empty")
+  is_hole = not darts[lowest].is_rightward()
+  start = if is_hole { lowest + 1 } else { lowest }
+  Loop { face, darts: darts[start..] + darts[..start], is_hole }
 }

@@ -42,3 +42,8 @@ pub fn Overlay.place_of(self, dart: Dart) -> Place {
 pub fn Overlay.start_of(self, dart: Dart) -> Point {
   @arrangement.vertices[@arrangement.start_of(dart)]
 }
+
+// Where edges overlap, the polygon's comes first, and then the blade's earliest segment.
+pub fn Overlay.origin_of(self, dart: Dart) -> Origin {
+  @edges[@arrangement.links[dart.link()].segments[0]].origin
+}

@@ -58,6 +58,15 @@ pub fn Polygon.new(take outline: List<Point>, take holes: List<List<Point>> = []
   Polygon { outline, holes, is_clockwise }
 }
 
+// This is for a piece, whose rings are valid because of how they were traced.
+internal fn Polygon.unchecked(
+  take outline: List<Point>,
+  take holes: List<List<Point>>,
+  is_clockwise: Bool,
+) -> Polygon {
+  Polygon { outline, holes, is_clockwise }
+}
+
 // Returns the outline's edges, and then those of each hole.
 pub fn Polygon.edges(self) -> List<Edge> { all_edges(@outline, @holes) }
 
