@@ -1,6 +1,7 @@
 import knife { Fraction, Point, Polygon }
 import random
-import ./shapes { box, path }
+import ./model
+import ./shapes { box, path, random_path }
 
 fn refusal(outline: List<Point>, holes: List<List<Point>> = []) -> Text {
   _ = Polygon(copy outline, copy holes) catch problem { return "{problem}" }
@@ -81,5 +82,45 @@ test "a point is inside, outside or on the border" {
 
       expect polygon.locate(Point(x, y)) == expected
     }
+  }
+}
+
+// No edges overlap, each ring winds once and one way, the holes are inside the outline and outside
+// each other, and what's left is connected.
+fn is_valid(rings: [List<Point>]) -> Bool {
+  borders = rings.map(ring => model.walls_around(ring))
+  walls = borders.flat_map(border => border.filter(wall => wall.start != wall.end))
+  for wall in walls {
+    if wall.samples(walls).any(spot => walls.count(other => other.has(spot)) > 1) { return false }
+  }
+
+  cells = model.cells_between(walls)
+  for border in borders {
+    windings =
+      Set.of(cells.map(cell => model.winding(border, cell.center)).filter(turns => turns != 0))
+    if windings.keys() is not ([1] | [-1]) { return false }
+  }
+
+  for cell in cells {
+    holes = borders[1..].count(hole => model.encloses(hole, cell.center))
+    if holes > Int(model.encloses(borders[0], cell.center)) { return false }
+  }
+
+  inside = cells.filter(cell => model.encloses(walls, cell.center))
+  model.rooms(inside, walls).all(room => room == 0)
+}
+
+test "random rings are accepted exactly when the model says that they're valid" (seed: u64) {
+  var rng = random.new(seed)
+  for _ in 0..10 {
+    grid = rng.between(2, 6)
+    outline = if rng.chance(0.3) {
+      box(0, 0, grid, grid)
+    } else {
+      random_path(edit rng, rng.between(3, 8), grid)
+    }
+
+    holes = List.filled_by(rng.below(3), _ => random_path(edit rng, rng.between(3, 4), grid))
+    expect (refusal(outline, holes) == "accepted") == is_valid([outline] + holes)
   }
 }
