@@ -3,10 +3,12 @@
 
 import knife
 
-pub data Ratio { top: Int, bottom: Int }
+pub data Ratio { top: i128, bottom: i128 }
 
-fn Ratio.new(top: Int, bottom: Int = 1) -> Ratio {
-  factor = top.gcd(bottom) * bottom.sign()
+fn Ratio.new(top: i128, bottom: i128 = 1) -> Ratio {
+  var common = top.abs(), rest = bottom.abs()
+  while rest != 0 { (common, rest) = (rest, common % rest) }
+  factor = common * bottom.sign()
   Ratio { top: top / factor, bottom: bottom / factor }
 }
 
@@ -15,6 +17,8 @@ fn Ratio.of(number: knife.Fraction) -> Ratio {
     else panic("too large for the model")
   Ratio { top, bottom }
 }
+
+fn Ratio.fraction(self) -> knife.Fraction { knife.Fraction(Int(@top), Int(@bottom)) }
 
 fn Ratio.add(self, other: Ratio) -> Ratio {
   Ratio(@top * other.bottom + other.top * @bottom, @bottom * other.bottom)
@@ -37,9 +41,7 @@ pub data Spot { x: Ratio, y: Ratio }
 
 pub fn Spot.of(point: knife.Point) -> Spot { Spot { x: Ratio.of(point.x), y: Ratio.of(point.y) } }
 
-pub fn Spot.point(self) -> knife.Point {
-  knife.Point { x: knife.Fraction(@x.top, @x.bottom), y: knife.Fraction(@y.top, @y.bottom) }
-}
+pub fn Spot.point(self) -> knife.Point { knife.Point { x: @x.fraction(), y: @y.fraction() } }
 
 fn Spot.sub(self, other: Spot) -> Spot { Spot { x: @x.sub(other.x), y: @y.sub(other.y) } }
 fn cross(a: Spot, b: Spot) -> Ratio { a.x.mul(b.y).sub(a.y.mul(b.x)) }
@@ -91,7 +93,7 @@ pub fn Wall.samples(self, border: [Wall]) -> List<Spot> {
 // How many times closed rings wind counterclockwise around a spot that isn't on them.
 pub fn winding(border: [Wall], spot: Spot) -> Int {
   below = border.filter(wall => wall.spans(spot.x) and is_less(wall.height_at(spot.x), spot.y))
-  below.sum(wall => wall.direction().x.top.sign())
+  below.sum(wall => Int(wall.direction().x.top.sign()))
 }
 
 pub fn encloses(border: [Wall], spot: Spot) -> Bool { winding(border, spot) % 2 != 0 }
