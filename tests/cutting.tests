@@ -100,3 +100,10 @@ test "a piece can be cut again, and its edges traced back through both cuts" {
   expect described(left.outline)[2] == "(37/29, 51/29) edge 2 of the outline"
   expect lower.outline[2].origin == :blade(0)
 }
+
+test "pieces that share a corner give the same key for it, even with huge numbers" {
+  far = Int.max_value()
+  halves = pieces(Polygon(box(-far, -far, far, far - 1)), [(-3, Int.min_value()), (far - 8, far)])
+  corners = halves.flat_map(piece => piece.polygon().outline)
+  expect corners.size == 8 and Set.of(corners).size == 6
+}
