@@ -15,3 +15,11 @@ SPEC.md is silent on these. Each has the answer that the package gives today.
 5. The blade's stretches, joined in order, give back the whole blade, and each one is wholly where it says: inside, outside or on the border.
 6. Nothing is rounded, however large or fine the coordinates are.
 7. Every piece is a valid polygon, which can be cut again.
+
+## Other rules
+- Where the blade goes over the same line more than once, the edge's origin is the earliest of those segments.
+- A piece's ring has a corner wherever the origin changes, even on a straight line, and nowhere else. So one piece's corner may lie partway along its neighbor's edge.
+- Areas that meet only at a point are separate pieces.
+- When there are several pieces, none of their rings passes a point twice. A border that touches itself becomes an outline and a hole, or two holes, that touch.
+- Pieces come in order of their leftmost corners, from left to right and then from bottom to top. When there are several, each ring starts at its leftmost corner.
+- The blade's repeated points stay in its stretches. An empty blade has no stretches, and one that never moves has one.
