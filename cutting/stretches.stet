@@ -62,12 +62,12 @@ fn join_legs(blade: [Point], legs: [List<Leg>], first_place: Place) -> List<Stre
     Stretch { place: first_place, points: [blade[0]], first_segment: 0 },
   ]
   for segment, segment_legs in legs {
+    // So far, the stretches join into the part of the blade that comes before this segment.
     invariant reaches(stretches, blade, segment)
     invariant end_of(stretches[stretches.size - 1]) == blade[segment]
 
     for at, leg in segment_legs {
       invariant reaches(stretches, blade, segment)
-      invariant at > 0 or end_of(stretches[stretches.size - 1]) == blade[segment]
 
       last = stretches.size - 1
       if leg.place == stretches[last].place { continue }

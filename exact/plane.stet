@@ -93,13 +93,6 @@ proof fn stays_on_line(line: Line, point: Point, x: Int, y: Int, scale: Int) {
   require scale != 0, point.x.is_ratio(x, scale), point.y.is_ratio(y, scale)
   require line.a.value() * x + line.b.value() * y + line.c.value() * scale == 0
   claim line.offset(point) == 0
-
-  spec (a, b, c) = (line.a.value(), line.b.value(), line.c.value())
-  spec (x_bottom, y_bottom) = (point.x.bottom.value(), point.y.bottom.value())
-  multiply_both_sides(point.x.top.value() * scale, x * x_bottom, a * y_bottom)
-  multiply_both_sides(point.y.top.value() * scale, y * y_bottom, b * x_bottom)
-  multiply_both_sides(a * x + b * y + c * scale, 0, x_bottom * y_bottom)
-  prove line.offset(point) * scale == 0
 }
 
 // A point's side is the sign of the textbook cross product.
