@@ -63,20 +63,23 @@ fn expect_valid(shape: Polygon, piece: Piece) {
   expect polygon.is_clockwise == shape.is_clockwise
 }
 
-// Holes run the other way, no ring touches itself, and the origin changes at every corner.
+fn is_in_order(a: Point, b: Point) -> Bool { (a.x.compare(b.x), a.y.compare(b.y)) <= (0, 0) }
+
+// Holes run the other way. Each ring starts at its leftmost corner, doesn't touch itself, and
+// changes origin at every corner.
 fn expect_tidy(piece: Piece) {
   polygon = piece.polygon()
   for hole in polygon.holes { expect Polygon(hole).is_clockwise != polygon.is_clockwise }
   for ring in [piece.outline] + piece.holes {
     for at, edge in ring {
+      expect is_in_order(ring[0].start, edge.start)
       expect ring.count(other => other.start == edge.start) == 1
       expect edge.origin != ring[(at + 1) % ring.size].origin
     }
   }
 }
 
-// Walks along the blade, and expects each stretch's edges to carry on from where the walk has got
-// to.
+// Walks along the blade, and expects each edge of each stretch to be the walk's next step.
 fn expect_true_stretches(shape: Polygon, blade: [Point], stretches: [Stretch]) {
   border = border_of(shape)
   var remaining = model.walls_along(blade)
@@ -105,6 +108,10 @@ fn checked_cut(shape: Polygon, blade: [Point]) -> Cut {
     for edge in edges_of(piece) { expect_true_origin(shape, blade, edge) }
     expect_valid(shape, piece)
     if cut.pieces.size == 1 { expect piece.polygon() == shape } else { expect_tidy(piece) }
+  }
+
+  for at in 1..cut.pieces.size {
+    expect is_in_order(cut.pieces[at - 1].outline[0].start, cut.pieces[at].outline[0].start)
   }
 
   expect_true_stretches(shape, blade, cut.stretches)
