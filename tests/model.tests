@@ -1,34 +1,44 @@
-// Slow, plain geometry for small coordinates. It shares no arithmetic or method with the package:
-// it slices the plane into vertical strips, so that each strip is a stack of trapezoids.
+// Slow, plain geometry. It shares no code or method with the package: it slices the plane into
+// vertical strips, so that each strip is a stack of trapezoids.
 
+import big { Integer }
 import knife
 
-pub data Ratio { top: i128, bottom: i128 }
+pub data Ratio { top: Integer, bottom: Integer }
 
-fn Ratio.new(top: i128, bottom: i128 = 1) -> Ratio {
-  var common = top.abs(), rest = bottom.abs()
-  while rest != 0 { (common, rest) = (rest, common % rest) }
-  factor = common * bottom.sign()
-  Ratio { top: top / factor, bottom: bottom / factor }
+fn Ratio.new(top: Integer, bottom: Integer) -> Ratio {
+  factor = top.magnitude.gcd(bottom.magnitude).to_integer().mul_int(bottom.sign())
+  Ratio { top: quotient(top, factor), bottom: quotient(bottom, factor) }
 }
 
-fn Ratio.of(number: knife.Fraction) -> Ratio {
-  (some(top), some(bottom)) = (number.numerator().to_int(), number.denominator().to_int())
-    else panic("too large for the model")
-  Ratio { top, bottom }
+fn quotient(a: Integer, b: Integer) -> Integer {
+  a.div_rem_floor(b)?.quotient else panic("the model divided by 0")
 }
 
-fn Ratio.fraction(self) -> knife.Fraction { knife.Fraction(Int(@top), Int(@bottom)) }
+fn Ratio.whole(number: Int) -> Ratio {
+  Ratio { top: Integer.from_int(number), bottom: Integer.from_int(1) }
+}
+
+// It isn't reduced, so it only equals one of the model's numbers if it came in lowest terms.
+pub fn Ratio.of(number: knife.Fraction) -> Ratio {
+  Ratio { top: number.numerator(), bottom: number.denominator() }
+}
+
+fn Ratio.fraction(self) -> knife.Fraction {
+  knife.Fraction.from_big(@top, @bottom) else panic("a denominator isn't 0")
+}
+
+fn Ratio.sign(self) -> Int { @top.sign() }
 
 fn Ratio.add(self, other: Ratio) -> Ratio {
-  Ratio(@top * other.bottom + other.top * @bottom, @bottom * other.bottom)
+  Ratio(@top.mul(other.bottom).add(other.top.mul(@bottom)), @bottom.mul(other.bottom))
 }
 
-fn Ratio.sub(self, other: Ratio) -> Ratio { @add(Ratio { ..other, top: -other.top }) }
-fn Ratio.mul(self, other: Ratio) -> Ratio { Ratio(@top * other.top, @bottom * other.bottom) }
-fn Ratio.div(self, other: Ratio) -> Ratio { Ratio(@top * other.bottom, @bottom * other.top) }
-fn is_less(a: Ratio, b: Ratio) -> Bool { a.top * b.bottom < b.top * a.bottom }
-fn mean(a: Ratio, b: Ratio) -> Ratio { a.add(b).div(Ratio(2)) }
+fn Ratio.sub(self, other: Ratio) -> Ratio { @add(Ratio { ..other, top: other.top.neg() }) }
+fn Ratio.mul(self, other: Ratio) -> Ratio { Ratio(@top.mul(other.top), @bottom.mul(other.bottom)) }
+fn Ratio.div(self, other: Ratio) -> Ratio { Ratio(@top.mul(other.bottom), @bottom.mul(other.top)) }
+fn is_less(a: Ratio, b: Ratio) -> Bool { a.top.mul(b.bottom).compare(b.top.mul(a.bottom)) < 0 }
+fn mean(a: Ratio, b: Ratio) -> Ratio { a.add(b).div(Ratio.whole(2)) }
 
 // Returns the gaps between these numbers, in order.
 fn gaps(take numbers: List<Ratio>) -> List<(Ratio, Ratio)> {
@@ -68,17 +78,19 @@ fn Wall.spans(self, x: Ratio) -> Bool { is_less(x, @start.x) != is_less(x, @end.
 
 pub fn Wall.has(self, spot: Spot) -> Bool {
   (back, ahead) = (@start.sub(spot), @end.sub(spot))
-  cross(back, ahead).top == 0 and dot(back, ahead).top <= 0
+  cross(back, ahead).sign() == 0 and dot(back, ahead).sign() <= 0
 }
 
 // Returns the shares of the way along at which it ends, or crosses another wall.
 fn Wall.breaks(self, others: [Wall]) -> List<Ratio> {
-  var shares: List<Ratio> = [Ratio(0), Ratio(1)]
+  var shares: List<Ratio> = [Ratio.whole(0), Ratio.whole(1)]
   for other in others {
     turn = cross(@direction(), other.direction())
-    if turn.top == 0 { continue }
+    if turn.sign() == 0 { continue }
     share = cross(other.start.sub(@start), other.direction()).div(turn)
-    if 0 < share.top < share.bottom and other.has(@at(share)) { shares.push(share) }
+    if share.sign() > 0 and is_less(share, Ratio.whole(1)) and other.has(@at(share)) {
+      shares.push(share)
+    }
   }
 
   shares
@@ -93,7 +105,7 @@ pub fn Wall.samples(self, border: [Wall]) -> List<Spot> {
 // How many times closed rings wind counterclockwise around a spot that isn't on them.
 pub fn winding(border: [Wall], spot: Spot) -> Int {
   below = border.filter(wall => wall.spans(spot.x) and is_less(wall.height_at(spot.x), spot.y))
-  below.sum(wall => Int(wall.direction().x.top.sign()))
+  below.sum(wall => wall.direction().x.sign())
 }
 
 pub fn encloses(border: [Wall], spot: Spot) -> Bool { winding(border, spot) % 2 != 0 }
@@ -125,6 +137,17 @@ pub fn cells_between(walls: [Wall]) -> List<Cell> {
   }
 
   cells
+}
+
+// A trapezoid's area is its width times its height in the middle.
+pub fn area_of(cells: [Cell]) -> Ratio {
+  var area = Ratio.whole(0)
+  for cell in cells {
+    height = cell.ceiling.height_at(cell.center.x).sub(cell.floor.height_at(cell.center.x))
+    area = area.add(cell.right.sub(cell.left).mul(height))
+  }
+
+  area
 }
 
 // Whether one can step out of the right side of one cell into the other.

@@ -2,7 +2,7 @@
 
 import knife { Cut, Edge, Fraction, Origin, Piece, Point, Polygon, Stretch }
 import random { Rng }
-import ./model { Spot, Wall }
+import ./model { Ratio, Spot, Wall }
 import ./shapes { box, path, random_path }
 
 fn border_of(shape: Polygon) -> List<Wall> {
@@ -33,6 +33,12 @@ fn expect_one_piece_per_room(shape: Polygon, blade: [Point], pieces: [Piece]) {
   rooms = model.rooms(inside, walls)
   for at, room in rooms { expect owners[at] == owners[room] }
   expect Set.of(rooms).size == pieces.size and Set.of(owners).size == pieces.size
+
+  expect Ratio.of(shape.area()) == model.area_of(inside)
+  for at, piece in pieces {
+    cells = inside.filter(cell => model.encloses(piece_borders[at], cell.center))
+    expect Ratio.of(piece.polygon().area()) == model.area_of(cells)
+  }
 }
 
 fn source_of(origin: Origin, shape: Polygon, blade: [Point]) -> Wall {
@@ -151,6 +157,64 @@ test "the rules hold for a random cut, and for a second cut of one of its pieces
   pieces = checked_cut(shape, random_blade(edit rng, grid)).pieces
   piece = pieces[rng.below(pieces.size)]
   _ = checked_cut(piece.polygon(), random_blade(edit rng, grid))
+}
+
+// Returns the point that's this share of the way from start to end.
+fn toward(start: Point, end: Point, share: Fraction) -> Point {
+  Point {
+    x: start.x.add(end.x.sub(start.x).mul(share)),
+    y: start.y.add(end.y.sub(start.y).mul(share)),
+  }
+}
+
+// Each stroke runs along an edge that the first cut made, or aims at a corner that it made. It may
+// fall short, stop there exactly or go past.
+fn aimed_blade(edit rng: Rng, piece: Piece, grid: Int) -> List<Point> {
+  edges = edges_of(piece)
+  made = edges.filter(edge => edge.origin is :blade(_))
+  var blade = List<Point>()
+  for _ in 0..rng.between(1, 3) {
+    edge = made[rng.below(made.size)]
+    (target, other_end) = if rng.chance(0.5) {
+      (edge.start, edge.end)
+    } else {
+      (edge.end, edge.start)
+    }
+
+    source = match rng.below(3) {
+      0 => other_end
+      1 => edges[rng.below(edges.size)].start
+      else => random_path(edit rng, 1, grid)[0]
+    }
+
+    blade.push(toward(source, target, Fraction(rng.between(-1, 1), 3)))
+    blade.push(toward(source, target, Fraction(rng.between(2, 4), 3)))
+  }
+
+  blade
+}
+
+test "the rules hold for a second cut through the corners and along the edges of the first" (
+  seed: u64,
+) {
+  var rng = random.new(seed)
+  grid = rng.between(2, 7)
+  shape = random_shape(edit rng, grid)
+  var pieces = List<Piece>()
+  while pieces.size < 2 {
+    pieces = knife.cut(shape, random_blade(edit rng, grid)).pieces
+  }
+
+  piece = pieces[rng.below(pieces.size)]
+  _ = checked_cut(piece.polygon(), aimed_blade(edit rng, piece, grid))
+}
+
+test "the same blade again leaves each of its pieces whole" (seed: u64) {
+  var rng = random.new(seed)
+  (shape, blade) = (random_shape(edit rng, 6), random_blade(edit rng, 6))
+  for piece in knife.cut(shape, blade).pieces {
+    expect knife.cut(piece.polygon(), blade).pieces.map(each => each.polygon()) == [piece.polygon()]
+  }
 }
 
 test "the rules hold for every three-point blade on a small shape whose hole touches its outline" {
