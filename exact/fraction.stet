@@ -1,17 +1,34 @@
 // Exact fractions of any size, for coordinates and areas.
 
 import big { Integer }
+import ./divisors { are_coprime, gcd_divides, parts_are_coprime }
 import ./whole { Whole, compare_products, sign_of }
 
-// It's kept in lowest terms, so == compares values.
 pub type Fraction { internal readonly top: Whole, internal readonly bottom: Whole }
-  claim @bottom.value() > 0
+  // It's always in lowest terms.
+  claim @bottom.value() > 0 and are_coprime(@top.value(), @bottom.value())
 
 pub Fraction is Equal
 
 pub Fraction is Shown {
   fn text(self) -> Text {
     if @bottom == Whole(1) { "{@top}" } else { "{@top}/{@bottom}" }
+  }
+}
+
+// Two fractions are == exactly when they're the same number.
+pub proof fn Fraction.equals_by_value(self, other: Fraction) {
+  claim (self == other) == @is_ratio(other.top.value(), other.bottom.value())
+
+  if @is_ratio(other.top.value(), other.bottom.value()) {
+    divisors.lowest_terms_are_unique(
+      @top.value(),
+      @bottom.value(),
+      other.top.value(),
+      other.bottom.value(),
+    )
+    @top.equals_by_value(other.top)
+    @bottom.equals_by_value(other.bottom)
   }
 }
 
@@ -43,12 +60,17 @@ pub fn Fraction.from_float(number: F64) -> Fraction? {
 const mantissa_bits = 53
 
 internal fn Fraction.reduced(top: Whole, bottom: Whole) -> Fraction {
-  require bottom.sign() != 0
+  proved require bottom.value() != 0
   claim result.is_ratio(top.value(), bottom.value())
 
   common = top.gcd(bottom)
-  factor = if bottom.sign() < 0 { Whole(0).sub(common) } else { common }
-  Fraction { top: top.without_factor(factor), bottom: bottom.without_factor(factor) }
+  proof gcd_divides(top.value(), bottom.value())
+  (top_part, bottom_part) = (top.without_factor(common), bottom.without_factor(common))
+  proof parts_are_coprime(top.value(), bottom.value(), top_part.value(), bottom_part.value())
+  if bottom.sign() > 0 { return Fraction { top: top_part, bottom: bottom_part } }
+
+  proof divisors.factors_are_coprime(-top_part.value(), -1, -bottom_part.value(), -1)
+  Fraction { top: Whole(0).sub(top_part), bottom: Whole(0).sub(bottom_part) }
 }
 
 pub fn Fraction.numerator(self) -> Integer { @top.to_big() }
@@ -75,13 +97,42 @@ pub fn Fraction.add(self, other: Fraction) -> Fraction {
   // Only a factor that the denominators share can cancel. Looking just there keeps a long sum fast,
   // since it never takes the gcd of two huge numbers.
   common = @bottom.gcd(other.bottom)
+  proof gcd_divides(@bottom.value(), other.bottom.value())
   (own_scale, other_scale) = (other.bottom.without_factor(common), @bottom.without_factor(common))
   top = @top.mul(own_scale).add(other.top.mul(other_scale))
-  factor = top.gcd(common)
-  Fraction {
-    top: top.without_factor(factor),
-    bottom: other_scale.mul(other.bottom.without_factor(factor)),
-  }
+  part = Fraction.reduced(top, common)
+  proof sum_is_in_lowest_terms(self, other, own_scale.value(), other_scale.value(), part)
+  Fraction { top: part.top, bottom: part.bottom.mul(own_scale.mul(other_scale)) }
+}
+
+proof fn sum_is_in_lowest_terms(
+  a: Fraction,
+  b: Fraction,
+  a_scale: Int,
+  b_scale: Int,
+  part: Fraction,
+) {
+  spec common = divisors.gcd_of(a.bottom.value(), b.bottom.value())
+  spec top = a.top.value() * a_scale + b.top.value() * b_scale
+
+  require a_scale * common == b.bottom.value(), b_scale * common == a.bottom.value()
+  require part.is_ratio(top, common)
+
+  claim a_scale > 0 and b_scale > 0
+  claim are_coprime(part.top.value(), part.bottom.value() * (a_scale * b_scale))
+
+  parts_are_coprime(a.bottom.value(), b.bottom.value(), b_scale, a_scale)
+  divisors.sum_is_coprime(a.top.value(), a_scale, b.top.value(), b_scale, common)
+  divisors.sum_is_coprime(b.top.value(), b_scale, a.top.value(), a_scale, common)
+  divisors.coprime_to_product(top, a_scale, b_scale)
+  divisors.reduced_top_is_coprime(
+    part.top.value(),
+    part.bottom.value(),
+    top,
+    common,
+    a_scale * b_scale,
+  )
+  divisors.coprime_to_product(part.top.value(), part.bottom.value(), a_scale * b_scale)
 }
 
 pub fn Fraction.sub(self, other: Fraction) -> Fraction {
@@ -90,6 +141,7 @@ pub fn Fraction.sub(self, other: Fraction) -> Fraction {
     @bottom.value() * other.bottom.value(),
   )
 
+  proof divisors.factors_are_coprime(-other.top.value(), -1, other.bottom.value(), 1)
   @add(Fraction { top: Whole(0).sub(other.top), bottom: other.bottom })
 }
 

@@ -1,11 +1,16 @@
 // Integers of any size. Those that fit in an Int, as most coordinates do, never allocate.
 
 import big { Integer }
+import ./divisors { divides, gcd_of }
+import ./lehmer
 
-// A number is only large if it doesn't fit in an Int, so each has one form and == compares values.
 type Form = small(Int) | large(Frozen<Integer>)
 
 pub type Whole { form: Form }
+  // A number is only large if it doesn't fit in an Int, so each has one form.
+  claim if @form is :large(number) {
+    not Int.min_value() <= number.value.value() <= Int.max_value()
+  }
 
 pub Whole is Equal
 
@@ -14,10 +19,18 @@ pub Whole is Shown {
 }
 
 pub spec fn Whole.value(self) -> Int {
+  opaque
+
   match @form {
     :small(number) => number
     :large(number) => number.value.value()
   }
+}
+
+pub proof fn Whole.equals_by_value(self, other: Whole) {
+  claim (self == other) == (@value() == other.value())
+
+  if @form is :large(a) and other.form is :large(b) { a.value.equals_by_value(b.value) }
 }
 
 pub fn Whole.new(number: Int) -> Whole {
@@ -95,25 +108,47 @@ pub fn compare_products(a: Whole, b: Whole, c: Whole, d: Whole) -> Int {
 
 // Returns the greatest common divisor, which is positive unless both numbers are 0.
 pub fn Whole.gcd(self, other: Whole) -> Whole {
-  claim result.value() >= 0
+  claim result.value() == gcd_of(@value(), other.value())
 
   if @form is :small(a) and other.form is :small(b) and min(a, b) > Int.min_value() {
-    return Whole(a.gcd(b))
+    return Whole(small_gcd(a, b))
   }
 
-  Whole.from_big(@to_big().magnitude.gcd(other.to_big().magnitude).to_integer())
+  proof divisors.gcd_ignores_signs(@value(), other.value())
+  var a = @to_big().abs(), b = other.to_big().abs()
+  loop {
+    invariant a.value() >= 0 and b.value() >= 0
+    invariant gcd_of(a.value(), b.value()) == gcd_of(@value(), other.value())
+    decreases b.value()
+
+    if a.to_int() is some(x) and b.to_int() is some(y) { return Whole(small_gcd(x, y)) }
+    (a, b) = lehmer.shrink(a, b) else return Whole.from_big(a)
+  }
 }
 
-// Divides by a factor of this number. Any other divisor is a bug, and panics instead of rounding.
+fn small_gcd(a: Int, b: Int) -> Int {
+  require min(a, b) > Int.min_value()
+  claim result == gcd_of(a, b)
+
+  common = a.gcd(b)
+  proof divisors.gcd_is_greatest(a, b, common)
+  common
+}
+
+// Divides by a factor of this number.
 pub fn Whole.without_factor(self, factor: Whole) -> Whole {
-  claim factor.value() != 0 and result.value() * factor.value() == @value()
+  proved require divides(factor.value(), @value())
+  claim result.value() * factor.value() == @value()
 
-  if @form is :small(a) and factor.form is :small(b) and b > 0 and a % b == 0 {
-    return Whole(a / b)
-  }
+  if @form is :small(a) and factor.form is :small(b) and b > 0 { return Whole(a / b) }
 
-  division = @to_big().div_rem_truncated(factor.to_big()) else panic("a factor isn't 0")
-  if not division.remainder.is_zero() { panic("a factor leaves no remainder") }
+  division = @to_big().div_rem_floor(factor.to_big()) else never
+  proof divisors.leaves_no_remainder(
+    factor.value(),
+    @value(),
+    division.quotient.value(),
+    division.remainder.value(),
+  )
   Whole.from_big(division.quotient)
 }
 

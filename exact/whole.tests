@@ -33,3 +33,13 @@ test "arithmetic agrees with big integers around the limits of an Int" {
 test "arithmetic agrees with big integers on any Ints" (a: Int, b: Int) {
   expect_same_as_big(Integer.from_int(a), Integer.from_int(b))
 }
+
+test "the gcd of long numbers agrees with that of big integers" (
+  a: List<u64>,
+  b: List<u64>,
+  c: List<u64>,
+) {
+  common = big.Nat.from_limbs(c)
+  (x, y) = (big.Nat.from_limbs(a).mul(common), big.Nat.from_limbs(b).mul(common))
+  expect_same_as_big(x.to_integer(), y.to_integer().neg())
+}
