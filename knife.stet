@@ -8,6 +8,9 @@ import ./cutting/polygon
 import ./cutting/stretches { find_stretches, joins_into }
 import ./exact/fraction
 import ./exact/plane
+import ./exact/ratio
+
+pub type Ratio = ratio.Ratio
 
 pub type Fraction = fraction.Fraction
 pub type Point = plane.Point

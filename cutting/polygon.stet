@@ -2,6 +2,7 @@
 
 part validity
 
+import ../exact/area { area_between, shoelace_area }
 import ../exact/fraction { Fraction }
 import ../exact/plane { Line, Point, is_before }
 import ./arrangement { Dart, Segment, Sweep }
@@ -86,19 +87,9 @@ internal fn ring_edges(ring: Ring, points: [Point]) -> List<Edge> {
 
 // Returns the exact area, without the holes.
 pub fn Polygon.area(self) -> Fraction {
-  var area = enclosed_area(@outline)
-  for hole in @holes { area = area.sub(enclosed_area(hole)) }
-  area
-}
+  claim result.value().is_same(shoelace_area(@outline, @holes))
 
-fn enclosed_area(ring: [Point]) -> Fraction {
-  var doubled = Fraction(0)
-  for at, start in ring {
-    end = ring[(at + 1) % ring.size]
-    doubled = doubled.add(start.x.mul(end.y).sub(end.x.mul(start.y)))
-  }
-
-  doubled.mul(Fraction(doubled.compare(Fraction(0)), 2))
+  area_between(@outline, @holes)
 }
 
 // Says where a point is. A point in a hole is outside.

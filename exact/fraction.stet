@@ -2,6 +2,7 @@
 
 import big { Integer }
 import ./divisors { are_coprime, gcd_divides, parts_are_coprime }
+import ./ratio { Ratio }
 import ./whole { Whole, compare_products, sign_of }
 
 pub type Fraction { internal readonly top: Whole, internal readonly bottom: Whole }
@@ -155,3 +156,5 @@ pub fn Fraction.mul(self, other: Fraction) -> Fraction {
 pub spec fn Fraction.is_ratio(self, numerator: Int, denominator: Int) -> Bool {
   @top.value() * denominator == numerator * @bottom.value()
 }
+
+pub spec fn Fraction.value(self) -> Ratio { Ratio { top: @top.value(), bottom: @bottom.value() } }

@@ -70,9 +70,9 @@ pub fn Line.crossing(self, other: Line) -> Point {
 }
 
 // The point (x / scale, y / scale), where scale is positive.
-data Scaled { x: Whole, y: Whole, scale: Whole }
+internal data Scaled { x: Whole, y: Whole, scale: Whole }
 
-fn scaled(point: Point) -> Scaled {
+internal fn scaled(point: Point) -> Scaled {
   Scaled {
     x: point.x.top.mul(point.y.bottom),
     y: point.y.top.mul(point.x.bottom),
