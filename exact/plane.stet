@@ -1,6 +1,8 @@
 // Points and lines. Throughout the package, words such as "above" and "counterclockwise" take y to
 // point up.
 
+part orders
+
 import ./fraction { Fraction }
 import ./whole { Whole, compare_products, sign_of }
 
@@ -19,6 +21,8 @@ pub fn Point.from_floats(x: F64, y: F64) -> Point? {
 
 // Orders points from left to right, and those with the same x from bottom to top.
 pub fn is_before(a: Point, b: Point) -> Bool {
+  claim result == precedes(a, b)
+
   by_x = a.x.compare(b.x)
   by_x < 0 or (by_x == 0 and a.y.compare(b.y) < 0)
 }
@@ -28,12 +32,13 @@ pub fn is_before(a: Point, b: Point) -> Bool {
 pub type Line { a: Whole, b: Whole, c: Whole }
 
 pub fn Line.through(start: Point, end: Point) -> Line {
-  claim result.offset(start) == 0 and result.offset(end) == 0
+  claim result.side_of(start) == 0 and result.side_of(end) == 0
   claim result.a.value() == -gap(start.y, end.y) * start.x.bottom.value() * end.x.bottom.value()
   claim result.b.value() == gap(start.x, end.x) * start.y.bottom.value() * end.y.bottom.value()
   claim result.c.value()
     == start.x.top.value() * start.y.bottom.value() * end.y.top.value() * end.x.bottom.value()
       - end.x.top.value() * end.y.bottom.value() * start.y.top.value() * start.x.bottom.value()
+  claim result.runs_rightward() == precedes(start, end)
 
   (p, q) = (scaled(start), scaled(end))
   Line {
@@ -45,7 +50,7 @@ pub fn Line.through(start: Point, end: Point) -> Line {
 
 // Returns 1 if the point is to the line's left, -1 if it's to the right, and 0 if it's on the line.
 pub fn Line.side(self, point: Point) -> Int {
-  claim result == sign_of(@offset(point))
+  claim result == @side_of(point)
 
   p = scaled(point)
   @a.mul(p.x).add(@b.mul(p.y)).add(@c.mul(p.scale)).sign()
@@ -53,12 +58,16 @@ pub fn Line.side(self, point: Point) -> Int {
 
 // Returns 1 if the other line heads to the left of this one, -1 if it heads to the right, and 0 if
 // they're parallel.
-pub fn Line.turn(self, other: Line) -> Int { compare_products(@a, other.b, other.a, @b) }
+pub fn Line.turn(self, other: Line) -> Int {
+  claim result == @turn_to(other)
+
+  compare_products(@a, other.b, other.a, @b)
+}
 
 // Returns the point where two lines cross.
 pub fn Line.crossing(self, other: Line) -> Point {
   require @turn(other) != 0
-  claim @offset(result) == 0 and other.offset(result) == 0
+  claim @side_of(result) == 0 and other.side_of(result) == 0
 
   scale = @a.mul(other.b).sub(other.a.mul(@b))
   x = @b.mul(other.c).sub(other.b.mul(@c))
@@ -78,6 +87,35 @@ internal fn scaled(point: Point) -> Scaled {
     y: point.y.top.mul(point.x.bottom),
     scale: point.x.bottom.mul(point.y.bottom),
   }
+}
+
+pub spec fn precedes(a: Point, b: Point) -> Bool {
+  opaque
+
+  is_forward(gap(a.x, b.x), gap(a.y, b.y))
+}
+
+// Whether a step goes to the right, or straight up.
+spec fn is_forward(x: Int, y: Int) -> Bool { x > 0 or (x == 0 and y > 0) }
+
+pub spec fn Line.side_of(self, point: Point) -> Int {
+  opaque
+
+  claim -1 <= result <= 1
+
+  sign_of(@offset(point))
+}
+
+pub spec fn Line.turn_to(self, other: Line) -> Int {
+  opaque
+
+  sign_of(@a.value() * other.b.value() - other.a.value() * @b.value())
+}
+
+pub spec fn Line.runs_rightward(self) -> Bool {
+  opaque
+
+  is_forward(@b.value(), -@a.value())
 }
 
 // a * x + b * y + c, multiplied by the point's two denominators.
