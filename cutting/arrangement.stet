@@ -4,11 +4,9 @@
 // order acts as if the sweep line were tilted very slightly, so a vertical segment needs no special
 // case: its "left" end is its lower one, and "above" it means toward smaller x.
 
-import ../exact/plane { Line, Point, is_before }
-
-pub data Segment { start: Point, end: Point }
-
-pub fn Segment.runs_rightward(self) -> Bool { is_before(@start, @end) }
+import ../exact/plane { Point }
+import ./agenda { Agenda }
+import ./track { Segment, Track }
 
 // An edge of the graph. Links meet only at their ends.
 pub data Link {
@@ -54,41 +52,19 @@ fn Arrangement.spoke(self, dart: Dart) -> Spoke {
   @spokes[dart.number] else panic("the sweep has passed both ends of the link")
 }
 
-// A segment, turned to run from left to right.
-data Track { left: Point, right: Point, line: Line }
-
-fn Track.of(segment: Segment) -> Track {
-  (left, right) = if segment.runs_rightward() {
-    (segment.start, segment.end)
-  } else {
-    (segment.end, segment.start)
-  }
-
-  Track { line: Line.through(left, right), left, right }
-}
-
 // An arrangement that's being built, for a caller that may want to stop early.
 pub type Sweep {
   pub readonly arrangement: Arrangement = Arrangement {},
-  tracks: List<Track>,
-  waiting: List<Size>,          // The segments that haven't begun, with the leftmost last.
-  stops: Heap<Point> = Heap(),  // The right ends and crossings known so far. Some are repeated.
-  active: List<Size> = [],      // The links that the sweep line crosses, from bottom to top.
+  agenda: Agenda,
+  active: List<Size> = [],  // The links that the sweep line crosses, from bottom to top.
 }
 
-pub fn Sweep.new(segments: [Segment]) -> Sweep {
-  tracks = segments.map(Track.of)
-  var waiting = List.filled_by(tracks.size, segment => Size(segment))
-  waiting.retain(segment => tracks[segment].left != tracks[segment].right)
-  waiting.sort_with((a, b) => is_before(tracks[b].left, tracks[a].left))
-  Sweep { tracks, waiting }
-}
+pub fn Sweep.new(segments: [Segment]) -> Sweep { Sweep { agenda: Agenda(segments.map(Track.of)) } }
 
 // Adds the next vertex and the links that leave it to the right. Returns false if there's none
 // left.
 pub fn Sweep.advance(edit self) -> Bool {
-  point = @next_stop() else return false
-  while @stops.peek() is some(stop) and stop == point { @stops.pop(is_before) }
+  point = @agenda.next_stop() else return false
 
   low = @active.partition_point(link => @track(link).line.side(point) > 0)
   var high = low
@@ -107,32 +83,22 @@ pub fn Sweep.advance(edit self) -> Bool {
   true
 }
 
-fn Sweep.next_stop(self) -> Point? {
-  segment = @waiting.last() else return @stops.peek()
-  if @stops.peek() is some(stop) and is_before(stop, @tracks[segment].left) { return stop }
-  @tracks[segment].left
-}
-
 // Any of a link's segments can stand for it, since the link ends no later than they do.
-fn Sweep.track(self, link: Size) -> read Track { @tracks[@arrangement.links[link].segments[0]] }
+fn Sweep.track(self, link: Size) -> read Track {
+  @agenda.tracks[@arrangement.links[link].segments[0]]
+}
 
 // Returns the segments that pass through the point or begin there, from bottom to top.
 fn Sweep.take_leaving_segments(edit self, point: Point, arriving: [Size]) -> List<Size> {
-  var segments = List<Size>()
+  var segments = @agenda.move_to(point)
   for link in arriving {
     for segment in @arrangement.links[link].segments {
-      if @tracks[segment].right != point { segments.push(segment) }
+      if @agenda.tracks[segment].right != point { segments.push(segment) }
     }
   }
 
-  while @waiting.last() is some(segment) and @tracks[segment].left == point {
-    segments.push(segment)
-    @stops.push(copy @tracks[segment].right, is_before)
-    @waiting.pop()
-  }
-
   segments.sort_with((a, b) => {
-    turn = @tracks[a].line.turn(@tracks[b].line)
+    turn = @agenda.tracks[a].line.turn(@agenda.tracks[b].line)
     turn > 0 or (turn == 0 and a < b)
   })
 
@@ -143,7 +109,7 @@ fn Sweep.take_leaving_segments(edit self, point: Point, arriving: [Size]) -> Lis
 fn Sweep.add_links(edit self, segments: [Size], beneath: Size?) -> List<Size> {
   var links = List<Size>()
   for segment in segments {
-    if links.last() is some(link) and @track(link).line.turn(@tracks[segment].line) == 0 {
+    if links.last() is some(link) and @track(link).line.turn(@agenda.tracks[segment].line) == 0 {
       @arrangement.links[link].segments.push(segment)
     } else {
       @arrangement.links.push(Link { segments: [segment], beneath: links.last() else beneath })
@@ -172,10 +138,8 @@ fn Sweep.add_vertex(edit self, take point: Point, arriving: [Size], leaving: [Si
 fn Sweep.watch_for_crossing(edit self, position: Size) {
   if position == 0 or position == @active.size { return }
 
-  lower = @track(@active[position - 1])
-  upper = @track(@active[position])
-  if upper.line.side(lower.right) > 0 and lower.line.side(upper.right) < 0 {
-    crossing = lower.line.crossing(upper.line)
-    @stops.push(crossing, is_before)
-  }
+  @agenda.watch(
+    @arrangement.links[@active[position - 1]].segments[0],
+    @arrangement.links[@active[position]].segments[0],
+  )
 }

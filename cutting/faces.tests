@@ -1,5 +1,5 @@
 import ../exact/plane { Point }
-import ./arrangement { Segment }
+import ./track { Segment }
 
 // Describes each face by the number of darts in each of its loops, which is negative for a hole.
 fn face_sizes(paths: [List<(Int, Int)>]) -> List<List<Int>> {

@@ -33,11 +33,7 @@ pub type Line { a: Whole, b: Whole, c: Whole }
 
 pub fn Line.through(start: Point, end: Point) -> Line {
   claim result.side_of(start) == 0 and result.side_of(end) == 0
-  claim result.a.value() == -gap(start.y, end.y) * start.x.bottom.value() * end.x.bottom.value()
-  claim result.b.value() == gap(start.x, end.x) * start.y.bottom.value() * end.y.bottom.value()
-  claim result.c.value()
-    == start.x.top.value() * start.y.bottom.value() * end.y.top.value() * end.x.bottom.value()
-      - end.x.top.value() * end.y.bottom.value() * start.y.top.value() * start.x.bottom.value()
+  claim result.is_through(start, end)
   claim result.runs_rightward() == precedes(start, end)
 
   (p, q) = (scaled(start), scaled(end))
@@ -66,7 +62,7 @@ pub fn Line.turn(self, other: Line) -> Int {
 
 // Returns the point where two lines cross.
 pub fn Line.crossing(self, other: Line) -> Point {
-  require @turn(other) != 0
+  proved require @turn_to(other) != 0
   claim @side_of(result) == 0 and other.side_of(result) == 0
 
   scale = @a.mul(other.b).sub(other.a.mul(@b))
@@ -110,6 +106,16 @@ pub spec fn Line.turn_to(self, other: Line) -> Int {
   opaque
 
   sign_of(@a.value() * other.b.value() - other.a.value() * @b.value())
+}
+
+pub spec fn Line.is_through(self, start: Point, end: Point) -> Bool {
+  opaque
+
+  @a.value() == -gap(start.y, end.y) * start.x.bottom.value() * end.x.bottom.value()
+    and @b.value() == gap(start.x, end.x) * start.y.bottom.value() * end.y.bottom.value()
+    and @c.value()
+      == start.x.top.value() * start.y.bottom.value() * end.y.top.value() * end.x.bottom.value()
+        - end.x.top.value() * end.y.bottom.value() * start.y.top.value() * start.x.bottom.value()
 }
 
 pub spec fn Line.runs_rightward(self) -> Bool {

@@ -1,0 +1,44 @@
+// Segments, and the form in which the sweep follows them.
+
+import ../exact/plane { Line, Point, is_before, precedes }
+
+pub data Segment { start: Point, end: Point }
+
+pub fn Segment.runs_rightward(self) -> Bool { is_before(@start, @end) }
+
+// A segment, turned to run from left to right.
+pub type Track { pub readonly left: Point, pub readonly right: Point, pub readonly line: Line }
+  claim not precedes(@right, @left) and @line.runs_rightward() == (@left != @right)
+  claim @line.side_of(@left) == 0 and @line.side_of(@right) == 0
+  claim @line.is_through(@left, @right)
+
+pub fn Track.of(segment: Segment) -> Track {
+  claim result.joins(segment.start, segment.end)
+
+  (left, right) = if segment.runs_rightward() {
+    (segment.start, segment.end)
+  } else {
+    (segment.end, segment.start)
+  }
+
+  Track { line: Line.through(left, right), left, right }
+}
+
+pub spec fn Track.joins(self, a: Point, b: Point) -> Bool {
+  (@left == a and @right == b) or (@left == b and @right == a)
+}
+
+pub spec fn Track.has(self, point: Point) -> Bool {
+  @line.side_of(point) == 0 and not precedes(point, @left) and not precedes(@right, point)
+}
+
+pub spec fn Track.begins_at(self, point: Point) -> Bool { @left == point and @right != point }
+
+// `now` is the last point that the sweep stopped at, if it has started.
+pub spec fn is_ahead(point: Point, now: Point?) -> Bool {
+  if now is some(last) { precedes(last, point) } else { true }
+}
+
+pub spec fn Track.is_active(self, now: Point?) -> Bool {
+  not is_ahead(@left, now) and is_ahead(@right, now)
+}
