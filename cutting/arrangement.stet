@@ -1,145 +1,236 @@
-// Splits segments wherever they meet, and joins the parts into a plane graph.
-//
-// This is Bentley and Ottmann's sweep, which stops at each vertex in the order of `is_before`. That
-// order acts as if the sweep line were tilted very slightly, so a vertical segment needs no special
-// case: its "left" end is its lower one, and "above" it means toward smaller x.
+// The plane graph that segments make when they're split wherever they meet.
 
-import ../exact/plane { Point }
-import ./agenda { Agenda }
+import ../exact/plane { Line, Point, coincide, precedes }
+import ./darts { Dart, Spoke, add_loose, form_wheels, is_wheel, join_wheel }
 import ./track { Segment, Track }
 
 // An edge of the graph. Links meet only at their ends.
 pub data Link {
   segments: List<Size>,  // The segments that run along it, in ascending order.
-  beneath: Size?,  // The nearest link below it, just after its left end. It has a lower number.
+  beneath: Size?,        // The nearest link below it, just after its left end.
+  line: ProofOnly<Line>,
+} where segments.size > 0
+
+pub spec fn Link.is_along(self, tracks: [Track]) -> Bool {
+  (every segment in @segments {
+    segment < tracks.size
+      and tracks[segment].line.runs_rightward()
+      and coincide(tracks[segment].line, @line)
+  }) and @line == tracks[@segments[0]].line
 }
 
-// A link taken in one direction, also known as a half-edge. A rightward dart has the space above
-// the link on its left.
-pub data Dart { number: Size }
-
-pub fn Dart.rightward(link: Size) -> Dart { Dart { number: 2 * link } }
-pub fn Dart.leftward(link: Size) -> Dart { Dart { number: 2 * link + 1 } }
-pub fn Dart.link(self) -> Size { @number / 2 }
-pub fn Dart.is_rightward(self) -> Bool { @number % 2 == 0 }
-pub fn Dart.reversed(self) -> Dart { Dart { number: @number ^ 1 } }
-
-// Where a dart starts, and the next dart clockwise among those that start there.
-data Spoke { vertex: Size, clockwise: Dart }
+// Whether the point is on all of the link's segments.
+pub spec fn Link.may_reach(self, point: Point, tracks: [Track]) -> Bool {
+  every segment in @segments { segment < tracks.size and tracks[segment].has(point) }
+}
 
 // Vertices are numbered from left to right. Links are numbered by their left vertices, and those
-// that share one from bottom to top.
+// that share one from bottom to top. A link is open until the sweep gets to its right end, and
+// meanwhile both of its darts start at its left one.
 pub type Arrangement {
   pub readonly vertices: List<Point> = [],
   pub readonly links: List<Link> = [],
-  spokes: List<Spoke?> = [],  // One for each dart, which is none until the sweep gets to its start.
+  pub readonly spokes: List<Spoke> = [],  // One for each dart.
+  pub readonly tracks: ProofOnly<List<Track>>,
+}
+  claim @tracks.size <= Size.max_items()
+  claim @spokes.size == 2 * @links.size and form_wheels(@spokes)
+  claim every spoke in @spokes { spoke.vertex < @vertices.size }
+  claim every number, link in @links {
+    link.is_along(@tracks) and (if link.beneath is some(beneath) { beneath < number })
+  }
+  claim ascend(@vertices) and ends_are_in_order(@spokes)
+  claim ends_are_on_segments(@spokes, @links, @vertices, @tracks)
+
+pub fn Arrangement.empty(tracks: [Track]) -> Arrangement {
+  Arrangement { tracks: proof_only(tracks) }
 }
 
-// Segments that have no length are left out.
-pub fn Arrangement.of(segments: [Segment]) -> Arrangement {
-  var sweep = Sweep(segments)
-  while sweep.advance() {}
-  take sweep.arrangement
+pub fn Arrangement.start_of(self, dart: Dart) -> Size {
+  proved require @has(dart)
+
+  @spokes[dart.number].vertex
 }
 
-pub fn Arrangement.start_of(self, dart: Dart) -> Size { @spoke(dart).vertex }
-pub fn Arrangement.end_of(self, dart: Dart) -> Size { @start_of(dart.reversed()) }
+pub fn Arrangement.end_of(self, dart: Dart) -> Size {
+  proved require @has(dart)
+
+  @start_of(dart.reversed())
+}
 
 // Returns the dart that starts where this one ends, and turns furthest to the left.
-pub fn Arrangement.next(self, dart: Dart) -> Dart { @spoke(dart.reversed()).clockwise }
+pub fn Arrangement.next(self, dart: Dart) -> Dart {
+  proved require @has(dart)
+  claim @has(result) and @start_of(result) == @end_of(dart)
+  claim result == @spokes[dart.reversed().number].clockwise
 
-fn Arrangement.spoke(self, dart: Dart) -> Spoke {
-  @spokes[dart.number] else panic("the sweep has passed both ends of the link")
+  @spokes[dart.reversed().number].clockwise
 }
 
-// An arrangement that's being built, for a caller that may want to stop early.
-pub type Sweep {
-  pub readonly arrangement: Arrangement = Arrangement {},
-  agenda: Agenda,
-  active: List<Size> = [],  // The links that the sweep line crosses, from bottom to top.
-}
-
-pub fn Sweep.new(segments: [Segment]) -> Sweep { Sweep { agenda: Agenda(segments.map(Track.of)) } }
-
-// Adds the next vertex and the links that leave it to the right. Returns false if there's none
-// left.
-pub fn Sweep.advance(edit self) -> Bool {
-  point = @agenda.next_stop() else return false
-
-  low = @active.partition_point(link => @track(link).line.side(point) > 0)
-  var high = low
-  while high < @active.size and @track(@active[high]).line.side(point) == 0 { high += 1 }
-
-  arriving = copy @active[low..high]
-  beneath = if low > 0 { some(@active[low - 1]) } else { none }
-  segments = @take_leaving_segments(point, arriving)
-  leaving = @add_links(segments, beneath)
-  @add_vertex(point, arriving, leaving)
-
-  count = leaving.size
-  @active.replace_range(low, high, leaving)
-  @watch_for_crossing(low)
-  if count > 0 { @watch_for_crossing(low + count) }
-  true
-}
-
-// Any of a link's segments can stand for it, since the link ends no later than they do.
-fn Sweep.track(self, link: Size) -> read Track {
-  @agenda.tracks[@arrangement.links[link].segments[0]]
-}
-
-// Returns the segments that pass through the point or begin there, from bottom to top.
-fn Sweep.take_leaving_segments(edit self, point: Point, arriving: [Size]) -> List<Size> {
-  var segments = @agenda.move_to(point)
-  for link in arriving {
-    for segment in @arrangement.links[link].segments {
-      if @agenda.tracks[segment].right != point { segments.push(segment) }
-    }
+// Adds a vertex where some open links end and new ones begin. Both lists run from bottom to top.
+pub fn Arrangement.add_vertex(edit self, point: Point, arriving: [Size], take leaving: List<Link>) {
+  proved require if @vertices.last() is some(last) { precedes(last, point) }
+  proved require every link in arriving {
+    link < @links.size and @is_open(link) and @links[link].may_reach(point, @tracks)
   }
 
-  segments.sort_with((a, b) => {
-    turn = @agenda.tracks[a].line.turn(@agenda.tracks[b].line)
-    turn > 0 or (turn == 0 and a < b)
-  })
+  proved require every later in 0..arriving.size {
+    every earlier in 0..later { arriving[earlier] != arriving[later] }
+  }
 
-  segments
+  proved require every at, link in leaving {
+    link.is_along(@tracks)
+      and link.may_reach(point, @tracks)
+      and (if link.beneath is some(beneath) { beneath < @links.size + at })
+  }
+
+  claim @vertices == old @vertices + [point] and identical(@links, old @links + old leaving)
+  claim identical(@tracks, old @tracks)
+  claim meet_at(old @spokes, @spokes, arriving, old @vertices.size)
+  claim @has_wheel(old @vertices.size, arriving, old @links.size, old leaving.size)
+
+  connect(edit @spokes, @vertices.size, arriving, leaving.size)
+  proof ends_stay_in_order(old @spokes, @spokes, arriving, @vertices.size)
+  @vertices.push(copy point)
+  @links.append(leaving)
 }
 
-// Adds a link for each direction that these sorted segments take, and returns the links' numbers.
-fn Sweep.add_links(edit self, segments: [Size], beneath: Size?) -> List<Size> {
-  var links = List<Size>()
-  for segment in segments {
-    if links.last() is some(link) and @track(link).line.turn(@agenda.tracks[segment].line) == 0 {
-      @arrangement.links[link].segments.push(segment)
+fn connect(edit spokes: List<Spoke>, vertex: Size, arriving: [Size], count: Size) {
+  proved require spokes.size % 2 == 0 and form_wheels(spokes) and count <= Size.max_items()
+  proved require every link in arriving {
+    2 * link + 1 < spokes.size and spokes[2 * link + 1].clockwise.number == 2 * link + 1
+  }
+
+  proved require every later in 0..arriving.size {
+    every earlier in 0..later { arriving[earlier] != arriving[later] }
+  }
+
+  claim form_wheels(spokes) and spokes.size == old spokes.size + 2 * count
+  claim meet_at(old spokes, spokes, arriving, vertex)
+  claim go_around(spokes, vertex, arriving, old spokes.size / 2, count)
+
+  first = spokes.size / 2
+  darts = List.filled_by(arriving.size + count, at => dart_around(arriving, first, count, at))
+  prove every at, dart in darts { dart.number == around(arriving, first, count, at) }
+  add_loose(edit spokes, 2 * count, vertex)
+  join_wheel(edit spokes, darts, vertex)
+  prove every at, link in arriving { darts[at].number == 2 * link + 1 }
+}
+
+// Clockwise around a vertex is up through the links that arrive, and down through those that leave.
+fn dart_around(arriving: [Size], first: Size, count: Size, at: Int) -> Dart {
+  proved require 0 <= at < arriving.size + count and first + count <= Size.largest()
+  claim result.number == around(arriving, first, count, at)
+
+  if at < arriving.size { return Dart.leftward(arriving[at]) }
+  Dart.rightward(first + count - 1 - (at - arriving.size))
+}
+
+pub spec fn around(arriving: [Size], first: Int, count: Int, at: Int) -> Int {
+  if 0 <= at < arriving.size {
+    2 * arriving[at] + 1
+  } else {
+    2 * (first + count - 1 - (at - arriving.size))
+  }
+}
+
+pub spec fn go_around(
+  spokes: [Spoke],
+  vertex: Int,
+  arriving: [Size],
+  first: Int,
+  count: Int,
+) -> Bool {
+  opaque
+
+  every at in 0..arriving.size + count { turns_at(spokes, vertex, arriving, first, count, at) }
+}
+
+pub spec fn turns_at(
+  spokes: [Spoke],
+  vertex: Int,
+  arriving: [Size],
+  first: Int,
+  count: Int,
+  at: Int,
+) -> Bool {
+  opaque
+
+  next = if at + 1 < arriving.size + count { at + 1 } else { 0 }
+  spokes.get(around(arriving, first, count, at)) is some(spoke)
+    and spoke.vertex == vertex
+    and spoke.clockwise.number == around(arriving, first, count, next)
+}
+
+pub spec fn Arrangement.has_wheel(
+  self,
+  vertex: Int,
+  arriving: [Size],
+  first: Int,
+  count: Int,
+) -> Bool {
+  go_around(@spokes, vertex, arriving, first, count)
+}
+
+// The arriving links now end at the vertex, the new ones start there, and the rest are unchanged.
+pub spec fn meet_at(before: [Spoke], after: [Spoke], arriving: [Size], vertex: Int) -> Bool {
+  before.size <= after.size and every number, spoke in after {
+    if number >= before.size {
+      spoke.vertex == vertex and (number % 2 == 0 or spoke.clockwise.number == number)
+    } else if number % 2 == 1 and arriving.has(number / 2) {
+      spoke.vertex == vertex
     } else {
-      @arrangement.links.push(Link { segments: [segment], beneath: links.last() else beneath })
-      @arrangement.spokes.grow_by(2, none)
-      links.push(@arrangement.links.size - 1)
+      spoke == before[number]
     }
   }
-
-  links
 }
 
-// Both lists of links run from bottom to top.
-fn Sweep.add_vertex(edit self, take point: Point, arriving: [Size], leaving: [Size]) {
-  vertex = @arrangement.vertices.size
-  @arrangement.vertices.push(point)
+proof fn ends_stay_in_order(before: [Spoke], after: [Spoke], arriving: [Size], vertex: Int) {
+  require before.size % 2 == 0, ends_are_in_order(before), meet_at(before, after, arriving, vertex)
+  require every spoke in before { spoke.vertex < vertex }
+  claim ends_are_in_order(after)
+}
 
-  var darts = arriving.map(Dart.leftward)
-  for link in reverse leaving { darts.push(Dart.rightward(link)) }
-  for at, dart in darts {
-    @arrangement.spokes[dart.number] = Spoke { vertex, clockwise: darts[(at + 1) % darts.size] }
+pub spec fn Arrangement.is_of(self, segments: [Segment]) -> Bool {
+  @tracks.size == segments.size
+    and every at, segment in segments { @tracks[at].joins(segment.start, segment.end) }
+}
+
+pub spec fn Arrangement.has(self, dart: Dart) -> Bool { dart.number < @spokes.size }
+pub spec fn Arrangement.left_of(self, link: Int) -> Int { @spokes[2 * link].vertex }
+pub spec fn Arrangement.right_of(self, link: Int) -> Int { @spokes[2 * link + 1].vertex }
+pub spec fn Arrangement.is_open(self, link: Int) -> Bool { @left_of(link) == @right_of(link) }
+
+pub spec fn ascend(points: [Point]) -> Bool {
+  opaque
+
+  every later in 0..points.size {
+    every earlier in 0..later { precedes(points[earlier], points[later]) }
   }
 }
 
-// Adds a stop if the active link at this position is going to cross the one below it. If one only
-// ends on the other, there's a stop there already.
-fn Sweep.watch_for_crossing(edit self, position: Size) {
-  if position == 0 or position == @active.size { return }
+pub spec fn ends_are_in_order(spokes: [Spoke]) -> Bool {
+  opaque
 
-  @agenda.watch(
-    @arrangement.links[@active[position - 1]].segments[0],
-    @arrangement.links[@active[position]].segments[0],
-  )
+  every link in 0..spokes.size / 2 {
+    (left, right) = (spokes[2 * link], spokes[2 * link + 1])
+    (left.vertex < right.vertex
+        or (left.vertex == right.vertex and right.clockwise.number == 2 * link + 1))
+      and every earlier in 0..link { spokes[2 * earlier].vertex <= left.vertex }
+  }
+}
+
+pub spec fn ends_are_on_segments(
+  spokes: [Spoke],
+  links: [Link],
+  vertices: [Point],
+  tracks: [Track],
+) -> Bool {
+  opaque
+
+  every number, spoke in spokes {
+    number / 2 < links.size
+      and spoke.vertex < vertices.size
+      and links[number / 2].may_reach(vertices[spoke.vertex], tracks)
+  }
 }

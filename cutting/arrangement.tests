@@ -1,5 +1,7 @@
+import ./sweep { arrange }
+
 fn arranged(segments: [(Int, Int, Int, Int)]) -> Arrangement {
-  Arrangement.of(segments.map(((a, b, c, d)) => Segment { start: Point(a, b), end: Point(c, d) }))
+  arrange(segments.map(((a, b, c, d)) => Segment { start: Point(a, b), end: Point(c, d) }))
 }
 
 fn Arrangement.described(self) -> List<Text> {

@@ -1,7 +1,8 @@
 // Finds the faces of an arrangement: the connected areas that its links divide the plane into.
 
 import graph { UnionFind }
-import ./arrangement { Arrangement, Dart }
+import ./arrangement { Arrangement }
+import ./darts { Dart }
 
 // Each dart has the label of the face on its left.
 pub type Faces { labels: List<Size> }

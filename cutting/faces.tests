@@ -1,4 +1,5 @@
 import ../exact/plane { Point }
+import ./sweep { arrange }
 import ./track { Segment }
 
 // Describes each face by the number of darts in each of its loops, which is negative for a hole.
@@ -11,7 +12,7 @@ fn face_sizes(paths: [List<(Int, Int)>]) -> List<List<Int>> {
     }
   }
 
-  arrangement = Arrangement.of(segments)
+  arrangement = arrange(segments)
   by_face = Faces.of(arrangement).loops(arrangement).group_by(each => each.face)
   by_face.map((_, loops) => loops.map(signed_size).sorted()).sorted()
 }

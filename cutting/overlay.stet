@@ -1,8 +1,10 @@
 // Lays a blade over a polygon, and works out which parts of the result are inside.
 
 import ../exact/plane { Point }
-import ./arrangement { Arrangement, Dart }
+import ./arrangement { Arrangement }
+import ./darts { Dart }
 import ./polygon { Edge, Origin, Place, Polygon }
+import ./sweep { arrange }
 
 pub type Overlay {
   pub readonly edges: List<Edge>,  // The arrangement's segments: the polygon's, then the blade's.
@@ -16,7 +18,7 @@ pub fn Overlay.new(shape: Polygon, blade: [Point]) -> Overlay {
     edges.push(Edge { start: blade[at], end: blade[at + 1], origin: :blade(at) })
   }
 
-  arrangement = Arrangement.of(edges.map(edge => edge.segment()))
+  arrangement = arrange(edges.map(edge => edge.segment()))
   var is_inside_on_left = List.filled(2 * arrangement.links.size, false)
   for number, link in arrangement.links {
     is_border = edges[link.segments[0]].origin is :shape(_, _)

@@ -1,6 +1,5 @@
 // Turns the faces that are inside the polygon into pieces.
 
-import ./arrangement { Dart }
 import ./faces { Faces, Loop }
 import ./overlay { Overlay }
 import ./polygon { Edge, Polygon, ring_edges }

@@ -1,7 +1,7 @@
 // Divides a blade into the stretches that are inside a polygon, outside it and on its border.
 
 import ../exact/plane { Point, is_before }
-import ./arrangement { Dart }
+import ./darts { Dart }
 import ./overlay { Overlay }
 import ./polygon { Place, Polygon }
 

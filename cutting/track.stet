@@ -42,3 +42,5 @@ pub spec fn is_ahead(point: Point, now: Point?) -> Bool {
 pub spec fn Track.is_active(self, now: Point?) -> Bool {
   not is_ahead(@left, now) and is_ahead(@right, now)
 }
+
+pub spec fn Track.leaves(self, point: Point) -> Bool { @has(point) and @right != point }

@@ -231,7 +231,16 @@ pub proof fn cross_only_once(first: Line, second: Line, a: Point, b: Point) {
 }
 
 pub spec fn coincide(first: Line, second: Line) -> Bool {
+  opaque
+
+  claim if first == second { result }
+
   every point: Point { first.side_of(point) == second.side_of(point) }
+}
+
+pub proof fn same_sides(first: Line, second: Line, point: Point) {
+  about coincide(first, second), first.side_of(point)
+  claim if coincide(first, second) { first.side_of(point) == second.side_of(point) }
 }
 
 pub proof fn parallels_coincide(first: Line, second: Line, common: Point) {
