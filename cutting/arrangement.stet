@@ -1,8 +1,9 @@
 // The plane graph that segments make when they're split wherever they meet.
 
 import ../exact/plane { Line, Point, coincide, precedes }
+import ../exact/shapes { Segment }
 import ./darts { Dart, Spoke, add_loose, form_wheels, is_wheel, join_wheel }
-import ./track { Segment, Track }
+import ./track { Track }
 
 // An edge of the graph. Links meet only at their ends.
 pub data Link {
@@ -200,6 +201,14 @@ pub spec fn Arrangement.has(self, dart: Dart) -> Bool { dart.number < @spokes.si
 pub spec fn Arrangement.left_of(self, link: Int) -> Int { @spokes[2 * link].vertex }
 pub spec fn Arrangement.right_of(self, link: Int) -> Int { @spokes[2 * link + 1].vertex }
 pub spec fn Arrangement.is_open(self, link: Int) -> Bool { @left_of(link) == @right_of(link) }
+
+pub spec fn Arrangement.extent(self, link: Int) -> Segment {
+  Segment { start: @vertices[@left_of(link)], end: @vertices[@right_of(link)] }
+}
+
+pub spec fn Arrangement.spans(self, link: Int, point: Point) -> Bool {
+  0 <= link < @links.size and @extent(link).spans(point)
+}
 
 pub spec fn ascend(points: [Point]) -> Bool {
   opaque

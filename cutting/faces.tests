@@ -1,6 +1,6 @@
 import ../exact/plane { Point }
+import ../exact/shapes { Segment }
 import ./sweep { arrange }
-import ./track { Segment }
 
 // Describes each face by the number of darts in each of its loops, which is negative for a hole.
 fn face_sizes(paths: [List<(Int, Int)>]) -> List<List<Int>> {
@@ -12,7 +12,7 @@ fn face_sizes(paths: [List<(Int, Int)>]) -> List<List<Int>> {
     }
   }
 
-  arrangement = arrange(segments)
+  arrangement = arrange(segments).0
   by_face = Faces.of(arrangement).loops(arrangement).group_by(each => each.face)
   by_face.map((_, loops) => loops.map(signed_size).sorted()).sorted()
 }

@@ -18,7 +18,7 @@ pub fn Overlay.new(shape: Polygon, blade: [Point]) -> Overlay {
     edges.push(Edge { start: blade[at], end: blade[at + 1], origin: :blade(at) })
   }
 
-  arrangement = arrange(edges.map(edge => edge.segment()))
+  (arrangement, _) = arrange(edges.map(edge => edge.segment()))
   var is_inside_on_left = List.filled(2 * arrangement.links.size, false)
   for number, link in arrangement.links {
     is_border = edges[link.segments[0]].origin is :shape(_, _)

@@ -5,10 +5,10 @@ part validity
 import ../exact/area { area_between, shoelace_area }
 import ../exact/fraction { Fraction }
 import ../exact/plane { Line, Point, is_before }
+import ../exact/shapes { Segment }
 import ./darts { Dart }
 import ./faces { Faces }
 import ./sweep { Sweep }
-import ./track { Segment }
 
 // Names an edge of the caller's input. Edge n of a ring or a blade runs from its point n to the
 // next one, counting from 0 in the order that the caller gave them.

@@ -7,22 +7,24 @@
 part sweep_proofs
 
 import ../exact/plane { Point, is_under_after, is_under_before }
+import ../exact/shapes { Segment }
 import ./agenda { Agenda, skips_no_end }
 import ./arrangement { Arrangement, Link, meet_at }
+import ./history { History, Visit }
 import ./landmarks { landmarks_ahead }
 import ./sorting { is_sorted, sorted }
-import ./track { Segment, Track, is_ahead }
+import ./track { Track, is_ahead }
 
 // Segments that have no length are left out.
-pub fn arrange(segments: [Segment]) -> Arrangement {
-  claim result.is_of(segments)
+pub fn arrange(segments: [Segment]) -> (Arrangement, ProofOnly<History>) {
+  claim result.0.is_of(segments) and identical(result.1.graph, result.0) and result.1.is_finished()
 
   var sweep = Sweep(segments)
   loop {
     invariant sweep.arrangement.is_of(segments)
     decreases sweep.remaining()
 
-    if not sweep.advance() { return take sweep.arrangement }
+    if not sweep.advance() { return (take sweep.arrangement, sweep.history) }
   }
 }
 
@@ -31,7 +33,9 @@ pub type Sweep {
   pub readonly arrangement: Arrangement,
   agenda: Agenda,
   active: List<Size> = [],  // The links that the sweep line crosses, from bottom to top.
+  pub readonly history: ProofOnly<History>,
 }
+  claim identical(@history.graph, @arrangement) and @history.active() == @active
   claim identical(@arrangement.tracks, @agenda.tracks)
     and @agenda.now == @arrangement.vertices.last()
   claim lists_the_open(@active, @arrangement)
@@ -42,7 +46,8 @@ pub fn Sweep.new(segments: [Segment]) -> Sweep {
   claim result.arrangement.is_of(segments) and result.arrangement.links.is_empty()
 
   agenda = Agenda(segments.map(Track.of))
-  Sweep { arrangement: Arrangement.empty(agenda.tracks), agenda }
+  arrangement = Arrangement.empty(agenda.tracks)
+  Sweep { history: proof_only(History.start(arrangement)), arrangement, agenda }
 }
 
 pub spec fn Sweep.remaining(self) -> Int { landmarks_ahead(@agenda.tracks, @agenda.now) }
@@ -53,8 +58,10 @@ pub fn Sweep.advance(edit self) -> Bool {
   claim if result { @remaining() < (old self).remaining() } else { identical(self, old self) }
   claim identical(@arrangement.tracks, old @arrangement.tracks)
   claim (old @arrangement.links).is_prefix_of(@arrangement.links)
+  claim if result { @arrangement.vertices.size > 0 } else { @history.is_finished() }
 
   point = @agenda.next_stop() else return false
+  prove if @agenda.now is some(now) { leave_in_order(@active, @arrangement.links, now) }
   beginning = @agenda.move_to(point)
   spec before = @arrangement
   prove arrive_in_order(@active, before.links, point)
@@ -79,6 +86,9 @@ pub fn Sweep.advance(edit self) -> Bool {
   proof arrival.still_carries_the_active(added, fresh)
   proof arrival.stays_in_order(added, fresh)
   proof arrival.keeps_others_watched(@agenda, added, fresh)
+  spec visit = Visit { active: old @active, low, high, first, fresh }
+  proof arrival.is_recorded(@arrangement, added, visit)
+  @history = proof_only(@history.then(@arrangement, visit))
 
   watch_neighbors(edit @agenda, @arrangement.links, @active, low, low + count)
   true

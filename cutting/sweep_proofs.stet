@@ -256,7 +256,7 @@ proof fn Arrival.still_carries_the_active(self, added: [Link], fresh: [Size]) {
   }
 }
 
-proof fn uses_of_old(numbers: [Size], links: [Link], added: [Link], segment: Size) {
+pub proof fn uses_of_old(numbers: [Size], links: [Link], added: [Link], segment: Size) {
   require every number in numbers { number < links.size }
   claim use_count(numbers, links + added, segment) == use_count(numbers, links, segment)
 }
@@ -316,4 +316,33 @@ proof fn Arrival.keeps_others_watched(self, agenda: Agenda, added: [Link], fresh
     was = if at < @low { at } else { at - fresh.size - @low + @high }
     prove is_watched(agenda, @before.links, @active, was)
   }
+}
+
+proof fn Arrival.is_recorded(self, after: Arrangement, added: [Link], visit: Visit) {
+  require visit.active == @active,
+    visit.low == @low,
+    visit.high == @high,
+    visit.first == @before.links.size
+  require @leads_to(added, visit.fresh), is_stacked(added, @active.get(@low - 1), visit.first)
+  require if @before.vertices.last() is some(now) { leave_in_order(@active, @before.links, now) }
+  require after.vertices == @before.vertices + [@point],
+    identical(after.links, @before.links + added)
+  require identical(after.tracks, @before.tracks)
+  require meet_at(@before.spokes, after.spokes, @arriving(), @before.vertices.size)
+  require after.has_wheel(@before.vertices.size, @arriving(), visit.first, added.size)
+  claim history.grows_into(@before, after) and visit.happened(after, @before.vertices.size)
+
+  @ends_the_arriving()
+  prove history.grows_into(@before, after)
+  history.keeps_reaching(@active, @before, after, @before.vertices.size)
+  prove history.fills_strip(@active, @before.links, @before.tracks, @before.vertices.last(), @point)
+  history.still_fills_strip(
+    @active,
+    @before.links,
+    added,
+    @before.tracks,
+    @before.vertices.last(),
+    @point,
+  )
+  prove identical(after.links[visit.first..visit.first + visit.fresh.size], added)
 }

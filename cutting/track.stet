@@ -1,10 +1,7 @@
-// Segments, and the form in which the sweep follows them.
+// The form in which the sweep follows a segment.
 
-import ../exact/plane { Line, Point, is_before, precedes }
-
-pub data Segment { start: Point, end: Point }
-
-pub fn Segment.runs_rightward(self) -> Bool { is_before(@start, @end) }
+import ../exact/plane { Line, Point, precedes }
+import ../exact/shapes { Segment }
 
 // A segment, turned to run from left to right.
 pub type Track { pub readonly left: Point, pub readonly right: Point, pub readonly line: Line }
@@ -30,6 +27,10 @@ pub spec fn Track.joins(self, a: Point, b: Point) -> Bool {
 
 pub spec fn Track.has(self, point: Point) -> Bool {
   @line.side_of(point) == 0 and not precedes(point, @left) and not precedes(@right, point)
+}
+
+pub spec fn Track.spans(self, point: Point) -> Bool {
+  precedes(@left, point) != precedes(@right, point)
 }
 
 pub spec fn Track.begins_at(self, point: Point) -> Bool { @left == point and @right != point }

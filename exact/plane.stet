@@ -1,7 +1,7 @@
 // Points and lines. Throughout the package, words such as "above" and "counterclockwise" take y to
 // point up.
 
-part orders
+part orders, sides
 
 import ./fraction { Fraction }
 import ./whole { Whole, compare_products, sign_of }
@@ -143,8 +143,17 @@ proof fn stays_on_line(line: Line, point: Point, x: Int, y: Int, scale: Int) {
 pub proof fn side_is_exact(start: Point, end: Point, point: Point) {
   claim Line.through(start, end).side(point) == sign_of(cross_product(start, end, point))
 
-  spec line = Line.through(start, end)
-  prove line.offset(point) == cross_product(start, end, point)
+  side_by_ends(Line.through(start, end), start, end, point)
+}
+
+// The point's side of the line from start to end.
+pub spec fn side_of(start: Point, end: Point, point: Point) -> Int {
+  opaque
+
+  claim -1 <= result <= 1
+  claim if point == start or point == end { result == 0 }
+
+  sign_of(cross_product(start, end, point))
 }
 
 // (end - start) × (point - start), multiplied by all six denominators, which are positive.
