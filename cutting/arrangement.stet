@@ -49,6 +49,7 @@ pub fn Arrangement.empty(tracks: [Track]) -> Arrangement {
 
 pub fn Arrangement.start_of(self, dart: Dart) -> Size {
   proved require @has(dart)
+  claim result == @tail(dart)
 
   @spokes[dart.number].vertex
 }
@@ -201,6 +202,19 @@ pub spec fn Arrangement.has(self, dart: Dart) -> Bool { dart.number < @spokes.si
 pub spec fn Arrangement.left_of(self, link: Int) -> Int { @spokes[2 * link].vertex }
 pub spec fn Arrangement.right_of(self, link: Int) -> Int { @spokes[2 * link + 1].vertex }
 pub spec fn Arrangement.is_open(self, link: Int) -> Bool { @left_of(link) == @right_of(link) }
+
+// The vertex where a dart starts.
+pub spec fn Arrangement.tail(self, dart: Dart) -> Int {
+  opaque
+
+  claim if @has(dart) {
+    result == @spokes[dart.number].vertex and result < @vertices.size
+  }
+
+  if @has(dart) { Int(@spokes[dart.number].vertex) } else { -1 }
+}
+
+pub spec fn Arrangement.head(self, dart: Dart) -> Int { @tail(dart.reversed()) }
 
 pub spec fn Arrangement.extent(self, link: Int) -> Segment {
   Segment { start: @vertices[@left_of(link)], end: @vertices[@right_of(link)] }

@@ -1,76 +1,85 @@
 // Finds the faces of an arrangement: the connected areas that its links divide the plane into.
 
-import graph { UnionFind }
 import ./arrangement { Arrangement }
 import ./darts { Dart }
+import ./groups { Groups }
 
-// Each dart has the label of the face on its left.
-pub type Faces { labels: List<Size> }
+// Each dart has the label of the face on its left. One more label is for the unbounded face.
+pub type Faces { pub readonly labels: List<Size> }
 
-pub fn Faces.of(arrangement: Arrangement) -> Faces {
-  unbounded = 2 * arrangement.links.size  // No dart has this number.
-  var sets = UnionFind.new()
-  for number, link in arrangement.links {
+pub fn Faces.of(graph: Arrangement) -> Faces {
+  claim result.are_of(graph)
+
+  // Darts only share a label if they have to.
+  claim every shades: List<Bool> {
+    if is_by_face(shades, graph) { agree(shades, result.labels) }
+  }
+
+  var groups = Groups(graph.spokes.size + 1)
+  for number, link in graph.links {
+    invariant groups.labels.size == graph.spokes.size + 1
+    invariant every done in 0..number { is_by_face_at(groups.labels, graph, done) }
+    invariant every shades: List<Bool> {
+      if is_by_face(shades, graph) { agree(shades, groups.labels) }
+    }
+
     (top, underside) = (Dart.rightward(number), Dart.leftward(number))
-    _ = sets.union(top.number, arrangement.next(top).number)
-    _ = sets.union(underside.number, arrangement.next(underside).number)
+    join(edit groups, proof_only(graph), top.number, graph.next(top).number)
+    join(edit groups, proof_only(graph), underside.number, graph.next(underside).number)
 
     // This joins an island's surroundings to the face that it's in.
-    floor = link.beneath.map(beneath => Dart.rightward(beneath).number) else unbounded
-    _ = sets.union(underside.number, floor)
+    floor = link.beneath.map(beneath => Dart.rightward(beneath).number) else graph.spokes.size
+    join(edit groups, proof_only(graph), underside.number, floor)
   }
 
-  Faces { labels: sets.labels(unbounded) }
+  Faces { labels: groups.list_labels() }
 }
 
-pub fn Faces.left_of(self, dart: Dart) -> Size { @labels[dart.number] }
-
-// A closed path that passes no vertex twice, and has its face on the left. It starts at its
-// leftmost vertex.
-pub data Loop { face: Size, darts: List<Dart>, is_hole: Bool }
-
-// Returns the borders of all the faces. A link with the same face on both sides separates nothing,
-// so it's in none of them.
-pub fn Faces.loops(self, arrangement: Arrangement) -> List<Loop> {
-  var loops = List<Loop>(), is_walked = List.filled(@labels.size, false)
-  var path = List<Dart>(), position_of = List<Size?>.filled(arrangement.vertices.size, none)
-  for number in 0..@labels.size {
-    var dart = Dart { number }
-    if not @separates(dart) { continue }
-
-    while not is_walked[dart.number] {
-      is_walked[dart.number] = true
-      position_of[arrangement.start_of(dart)] = path.size
-      path.push(dart)
-
-      // A border can touch itself, as where a hole touches the outline. So a loop is closed
-      // whenever the path comes back to any of its vertices.
-      if position_of[arrangement.end_of(dart)] is some(position) {
-        darts = path.split_off(position)
-        for each in darts { position_of[arrangement.start_of(each)] = none }
-        loops.push(Loop.of(@left_of(dart), darts))
-      }
-
-      dart = @next_on_border(arrangement, dart)
-    }
+fn join(edit groups: Groups, graph: ProofOnly<Arrangement>, a: Size, b: Size) {
+  proved require groups.labels.size == graph.spokes.size + 1 and max(a, b) <= graph.spokes.size
+  proved require every shades: List<Bool> {
+    if is_by_face(shades, graph) { agree(shades, groups.labels) and shades[a] == shades[b] }
   }
 
-  loops
+  claim groups.labels.size == old groups.labels.size and groups.labels[a] == groups.labels[b]
+  claim every x, label in old groups.labels {
+    every y, other in old groups.labels { label != other or groups.labels[x] == groups.labels[y] }
+  }
+
+  claim every shades: List<Bool> {
+    if is_by_face(shades, graph) { agree(shades, groups.labels) }
+  }
+
+  groups.merge(a, b)
 }
 
-fn Faces.separates(self, dart: Dart) -> Bool { @left_of(dart) != @left_of(dart.reversed()) }
+pub fn Faces.left_of(self, dart: Dart) -> Size {
+  proved require dart.number < @labels.size
 
-fn Faces.next_on_border(self, arrangement: Arrangement, dart: Dart) -> Dart {
-  var next = arrangement.next(dart)
-  while not @separates(next) { next = arrangement.next(next.reversed()) }
-  next
+  @labels[dart.number]
 }
 
-// The link with the lowest number is the lower of the two at the loop's leftmost vertex. A hole
-// runs clockwise, so it arrives there by that link, and any other loop leaves by it.
-fn Loop.of(face: Size, darts: [Dart]) -> Loop {
-  lowest = darts.find_min_by(dart => dart.number) else panic("a loop isn't empty")
-  is_hole = not darts[lowest].is_rightward()
-  start = if is_hole { lowest + 1 } else { lowest }
-  Loop { face, darts: darts[start..] + darts[..start], is_hole }
+pub spec fn Faces.are_of(self, graph: Arrangement) -> Bool { is_by_face(@labels, graph) }
+
+// There's a value for each dart, and a last one for the unbounded face, and each face has only one.
+pub spec fn is_by_face<T: Exact + Equal>(values: [T], graph: Arrangement) -> Bool {
+  values.size == graph.spokes.size + 1
+    and every link in 0..graph.links.size { is_by_face_at(values, graph, link) }
+}
+
+pub spec fn is_by_face_at<T: Exact + Equal>(values: [T], graph: Arrangement, link: Int) -> Bool {
+  (top, underside) = (2 * link, 2 * link + 1)
+  values[top] == values[graph.spokes[underside].clockwise.number]
+    and values[underside] == values[graph.spokes[top].clockwise.number]
+    and values[underside] == values[floor_of(graph, link)]
+}
+
+pub spec fn floor_of(graph: Arrangement, link: Int) -> Int {
+  if graph.links[link].beneath is some(beneath) { 2 * beneath } else { graph.spokes.size }
+}
+
+pub spec fn agree(shades: [Bool], labels: [Size]) -> Bool {
+  opaque
+
+  every number, label in labels { shades.get(label) == shades.get(number) }
 }

@@ -1,5 +1,6 @@
 import ../exact/plane { Point }
 import ../exact/shapes { Segment }
+import ./loops { Loop, find_loops }
 import ./sweep { arrange }
 
 // Describes each face by the number of darts in each of its loops, which is negative for a hole.
@@ -13,7 +14,7 @@ fn face_sizes(paths: [List<(Int, Int)>]) -> List<List<Int>> {
   }
 
   arrangement = arrange(segments).0
-  by_face = Faces.of(arrangement).loops(arrangement).group_by(each => each.face)
+  by_face = find_loops(Faces.of(arrangement), arrangement).group_by(each => each.face)
   by_face.map((_, loops) => loops.map(signed_size).sorted()).sorted()
 }
 

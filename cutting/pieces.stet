@@ -1,6 +1,7 @@
 // Turns the faces that are inside the polygon into pieces.
 
-import ./faces { Faces, Loop }
+import ./faces { Faces }
+import ./loops { Loop, find_loops }
 import ./overlay { Overlay }
 import ./polygon { Edge, Polygon, ring_edges }
 
@@ -24,7 +25,7 @@ pub fn Piece.polygon(self) -> Polygon {
 }
 
 pub fn find_pieces(overlay: Overlay, shape: Polygon) -> List<Piece> {
-  var loops = Faces.of(overlay.arrangement).loops(overlay.arrangement)
+  var loops = find_loops(Faces.of(overlay.arrangement), overlay.arrangement)
   loops.retain(border => overlay.has_inside_on_left(border.darts[0]))
   loops.sort_by(border => (border.face, border.is_hole))
   faces = loops.chunks_by(border => border.face)
