@@ -28,10 +28,15 @@ pub data Cut { pieces: List<Piece>, stretches: List<Stretch> }
 // Cuts a polygon along a blade, which may be any list of points. If the blade separates nothing,
 // there's one piece, which is the polygon just as it was given.
 pub fn cut(shape: Polygon, blade: [Point]) -> Cut {
+  claim every piece in result.pieces { piece.has_true_origins(shape, blade) }
+  claim if result.pieces is [piece] { piece.is_whole(shape) and piece.polygon() == shape }
   claim joins_into(result.stretches, blade)
 
   both = Overlay(shape, blade)
-  Cut { pieces: find_pieces(both, shape), stretches: find_stretches(both, shape, blade) }
+  Cut {
+    pieces: find_pieces(both, shape, proof_only(blade)),
+    stretches: find_stretches(both, shape, blade),
+  }
 }
 
 // Divides a polyline into its stretches inside the polygon, outside it and on its border, in order.

@@ -5,7 +5,8 @@ part validity
 import ../exact/area { area_between, shoelace_area }
 import ../exact/fraction { Fraction }
 import ../exact/plane { Line, Point, is_before }
-import ../exact/shapes { Segment }
+import ../exact/shapes { Segment, side_at }
+import ./arrangement { Arrangement, Link }
 import ./darts { Dart }
 import ./faces { Faces }
 import ./sweep { Sweep }
@@ -46,6 +47,7 @@ pub type Polygon {
   pub readonly holes: List<List<Point>>,
   pub readonly is_clockwise: Bool,  // Which way the outline runs, if y points up.
 }
+  claim are_rings(@outline, @holes)
 
 pub Polygon is Equal
 
@@ -54,10 +56,18 @@ pub Polygon is Equal
 pub fn Polygon.new(take outline: List<Point>, take holes: List<List<Point>> = []) -> Polygon
     fails InvalidPolygon {
   check_size(:outline, outline)
-  for hole, points in holes { check_size(:hole(hole), points) }
+  for hole, points in holes {
+    invariant every done in holes[..hole] { done.size > 0 }
 
-  windings = check_layout(all_edges(outline, holes))
-  is_clockwise = windings.get(:outline) else panic("the outline has edges")
+    check_size(:hole(hole), points)
+  }
+
+  edges = all_edges(outline, holes)
+  prove every at in 0..outline.size {
+    edges[at].segment() == side_at(outline, at) and edges[at].origin is :shape(:outline, _)
+  }
+
+  is_clockwise = check_layout(edges)
   Polygon { outline, holes, is_clockwise }
 }
 
@@ -67,22 +77,39 @@ internal fn Polygon.unchecked(
   take holes: List<List<Point>>,
   is_clockwise: Bool,
 ) -> Polygon {
+  proved require are_rings(outline, holes)
+
   Polygon { outline, holes, is_clockwise }
 }
 
 // Returns the outline's edges, and then those of each hole.
-pub fn Polygon.edges(self) -> List<Edge> { all_edges(@outline, @holes) }
+pub fn Polygon.edges(self) -> List<Edge> {
+  claim are_named(result, @outline, @holes)
+
+  all_edges(@outline, @holes)
+}
 
 fn all_edges(outline: [Point], holes: [List<Point>]) -> List<Edge> {
+  claim are_named(result, outline, holes)
+  claim result.size >= outline.size and go_around(result[..outline.size], :outline, outline)
+
   var edges = ring_edges(:outline, outline)
-  for hole, points in holes { edges.append(ring_edges(:hole(hole), points)) }
+  for hole, points in holes {
+    invariant are_named(edges, outline, holes)
+    invariant edges.size >= outline.size and go_around(edges[..outline.size], :outline, outline)
+
+    edges.append(ring_edges(:hole(hole), points))
+  }
+
   edges
 }
 
 internal fn ring_edges(ring: Ring, points: [Point]) -> List<Edge> {
+  claim go_around(result, ring, points)
+
   List.filled_by(points.size, at => Edge {
     start: points[at],
-    end: points[(at + 1) % points.size],
+    end: points.get(at + 1) else points[0],
     origin: :shape(ring, at),
   })
 }
@@ -122,4 +149,38 @@ fn locate_in_ring(ring: [Point], point: Point) -> Place {
   }
 
   if is_inside { :inside } else { :outside }
+}
+
+pub spec fn are_rings(outline: [Point], holes: [List<Point>]) -> Bool {
+  outline.size > 0 and every hole in holes { hole.size > 0 }
+}
+
+// The edges are the ring's sides, in order, and each has its own number as its origin.
+pub spec fn go_around(edges: [Edge], ring: Ring, points: [Point]) -> Bool {
+  edges.size == points.size and every at, edge in edges {
+    edge.segment() == side_at(points, at)
+      and edge.origin is :shape(named, side)
+      and named == ring
+      and side == at
+  }
+}
+
+pub spec fn are_named(edges: [Edge], outline: [Point], holes: [List<Point>]) -> Bool {
+  every edge in edges {
+    edge.origin is :shape(_, _) and source_of(edge.origin, outline, holes, []) == edge.segment()
+  }
+}
+
+// The side of the shape or the segment of the blade that an origin names, if there is one.
+pub spec fn source_of(
+  origin: Origin,
+  outline: [Point],
+  holes: [List<Point>],
+  blade: [Point],
+) -> Segment? {
+  match origin {
+    :shape(:outline, at) => side_at(outline, at)
+    :shape(:hole(hole), at) => if hole < holes.size { side_at(holes[hole], at) } else { none }
+    :blade(at) => if at + 1 < blade.size { side_at(blade, at) } else { none }
+  }
 }

@@ -45,3 +45,12 @@ pub spec fn Track.is_active(self, now: Point?) -> Bool {
 }
 
 pub spec fn Track.leaves(self, point: Point) -> Bool { @has(point) and @right != point }
+
+pub proof fn Track.matches(self, segment: Segment, point: Point) {
+  require @joins(segment.start, segment.end)
+  claim @has(point) == segment.has(point)
+
+  if @left != @right {
+    plane.side_by_points(@line, segment.start, segment.end, point)
+  }
+}

@@ -23,9 +23,17 @@ pub InvalidPolygon is Shown {
 }
 
 fn check_size(ring: Ring, points: [Point]) fails InvalidPolygon {
+  claim if succeeds {
+    any at in 0..points.size { has_length(points, at) }
+  }
+
   var corners = 0
   for at, point in points {
-    if point != points[(at + 1) % points.size] { corners += 1 }
+    invariant corners == 0 or any side in 0..points.size { has_length(points, side) }
+
+    is_corner = point != (points.get(at + 1) else points[0])
+    prove is_corner == has_length(points, at)
+    if is_corner { corners += 1 }
   }
 
   if corners < 3 { fail :too_few_corners(ring) }
@@ -33,40 +41,97 @@ fn check_size(ring: Ring, points: [Point]) fails InvalidPolygon {
 
 // Going up from below the polygon, each edge has to lead alternately into it and out of it. That's
 // checked during the sweep, so a scribble is refused before all of its crossings have been found.
-// Returns whether each ring runs clockwise.
-fn check_layout(edges: [Edge]) -> Map<Ring, Bool> fails InvalidPolygon {
+// Returns whether the outline runs clockwise.
+fn check_layout(edges: [Edge]) -> Bool fails InvalidPolygon {
+  proved require every edge in edges { edge.origin is :shape(_, _) }
+  proved require any edge in edges {
+    edge.origin is :shape(:outline, _) and edge.start != edge.end
+  }
+
   segments = edges.map(edge => edge.segment())
   var sweep = Sweep(segments), windings = Map<Ring, Bool>(), is_inside_above = List<Bool>()
-  while sweep.advance() {
-    for link in sweep.arrangement.links[is_inside_above.size..] {
-      if link.segments is [first, second, ..] {
-        fail :edges_overlap(edges[first].origin, edges[second].origin)
-      }
+  loop {
+    invariant sweep.arrangement.is_of(segments)
+      and is_inside_above.size == sweep.arrangement.links.size
+    invariant have_windings(sweep.arrangement.links, edges, windings)
+    decreases sweep.remaining()
 
-      :shape(ring, _) = edges[link.segments[0]].origin else panic("a polygon has no blade")
-      runs_leftward = not segments[link.segments[0]].runs_rightward()
-
-      // A ring encloses what's just above its first link.
-      is_first = not windings.has(ring)
-      encloses_above = windings.get_or_insert(ring, runs_leftward) == runs_leftward
-      leads_in = encloses_above == (ring == :outline)
-      is_inside_below = link.beneath is some(beneath) and is_inside_above[beneath]
-      if leads_in == is_inside_below {
-        if is_first and ring is :hole(hole) { fail :misplaced_hole(hole) }
-        fail :edges_cross(sweep.arrangement.vertices.last() else panic("the sweep has advanced"))
-      }
-
-      is_inside_above.push(leads_in)
-    }
+    if not sweep.advance() { break }
+    check_new_links(sweep.arrangement, edges, edit windings, edit is_inside_above)
   }
 
   check_connected(Faces.of(sweep.arrangement), is_inside_above)
-  windings
+  prove every at, edge in edges {
+    if edge.origin is :shape(:outline, _) and edge.start != edge.end { windings.has(:outline) }
+  } by {
+    sweep.history.covers(at, sweep.arrangement.tracks[at].right)
+  }
+
+  windings[:outline]
+}
+
+// Checks the links that leave the latest vertex. `windings` says whether each ring runs clockwise.
+fn check_new_links(
+  graph: Arrangement,
+  edges: [Edge],
+  edit windings: Map<Ring, Bool>,
+  edit is_inside_above: List<Bool>,
+) fails InvalidPolygon {
+  proved require edges.size == graph.tracks.size
+    and every edge in edges { edge.origin is :shape(_, _) }
+  proved require graph.vertices.size > 0 and is_inside_above.size <= graph.links.size
+  proved require have_windings(graph.links[..is_inside_above.size], edges, windings)
+  claim if succeeds {
+    is_inside_above.size == graph.links.size and have_windings(graph.links, edges, windings)
+  }
+
+  first_new = is_inside_above.size
+  for number in first_new..graph.links.size {
+    invariant is_inside_above.size == number
+      and have_windings(graph.links[..number], edges, windings)
+
+    link = graph.links[number]
+    if link.segments is [first, second, ..] {
+      fail :edges_overlap(edges[first].origin, edges[second].origin)
+    }
+
+    edge = edges[link.segments[0]]
+    :shape(ring, _) = edge.origin else never
+    runs_leftward = not edge.segment().runs_rightward()
+
+    // A ring encloses what's just above its first link.
+    is_first = not windings.has(ring)
+    encloses_above = windings.get_or_insert(ring, runs_leftward) == runs_leftward
+    leads_in = encloses_above == (ring == :outline)
+    is_inside_below = link.beneath is some(beneath) and is_inside_above[beneath]
+    if leads_in == is_inside_below {
+      if is_first and ring is :hole(hole) { fail :misplaced_hole(hole) }
+      fail :edges_cross(graph.vertices[graph.vertices.size - 1])
+    }
+
+    is_inside_above.push(leads_in)
+  }
 }
 
 fn check_connected(faces: Faces, is_inside_above: [Bool]) fails InvalidPolygon {
+  proved require 2 * is_inside_above.size <= faces.labels.size
+
   for link, is_above in is_inside_above {
     inner_side = if is_above { Dart.rightward(link) } else { Dart.leftward(link) }
     if faces.left_of(inner_side) != faces.left_of(Dart.rightward(0)) { fail :disconnected }
+  }
+}
+
+spec fn has_length(ring: [Point], at: Int) -> Bool {
+  opaque
+
+  side_at(ring, at) is some(side) and side.start != side.end
+}
+
+spec fn have_windings(links: [Link], edges: [Edge], windings: Map<Ring, Bool>) -> Bool {
+  every link in links {
+    every at in link.segments {
+      edges.get(at)?.origin is some(:shape(ring, _)) and windings.has(ring)
+    }
   }
 }

@@ -33,3 +33,12 @@ pub spec fn encloses(border: [Segment], point: Point) -> Bool {
 pub spec fn touches(border: [Segment], point: Point) -> Bool {
   any edge in border { edge.has(point) }
 }
+
+// Side n of a ring runs from its point n to the next one.
+pub spec fn side_at(ring: [Point], at: Int) -> Segment? {
+  if 0 <= at < ring.size {
+    Segment { start: ring[at], end: ring.get(at + 1) else ring[0] }
+  } else {
+    none
+  }
+}
