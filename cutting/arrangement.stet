@@ -220,6 +220,11 @@ pub spec fn Arrangement.extent(self, link: Int) -> Segment {
   Segment { start: @vertices[@left_of(link)], end: @vertices[@right_of(link)] }
 }
 
+pub spec fn Arrangement.lies_within(self, link: Int, segment: Int) -> Bool {
+  (extent, track) = (@extent(link), @tracks[segment])
+  precedes(extent.start, extent.end) and track.has(extent.start) and track.has(extent.end)
+}
+
 pub spec fn Arrangement.spans(self, link: Int, point: Point) -> Bool {
   0 <= link < @links.size and @extent(link).spans(point)
 }

@@ -123,3 +123,23 @@ proof fn both_are_counted(numbers: [Size], links: [Link], segment: Size, a: Size
     both_are_counted(numbers[..numbers.size - 1], links, segment, a, b)
   }
 }
+
+pub proof fn History.lists_once(self, link: Size, segment: Size) {
+  require @is_finished(), link < @graph.links.size, segment < @graph.tracks.size
+  claim @graph.links[link].segments.count_of(segment) <= 1
+
+  vertex = @graph.left_of(link) + 1
+  active = active_before(@visits, vertex)
+  @before_vertex(vertex)
+  prove active.count_of(link) == 1 and use_count(active, @graph.links, segment) <= 1
+  prove active.has(link) and sweep.uses_in(link, @graph.links, segment) <= 1
+}
+
+pub proof fn History.lies_within(self, link: Size, segment: Size) {
+  require @is_finished(), link < @graph.links.size, @graph.links[link].segments.has(segment)
+  claim @graph.lies_within(link, segment)
+
+  @closes_all()
+  prove @graph.links[link].may_reach(@graph.extent(link).start, @graph.tracks)
+  prove @graph.links[link].may_reach(@graph.extent(link).end, @graph.tracks)
+}

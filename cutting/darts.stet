@@ -15,6 +15,18 @@ pub fn Dart.reversed(self) -> Dart {
   if @is_rightward() { Dart.leftward(@link()) } else { Dart.rightward(@link()) }
 }
 
+// Returns the same path in the other direction.
+pub fn backward(path: [Dart]) -> List<Dart> {
+  claim are_backward(result, path)
+
+  List.filled_by(path.size, at => path[path.size - 1 - at].reversed())
+}
+
+pub spec fn are_backward(darts: [Dart], path: [Dart]) -> Bool {
+  darts.size == path.size
+    and every at, dart in darts { dart == path[path.size - 1 - at].reversed() }
+}
+
 // Where a dart starts, and the next dart clockwise among those that start there.
 pub data Spoke { vertex: Size, clockwise: Dart }
 

@@ -1,7 +1,7 @@
 // Turns the faces that are inside the polygon into pieces.
 
 import ../exact/plane { Point }
-import ./darts { Dart }
+import ./darts { Dart, backward }
 import ./faces { Faces }
 import ./loops { Loop, find_loops, is_closed }
 import ./overlay { Overlay }
@@ -97,8 +97,7 @@ fn trace_ring(
 
   if not shape.is_clockwise { return trace_edges(overlay, darts, proof_only(shape), blade) }
 
-  backward = List.filled_by(darts.size, at => darts[darts.size - 1 - at].reversed())
-  trace_edges(overlay, backward, proof_only(shape), blade)
+  trace_edges(overlay, backward(darts), proof_only(shape), blade)
 }
 
 // Neighboring darts with one origin become one edge, so a slit or a touch leaves no corner behind.

@@ -1,90 +1,90 @@
 // Divides a blade into the stretches that are inside a polygon, outside it and on its border.
 
-import ../exact/plane { Point, is_before }
+import ../exact/plane { Point }
+import ../exact/shapes { Segment }
 import ./darts { Dart }
 import ./overlay { Overlay }
 import ./polygon { Place, Polygon }
+import ./routes { find_routes, is_leg, is_route, leg_start }
 
 // A part of the blade that stays in one place. The edge from its point n to the next lies on the
 // blade's segment first_segment + n.
 pub data Stretch { place: Place, points: List<Point>, first_segment: Size }
 
-// A part of one of the blade's segments, which goes on until the next leg or the segment's end.
-data Leg { start: Point, place: Place }
-
 pub fn find_stretches(overlay: Overlay, shape: Polygon, blade: [Point]) -> List<Stretch> {
+  proved require overlay.is_of(shape, blade)
   claim joins_into(result, blade)
 
   if blade.is_empty() { return [] }
 
-  legs = legs_by_segment(overlay, blade.size - 1)
-  first_place = match legs.first_where(each => not each.is_empty()) {
-    some(first_legs) => first_legs[0].place
+  routes = find_routes(overlay)
+  prove every segment, route in routes { is_route(route, stroke_at(blade, segment), overlay) }
+  first_place = match routes.first_where(route => not route.is_empty()) {
+    some(route) => overlay.place_of(route[0])
     none => shape.locate(blade[0])  // The blade never moves.
   }
-
-  join_legs(blade, legs, first_place)
-}
-
-// Returns each segment's legs, in the order that the blade passes them.
-fn legs_by_segment(overlay: Overlay, segment_count: Size) -> List<List<Leg>> {
-  var legs = List.filled(segment_count, List<Leg>())
-  for number, link in overlay.arrangement.links {
-    for at in link.segments {
-      edge = overlay.edges[at]
-      :blade(segment) = edge.origin else continue
-      dart = if is_before(edge.start, edge.end) {
-        Dart.rightward(number)
-      } else {
-        Dart.leftward(number)
-      }
-
-      legs[segment].push(Leg { start: overlay.start_of(dart), place: overlay.place_of(dart) })
-    }
-  }
-
-  // The links came from left to right.
-  for edge in overlay.edges {
-    if edge.origin is :blade(segment) and is_before(edge.end, edge.start) {
-      legs[segment].reverse()
-    }
-  }
-
-  legs
-}
-
-// Follows the blade, and begins a new stretch wherever the place changes.
-fn join_legs(blade: [Point], legs: [List<Leg>], first_place: Place) -> List<Stretch> {
-  require blade.size == legs.size + 1
-  claim joins_into(result, blade)
 
   var stretches: List<Stretch> = [
     Stretch { place: first_place, points: [blade[0]], first_segment: 0 },
   ]
-  for segment, segment_legs in legs {
-    // So far, the stretches join into the part of the blade that comes before this segment.
-    invariant reaches(stretches, blade, segment)
-    invariant end_of(stretches[stretches.size - 1]) == blade[segment]
+  for segment, route in routes {
+    invariant reaches(stretches, blade, segment) and tip_of(stretches) == blade[segment]
 
-    for at, leg in segment_legs {
-      invariant reaches(stretches, blade, segment)
-
-      last = stretches.size - 1
-      if leg.place == stretches[last].place { continue }
-
-      joint = if at == 0 { blade[segment] } else { leg.start }
-      if at > 0 { stretches[last].points.push(copy joint) }
-      stretches.push(Stretch { place: leg.place, points: [joint], first_segment: segment })
-    }
-
-    stretches[stretches.size - 1].points.push(copy blade[segment + 1])
+    follow_route(edit stretches, route, segment, blade, overlay)
   }
 
   stretches
 }
 
+// Follows one of the blade's segments, and begins a new stretch wherever the place changes.
+fn follow_route(
+  edit stretches: List<Stretch>,
+  route: [Dart],
+  segment: Size,
+  blade: [Point],
+  overlay: Overlay,
+) {
+  spec stroke = stroke_at(blade, segment)
+
+  proved require segment + 1 < blade.size and is_route(route, stroke, overlay)
+  proved require reaches(stretches, blade, segment) and tip_of(stretches) == blade[segment]
+  claim reaches(stretches, blade, segment + 1) and tip_of(stretches) == blade[segment + 1]
+
+  for at, dart in route {
+    invariant reaches(stretches, blade, segment)
+    invariant stretches[stretches.size - 1].points.size == 1 or tip_of(stretches) == blade[segment]
+    invariant tip_of(stretches) is some(tip)
+      and stroke.has_in_order(tip, leg_start(route, at, stroke, overlay))
+
+    prove is_leg(route, at, stroke, overlay)
+    place = overlay.place_of(dart)
+    if place == stretches[stretches.size - 1].place { continue }
+
+    joint = if at == 0 { blade[segment] } else { overlay.start_of(dart) }
+    if at > 0 {
+      stretches[stretches.size - 1].extend(joint, proof_only(blade))
+    }
+
+    stretches.push(Stretch { place, points: [joint], first_segment: segment })
+  }
+
+  stretches[stretches.size - 1].extend(blade[segment + 1], proof_only(blade))
+}
+
+fn Stretch.extend(edit self, point: Point, blade: ProofOnly<List<Point>>) {
+  proved require stays_on(self, blade) and 0 <= next_segment(self) < blade.size - 1
+  proved require end_of(self) is some(tip)
+    and stroke_at(blade, next_segment(self)).has_in_order(tip, point)
+  claim stays_on(self, blade)
+  claim @points == old @points + [point]
+    and @place == old @place
+    and @first_segment == old @first_segment
+
+  @points.push(copy point)
+}
+
 // The stretches lead from the blade's first point to its last, through all of its points in order.
-// Their only other points are the joints between them.
+// Their only other points are the joints between them, which are on the blade too, in order.
 pub spec fn joins_into(stretches: [Stretch], blade: [Point]) -> Bool {
   if blade.is_empty() { return stretches.is_empty() }
 
@@ -95,7 +95,7 @@ pub spec fn joins_into(stretches: [Stretch], blade: [Point]) -> Bool {
 // The stretches follow the blade from its start, and have finished this many of its segments.
 spec fn reaches(stretches: [Stretch], blade: [Point], segment: Int) -> Bool {
   stretches.size > 0
-    and (every stretch in stretches { follows(stretch, blade) })
+    and (every stretch in stretches { follows(stretch, blade) and stays_on(stretch, blade) })
     and (every at in 1..stretches.size { leads_to(stretches[at - 1], stretches[at], blade) })
     and stretches[0].first_segment == 0
     and stretches[0].points.first() == blade.first()
@@ -111,6 +111,23 @@ spec fn follows(stretch: Stretch, blade: [Point]) -> Bool {
     }
 }
 
+// Each edge of the stretch is a part of the segment that it names, and goes the same way.
+spec fn stays_on(stretch: Stretch, blade: [Point]) -> Bool {
+  opaque
+
+  claim if stretch.points.size == 1 { result }
+
+  every at in 0..stretch.points.size - 1 {
+    stretch.first_segment + at + 1 < blade.size
+      and stroke_at(blade, stretch.first_segment + at)
+        .has_in_order(stretch.points[at], stretch.points[at + 1])
+  }
+}
+
+spec fn stroke_at(blade: [Point], segment: Int) -> Segment {
+  Segment { start: blade[segment], end: blade[segment + 1] }
+}
+
 // Two stretches in different places meet, either within a segment or at one of the blade's points.
 spec fn leads_to(earlier: Stretch, later: Stretch, blade: [Point]) -> Bool {
   share_a_segment = later.first_segment == next_segment(earlier) - 1
@@ -124,3 +141,5 @@ spec fn leads_to(earlier: Stretch, later: Stretch, blade: [Point]) -> Bool {
 spec fn next_segment(stretch: Stretch) -> Int { stretch.first_segment + stretch.points.size - 1 }
 
 spec fn end_of(stretch: Stretch) -> Point? { stretch.points.last() }
+
+spec fn tip_of(stretches: [Stretch]) -> Point? { end_of(try stretches.last()) }

@@ -11,6 +11,11 @@ pub spec fn Segment.has(self, point: Point) -> Bool {
   side_of(@start, @end, point) == 0 and is_between(@start, point, @end)
 }
 
+// Both points are on the segment, and the second is no nearer to its start than the first.
+pub spec fn Segment.has_in_order(self, first: Point, second: Point) -> Bool {
+  @has(first) and @has(second) and is_between(@start, first, second)
+}
+
 pub spec fn is_between(a: Point, middle: Point, b: Point) -> Bool {
   middle == a or middle == b or precedes(a, middle) == precedes(middle, b)
 }
