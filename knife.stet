@@ -2,6 +2,10 @@
 
 pub module
 
+// A panic or a hang would cost an editor its user's drawing.
+must not panic
+must terminate
+
 import ./cutting/overlay { Overlay }
 import ./cutting/pieces { find_pieces }
 import ./cutting/polygon
