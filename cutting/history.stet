@@ -1,10 +1,12 @@
 // A record of everything that a sweep saw, which only proofs keep.
 
-part columns
+part columns, shading
 
 import ../exact/plane { Point, is_under_before, precedes }
 import ./agenda { skips_no_end }
 import ./arrangement { Arrangement, Link, around, turns_at }
+import ./counting
+import ./faces { floor_of, is_by_face, is_by_face_at }
 import ./sweep { arrive_in_order, carries_the_active, is_stacked, leave_in_order, use_count }
 import ./track { Track, is_ahead }
 

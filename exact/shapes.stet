@@ -1,6 +1,6 @@
 // The words that claims use to say where a point is. None of this runs.
 
-import ./plane { Point, precedes, side_of }
+import ./plane { Line, Point, precedes, side_of }
 
 pub data Segment { start: Point, end: Point }
 
@@ -46,4 +46,49 @@ pub spec fn side_at(ring: [Point], at: Int) -> Segment? {
   } else {
     none
   }
+}
+
+pub spec fn sides_of(ring: [Point]) -> [Segment] {
+  opaque
+
+  claim result.size == ring.size and every at, side in result { side == side_at(ring, at) }
+
+  range_list(0, ring.size)
+    .map(at => Segment { start: ring[at], end: ring.get(at + 1) else ring[0] })
+}
+
+pub spec fn border_of(outline: [Point], holes: [List<Point>]) -> [Segment] {
+  last = holes.last() else return sides_of(outline)
+  border_of(outline, holes[..holes.size - 1]) + sides_of(last)
+}
+
+// A vertical line crosses closed rings an even number of times.
+pub proof fn spans_evenly(outline: [Point], holes: [List<Point>], point: Point) {
+  claim border_of(outline, holes).count(side => side.spans(point)) % 2 == 0
+
+  if holes.last() is some(last) {
+    spans_evenly(outline, holes[..holes.size - 1], point)
+    spans_so_far(last, last.size, point)
+  } else {
+    spans_so_far(outline, outline.size, point)
+  }
+}
+
+proof fn spans_so_far(ring: [Point], count: Int, point: Point) {
+  spec sides = sides_of(ring)
+
+  require 0 <= count <= ring.size
+
+  claim sides[..count].count(side => side.spans(point)) % 2
+    == Int(count > 0 and precedes(ring[0], point) != precedes(sides[count - 1].end, point))
+
+  if count > 0 { spans_so_far(ring, count - 1, point) }
+}
+
+// What's true of a part of a line, in terms of that line.
+pub proof fn Segment.lies_along(self, line: Line, point: Point) {
+  require line.runs_rightward(), line.side_of(@start) == 0, line.side_of(@end) == 0
+  claim @passes_below(point) == (@spans(point) and line.side_of(point) > 0)
+
+  plane.side_by_points(line, @start, @end, point)
 }

@@ -1,0 +1,39 @@
+// Facts about counting the items of a list.
+
+// If the items that pass a test are all at the front, their count says where they stop.
+pub proof fn come_first(numbers: [Size], passes: fn(Size) -> Bool) {
+  require every later in 0..numbers.size {
+    every earlier in 0..later { passes(numbers[earlier]) or not passes(numbers[later]) }
+  }
+
+  claim every at, number in numbers { (at < numbers.count(passes)) == passes(number) }
+
+  if numbers.size > 0 { come_first(numbers[..numbers.size - 1], passes) }
+}
+
+// A list can be counted by going through the values that it may hold.
+pub proof fn count_by_value(numbers: [Size], limit: Size, passes: fn(Int) -> Bool) {
+  require every number in numbers { number < limit }
+  claim numbers.count(number => passes(number)) == tally(numbers, limit, passes)
+
+  tallies_the_smaller(numbers, limit, passes)
+}
+
+pub spec fn tally(numbers: [Size], limit: Size, passes: fn(Int) -> Bool) -> Int {
+  range_list(0, limit).sum(value => if passes(value) { numbers.count_of(value) } else { 0 })
+}
+
+proof fn tallies_the_smaller(numbers: [Size], limit: Size, passes: fn(Int) -> Bool) {
+  claim numbers.count(number => number < limit and passes(number)) == tally(numbers, limit, passes)
+
+  if limit > 0 {
+    tallies_the_smaller(numbers, limit - 1, passes)
+    counts_one_more(numbers, limit - 1, passes)
+  }
+}
+
+proof fn counts_one_more(numbers: [Size], value: Size, passes: fn(Int) -> Bool) {
+  claim numbers.count(number => number < value + 1 and passes(number))
+    == numbers.count(number => number < value and passes(number))
+      + if passes(value) { numbers.count_of(value) } else { 0 }
+}
