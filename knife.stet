@@ -9,10 +9,15 @@ must terminate
 import ./cutting/overlay { Overlay }
 import ./cutting/pieces { find_pieces }
 import ./cutting/polygon
-import ./cutting/stretches { find_stretches, joins_into }
+import ./cutting/stretches { are_in_place, find_stretches, joins_into }
 import ./exact/fraction
 import ./exact/plane
 import ./exact/ratio
+import ./exact/shapes
+
+pub type Line = plane.Line
+
+pub type Segment = shapes.Segment
 
 pub type Ratio = ratio.Ratio
 
@@ -34,7 +39,7 @@ pub data Cut { pieces: List<Piece>, stretches: List<Stretch> }
 pub fn cut(shape: Polygon, blade: [Point]) -> Cut {
   claim every piece in result.pieces { piece.has_true_origins(shape, blade) }
   claim if result.pieces is [piece] { piece.is_whole(shape) and piece.polygon() == shape }
-  claim joins_into(result.stretches, blade)
+  claim joins_into(result.stretches, blade) and are_in_place(result.stretches, shape, blade)
 
   both = Overlay(shape, blade)
   Cut {
@@ -45,7 +50,7 @@ pub fn cut(shape: Polygon, blade: [Point]) -> Cut {
 
 // Divides a polyline into its stretches inside the polygon, outside it and on its border, in order.
 pub fn divide(shape: Polygon, blade: [Point]) -> List<Stretch> {
-  claim joins_into(result, blade)
+  claim joins_into(result, blade) and are_in_place(result, shape, blade)
 
   find_stretches(Overlay(shape, blade), shape, blade)
 }

@@ -143,3 +143,54 @@ pub proof fn History.lies_within(self, link: Size, segment: Size) {
   prove @graph.links[link].may_reach(@graph.extent(link).start, @graph.tracks)
   prove @graph.links[link].may_reach(@graph.extent(link).end, @graph.tracks)
 }
+
+// Links that come to the same point have different slopes.
+pub proof fn History.converge(self, point: Point, lower: Int, upper: Int) {
+  spec column = @column(point)
+
+  require @is_finished(), 0 <= lower < upper < column.size
+  require @side(column[lower], point) == 0, @side(column[upper], point) == 0
+
+  claim max(column[lower], column[upper]) < @graph.links.size
+    and @graph.links[column[upper]].line.turn_to(@graph.links[column[lower]].line) > 0
+
+  links = @graph.links
+  @column_is_in_order(point)
+  sweep.sides_descend(column, links, point)
+  plane.pass_in_order(links[column[upper - 1]].line, links[column[upper]].line, point)
+  if lower < upper - 1 {
+    @converge(point, lower, upper - 1)
+    plane.slopes_are_ordered(
+      links[column[upper]].line,
+      links[column[upper - 1]].line,
+      links[column[lower]].line,
+    )
+  }
+}
+
+// Two links that come to the point along the line through a and b are the same link.
+pub proof fn History.has_one_link_along(
+  self,
+  link: Size,
+  other: Size,
+  a: Point,
+  b: Point,
+  point: Point,
+) {
+  require @is_finished(), @graph.spans(link, point), @graph.spans(other, point), a != b
+  require @side(link, a) == 0, @side(link, b) == 0, @side(other, a) == 0, @side(other, b) == 0
+  require @side(link, point) == 0
+  claim link == other
+
+  (column, first, second) = (@column(point), @graph.links[link].line, @graph.links[other].line)
+  @column_has_links(point)
+  plane.side_by_points(first, a, b, point)
+  plane.side_by_points(second, a, b, point)
+  plane.cross_only_once(first, second, a, b)
+  prove column.has(link) and column.has(other)
+  if column.find_where(each => each == link) is some(i)
+      and column.find_where(each => each == other) is some(j)
+      and i != j {
+    @converge(point, min(i, j), max(i, j))
+  }
+}

@@ -1,26 +1,44 @@
 // Lays a blade over a polygon, and works out which parts of the result are inside.
 
+part overlay_proofs
+
 import ../exact/plane { Point }
-import ./arrangement { Arrangement }
+import ../exact/shapes { Segment, encloses, runs_along, touches }
+import ./arrangement { Arrangement, Link }
+import ./counting
 import ./darts { Dart }
-import ./history { History }
-import ./polygon { Edge, Origin, Place, Polygon, source_of }
-import ./sweep { arrange }
+import ./faces { floor_of }
+import ./history { History, is_grounded, is_shading, toggles }
+import ./polygon { Edge, Origin, Place, Polygon, is_in_place, segments_of, source_of }
+import ./sweep { arrange, use_count }
+import ./track { Track }
 
 pub type Overlay {
   pub readonly edges: List<Edge>,  // The arrangement's segments: the polygon's, then the blade's.
   pub readonly side_count: Size,   // How many of those are the polygon's.
   pub readonly arrangement: Arrangement,
-  is_inside_on_left: List<Bool>,  // One for each dart.
+  pub readonly is_inside_on_left: List<Bool>,  // For each dart, and then the unbounded face.
+  is_border: List<Bool>,                       // For each link.
   pub readonly history: ProofOnly<History>,
+  pub readonly border: ProofOnly<List<Segment>>,
 }
-  claim @side_count <= @edges.size and @is_inside_on_left.size == @arrangement.spokes.size
+  claim @side_count == @border.size and starts_with(@history, @border)
+  claim shows_the_inside(@is_inside_on_left, @history, @border)
+  claim toggle_at_sides(@is_inside_on_left, @arrangement.links, @side_count)
+  claim @is_border == @arrangement.links.map(link => sides_in(link, @side_count) > 0)
   claim identical(@history.graph, @arrangement) and @history.is_finished()
   claim @edges.size == @arrangement.tracks.size
   claim every at, edge in @edges { @arrangement.tracks[at].joins(edge.start, edge.end) }
 
+pub spec fn shows_the_inside(shades: [Bool], history: History, border: [Segment]) -> Bool {
+  is_shading(shades, history.graph) and every point: Point {
+    shades.get(history.dart_under(point)) == encloses(border, point)
+  }
+}
+
 pub spec fn Overlay.is_of(self, shape: Polygon, blade: [Point]) -> Bool {
-  are_inputs(@edges, @side_count, shape, blade)
+  @border == shape.border()
+    and are_inputs(@edges, @side_count, shape, blade)
     and @edges.size == @side_count + max(blade.size - 1, 0)
 }
 
@@ -37,22 +55,53 @@ pub fn Overlay.new(shape: Polygon, blade: [Point]) -> Overlay {
   var edges = shape.edges()
   side_count = edges.size
   for at in 0..blade.size - 1 {
+    invariant edges.size >= side_count and segments_of(edges[..side_count]) == shape.border()
     invariant are_inputs(edges, side_count, shape, blade) and edges.size == side_count + at
 
     edges.push(Edge { start: blade[at], end: blade[at + 1], origin: :blade(at) })
   }
 
   (arrangement, history) = arrange(edges.map(edge => edge.segment()))
-  var is_inside_on_left = List.filled(2 * arrangement.links.size, false)
-  for number, link in arrangement.links {
-    is_border = edges[link.segments[0]].origin is :shape(_, _)
-    is_inside_below =
-      link.beneath is some(beneath) and is_inside_on_left[Dart.rightward(beneath).number]
-    is_inside_on_left[Dart.leftward(number).number] = is_inside_below
-    is_inside_on_left[Dart.rightward(number).number] = is_inside_below != is_border
+  is_inside_on_left = shade_inside(arrangement, side_count)
+  is_border = arrangement.links.map(link => link.segments.count(edge => edge < side_count) > 0)
+
+  spec border = shape.border()
+  prove every point: Point { border.count(side => side.spans(point)) % 2 == 0 } by {
+    shapes.spans_evenly(shape.outline, shape.holes, point)
   }
 
-  Overlay { edges, side_count, arrangement, is_inside_on_left, history }
+  proof shades_the_inside(history, border, is_inside_on_left)
+  Overlay {
+    edges,
+    side_count,
+    arrangement,
+    is_inside_on_left,
+    is_border,
+    history,
+    border: proof_only(border),
+  }
+}
+
+// Going up from below the polygon, each of its sides leads alternately in and out.
+fn shade_inside(graph: Arrangement, side_count: Size) -> List<Bool> {
+  claim is_grounded(result, graph) and toggle_at_sides(result, graph.links, side_count)
+
+  var is_inside = List.filled(graph.spokes.size + 1, false)
+  for number, link in graph.links {
+    invariant is_inside.size == graph.spokes.size + 1 and not is_inside[graph.spokes.size]
+    invariant every done in 0..number {
+      is_inside[2 * done + 1] == is_inside[floor_of(graph, done)]
+    }
+
+    invariant toggle_at_sides(is_inside, graph.links[..number], side_count)
+
+    crosses_border = link.segments.count(edge => edge < side_count) % 2 == 1
+    is_inside_below = link.beneath is some(beneath) and is_inside[Dart.rightward(beneath).number]
+    is_inside[Dart.leftward(number).number] = is_inside_below
+    is_inside[Dart.rightward(number).number] = is_inside_below != crosses_border
+  }
+
+  is_inside
 }
 
 pub fn Overlay.has_inside_on_left(self, dart: Dart) -> Bool {
@@ -63,12 +112,22 @@ pub fn Overlay.has_inside_on_left(self, dart: Dart) -> Bool {
 
 pub fn Overlay.place_of(self, dart: Dart) -> Place {
   proved require @arrangement.has(dart)
+  claim result == @place_at(dart.link())
 
-  match (@has_inside_on_left(dart), @has_inside_on_left(dart.reversed())) {
-    (true, true) => :inside
-    (false, false) => :outside
-    else => :border
+  if @is_border[dart.link()] {
+    :border
+  } else if @has_inside_on_left(dart) {
+    :inside
+  } else {
+    :outside
   }
+}
+
+pub spec fn Overlay.place_at(self, link: Int) -> Place {
+  opaque
+
+  if @is_border.get(link) == true { return :border }
+  if @is_inside_on_left.get(2 * link) == true { :inside } else { :outside }
 }
 
 pub fn Overlay.start_of(self, dart: Dart) -> Point {

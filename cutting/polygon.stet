@@ -5,7 +5,7 @@ part validity
 import ../exact/area { area_between, shoelace_area }
 import ../exact/fraction { Fraction }
 import ../exact/plane { Line, Point, is_before }
-import ../exact/shapes { Segment, side_at }
+import ../exact/shapes { Segment, border_of, encloses, runs_along, side_at, sides_of, touches }
 import ./arrangement { Arrangement, Link }
 import ./darts { Dart }
 import ./faces { Faces }
@@ -84,18 +84,19 @@ internal fn Polygon.unchecked(
 
 // Returns the outline's edges, and then those of each hole.
 pub fn Polygon.edges(self) -> List<Edge> {
-  claim are_named(result, @outline, @holes)
+  claim are_named(result, @outline, @holes) and segments_of(result) == @border()
 
   all_edges(@outline, @holes)
 }
 
 fn all_edges(outline: [Point], holes: [List<Point>]) -> List<Edge> {
-  claim are_named(result, outline, holes)
+  claim are_named(result, outline, holes) and segments_of(result) == border_of(outline, holes)
   claim result.size >= outline.size and go_around(result[..outline.size], :outline, outline)
 
   var edges = ring_edges(:outline, outline)
   for hole, points in holes {
     invariant are_named(edges, outline, holes)
+    invariant segments_of(edges) == border_of(outline, holes[..hole])
     invariant edges.size >= outline.size and go_around(edges[..outline.size], :outline, outline)
 
     edges.append(ring_edges(:hole(hole), points))
@@ -105,7 +106,7 @@ fn all_edges(outline: [Point], holes: [List<Point>]) -> List<Edge> {
 }
 
 internal fn ring_edges(ring: Ring, points: [Point]) -> List<Edge> {
-  claim go_around(result, ring, points)
+  claim go_around(result, ring, points) and segments_of(result) == sides_of(points)
 
   List.filled_by(points.size, at => Edge {
     start: points[at],
@@ -123,32 +124,70 @@ pub fn Polygon.area(self) -> Fraction {
 
 // Says where a point is. A point in a hole is outside.
 pub fn Polygon.locate(self, point: Point) -> Place {
-  for hole in @holes {
-    match locate_in_ring(hole, point) {
-      :inside => return :outside
-      :border => return :border
-      :outside => {}
+  claim result == place_in(@border(), point)
+
+  var place = locate_in_ring(@outline, point)
+  for at, hole in @holes {
+    invariant place == place_in(border_of(@outline, @holes[..at]), point)
+
+    place = match (place, locate_in_ring(hole, point)) {
+      (:border, _) | (_, :border) => :border
+      (:inside, :outside) | (:outside, :inside) => :inside
+      else => :outside
     }
   }
 
-  locate_in_ring(@outline, point)
+  place
 }
 
 // A point is inside a ring if an odd number of its edges pass below the point.
 fn locate_in_ring(ring: [Point], point: Point) -> Place {
+  claim result == place_in(sides_of(ring), point)
+
+  spec sides = sides_of(ring)
   var is_inside = false
   for at, start in ring {
-    if start == point { return :border }
-    end = ring[(at + 1) % ring.size]
+    invariant is_inside == encloses(sides[..at], point) and not touches(sides[..at], point)
+
+    end = ring.get(at + 1) else ring[0]
+    prove sides[at] == Segment { start, end }
+    if start == point or end == point { return :border }
     starts_before = is_before(start, point)
     if starts_before == is_before(end, point) { continue }
 
-    side = Line.through(start, end).side(point)
+    line = Line.through(start, end)
+    proof plane.side_by_ends(line, start, end, point)
+    side = line.side(point)
     if side == 0 { return :border }
     if (side > 0) == starts_before { is_inside = not is_inside }
   }
 
   if is_inside { :inside } else { :outside }
+}
+
+pub spec fn Polygon.border(self) -> [Segment] { border_of(@outline, @holes) }
+
+pub spec fn segments_of(edges: [Edge]) -> [Segment] {
+  edges.map(edge => Segment { start: edge.start, end: edge.end })
+}
+
+pub spec fn place_in(border: [Segment], point: Point) -> Place {
+  if touches(border, point) {
+    :border
+  } else if encloses(border, point) {
+    :inside
+  } else {
+    :outside
+  }
+}
+
+// Whether a stroke is in this place as it passes the point. It's on the border just where it runs
+// along a side, so a point where it only touches or crosses one may count as inside or outside.
+pub spec fn is_in_place(point: Point, stroke: Segment, place: Place, border: [Segment]) -> Bool {
+  opaque
+
+  (place == :border) == runs_along(border, stroke, point)
+    and (touches(border, point) or place == place_in(border, point))
 }
 
 pub spec fn are_rings(outline: [Point], holes: [List<Point>]) -> Bool {

@@ -5,6 +5,7 @@ import ../exact/shapes { Segment }
 import ./arrangement { Link }
 import ./darts { Dart, backward }
 import ./overlay { Overlay }
+import ./polygon { Place, is_in_place }
 
 // Returns each segment's darts, in the order that the blade passes them.
 pub fn find_routes(overlay: Overlay) -> List<List<Dart>> {
@@ -79,13 +80,33 @@ spec fn lists_links(darts: [Dart], edge: Size, links: [Link], count: Int) -> Boo
 pub spec fn is_route(route: [Dart], stroke: Segment, overlay: Overlay) -> Bool {
   opaque
 
-  (route.size > 0 or stroke.start == stroke.end)
+  route.is_empty() == (stroke.start == stroke.end)
     and every at in 0..route.size { is_leg(route, at, stroke, overlay) }
 }
 
 pub spec fn is_leg(route: [Dart], at: Int, stroke: Segment, overlay: Overlay) -> Bool {
   (start, end) = (leg_start(route, at, stroke, overlay), leg_start(route, at + 1, stroke, overlay))
-  overlay.arrangement.has(route[at]) and stroke.has_in_order(start, end)
+  overlay.arrangement.has(route[at])
+    and stroke.has_in_order(start, end)
+    and keeps_place(overlay.place_at(route[at].link()), start, end, stroke, overlay.border)
+}
+
+// The stroke is in this place all the way between two of its points.
+pub spec fn keeps_place(
+  place: Place,
+  start: Point,
+  end: Point,
+  stroke: Segment,
+  border: [Segment],
+) -> Bool {
+  opaque
+
+  claim if start == end { result }
+
+  part = Segment { start, end }
+  every point: Point {
+    if stroke.has(point) and part.spans(point) { is_in_place(point, stroke, place, border) }
+  }
 }
 
 pub spec fn leg_start(route: [Dart], at: Int, stroke: Segment, overlay: Overlay) -> Point {
@@ -114,6 +135,7 @@ proof fn route_is_true(route: [Dart], rightward: [Dart], edge: Size, overlay: Ov
   claim is_route(route, overlay.edges[edge].segment(), overlay)
 
   track = overlay.arrangement.tracks[edge]
+  if rightward.first() is some(dart) { overlay.history.lies_within(dart.link(), edge) }
   if track.left != track.right { overlay.history.covers(edge, track.right) }
   prove every at in 0..route.size { is_leg(route, at, overlay.edges[edge].segment(), overlay) } by {
     leg_is_true(route, rightward, edge, overlay, at)
@@ -132,6 +154,15 @@ proof fn leg_is_true(route: [Dart], rightward: [Dart], edge: Size, overlay: Over
   overlay.history.lies_within(rightward[index].link(), edge)
   graph.tracks[edge].matches(stroke, extent.start)
   graph.tracks[edge].matches(stroke, extent.end)
+  link = rightward[index].link()
+  prove every point: Point {
+    if stroke.has(point) and extent.spans(point) {
+      is_in_place(point, stroke, overlay.place_at(link), overlay.border)
+    }
+  } by {
+    graph.tracks[edge].matches(stroke, point)
+    overlay.place_is_true(link, edge, point)
+  }
 }
 
 // Each of an edge's links starts where the one before it ends, and they reach both of its ends.

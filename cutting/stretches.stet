@@ -4,8 +4,8 @@ import ../exact/plane { Point }
 import ../exact/shapes { Segment }
 import ./darts { Dart }
 import ./overlay { Overlay }
-import ./polygon { Place, Polygon }
-import ./routes { find_routes, is_leg, is_route, leg_start }
+import ./polygon { Place, Polygon, place_in }
+import ./routes { find_routes, is_leg, is_route, keeps_place, leg_start }
 
 // A part of the blade that stays in one place. The edge from its point n to the next lies on the
 // blade's segment first_segment + n.
@@ -13,12 +13,16 @@ pub data Stretch { place: Place, points: List<Point>, first_segment: Size }
 
 pub fn find_stretches(overlay: Overlay, shape: Polygon, blade: [Point]) -> List<Stretch> {
   proved require overlay.is_of(shape, blade)
-  claim joins_into(result, blade)
+  claim joins_into(result, blade) and are_in_place(result, shape, blade)
 
   if blade.is_empty() { return [] }
 
   routes = find_routes(overlay)
   prove every segment, route in routes { is_route(route, stroke_at(blade, segment), overlay) }
+  prove if never_moves(blade) {
+    every route in routes { route.is_empty() }
+  }
+
   first_place = match routes.first_where(route => not route.is_empty()) {
     some(route) => overlay.place_of(route[0])
     none => shape.locate(blade[0])  // The blade never moves.
@@ -29,6 +33,8 @@ pub fn find_stretches(overlay: Overlay, shape: Polygon, blade: [Point]) -> List<
   ]
   for segment, route in routes {
     invariant reaches(stretches, blade, segment) and tip_of(stretches) == blade[segment]
+    invariant every stretch in stretches { is_placed(stretch, overlay.border, blade) }
+    invariant if never_moves(blade) { stretches.size == 1 and stretches[0].place == first_place }
 
     follow_route(edit stretches, route, segment, blade, overlay)
   }
@@ -48,6 +54,12 @@ fn follow_route(
 
   proved require segment + 1 < blade.size and is_route(route, stroke, overlay)
   proved require reaches(stretches, blade, segment) and tip_of(stretches) == blade[segment]
+  proved require every stretch in stretches { is_placed(stretch, overlay.border, blade) }
+  claim every stretch in stretches { is_placed(stretch, overlay.border, blade) }
+  claim if route.is_empty() {
+    stretches.size == old stretches.size and stretches[0].place == (old stretches)[0].place
+  }
+
   claim reaches(stretches, blade, segment + 1) and tip_of(stretches) == blade[segment + 1]
 
   for at, dart in route {
@@ -55,6 +67,15 @@ fn follow_route(
     invariant stretches[stretches.size - 1].points.size == 1 or tip_of(stretches) == blade[segment]
     invariant tip_of(stretches) is some(tip)
       and stroke.has_in_order(tip, leg_start(route, at, stroke, overlay))
+      and keeps_place(
+        stretches[stretches.size - 1].place,
+        tip,
+        leg_start(route, at, stroke, overlay),
+        stroke,
+        overlay.border,
+      )
+    invariant every stretch in stretches { is_placed(stretch, overlay.border, blade) }
+    invariant at > 0 or stretches == old stretches
 
     prove is_leg(route, at, stroke, overlay)
     place = overlay.place_of(dart)
@@ -62,20 +83,28 @@ fn follow_route(
 
     joint = if at == 0 { blade[segment] } else { overlay.start_of(dart) }
     if at > 0 {
-      stretches[stretches.size - 1].extend(joint, proof_only(blade))
+      stretches[stretches.size - 1].extend(joint, proof_only(blade), overlay.border)
     }
 
     stretches.push(Stretch { place, points: [joint], first_segment: segment })
   }
 
-  stretches[stretches.size - 1].extend(blade[segment + 1], proof_only(blade))
+  stretches[stretches.size - 1].extend(blade[segment + 1], proof_only(blade), overlay.border)
 }
 
-fn Stretch.extend(edit self, point: Point, blade: ProofOnly<List<Point>>) {
+fn Stretch.extend(
+  edit self,
+  point: Point,
+  blade: ProofOnly<List<Point>>,
+  border: ProofOnly<List<Segment>>,
+) {
   proved require stays_on(self, blade) and 0 <= next_segment(self) < blade.size - 1
   proved require end_of(self) is some(tip)
     and stroke_at(blade, next_segment(self)).has_in_order(tip, point)
-  claim stays_on(self, blade)
+  proved require is_placed(self, border, blade)
+  proved require end_of(self) is some(tip)
+    and keeps_place(@place, tip, point, stroke_at(blade, next_segment(self)), border)
+  claim stays_on(self, blade) and is_placed(self, border, blade)
   claim @points == old @points + [point]
     and @place == old @place
     and @first_segment == old @first_segment
@@ -90,6 +119,36 @@ pub spec fn joins_into(stretches: [Stretch], blade: [Point]) -> Bool {
 
   reaches(stretches, blade, blade.size - 1)
     and end_of(stretches[stretches.size - 1]) == blade[blade.size - 1]
+}
+
+// Each stretch is wholly where it says. If the blade has no length, that's where its one point is.
+pub spec fn are_in_place(stretches: [Stretch], shape: Polygon, blade: [Point]) -> Bool {
+  every stretch in stretches {
+    is_placed(stretch, shape.border(), blade)
+      and if never_moves(blade) { stretch.place == place_in(shape.border(), blade[0]) }
+  }
+}
+
+spec fn never_moves(blade: [Point]) -> Bool {
+  blade.size > 0 and every point in blade { point == blade[0] }
+}
+
+spec fn is_placed(stretch: Stretch, border: [Segment], blade: [Point]) -> Bool {
+  opaque
+
+  claim if stretch.points.size == 1 { result }
+
+  every at in 0..stretch.points.size - 1 {
+    (start, end) = (stretch.points[at], stretch.points[at + 1])
+    stretch.first_segment + at + 1 < blade.size
+      and keeps_place(
+        stretch.place,
+        start,
+        end,
+        stroke_at(blade, stretch.first_segment + at),
+        border,
+      )
+  }
 }
 
 // The stretches follow the blade from its start, and have finished this many of its segments.

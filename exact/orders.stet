@@ -170,6 +170,7 @@ pub proof fn pass_in_order(lower: Line, upper: Line, point: Point) {
   claim lower.side_of(point) >= upper.side_of(point)
   claim is_under_after(lower, upper, point)
     or (lower.side_of(point) == 0 and upper.side_of(point) == 0)
+  claim if lower.side_of(point) == 0 and upper.side_of(point) == 0 { lower.turn_to(upper) < 0 }
 
   clearance_from_sides(lower, upper, point)
   if clearance(lower, upper, point) == 0 {

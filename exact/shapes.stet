@@ -92,3 +92,12 @@ pub proof fn Segment.lies_along(self, line: Line, point: Point) {
 
   plane.side_by_points(line, @start, @end, point)
 }
+
+// Whether a side of the border lies along the stroke's line, just before that gets to the point.
+pub spec fn runs_along(border: [Segment], stroke: Segment, point: Point) -> Bool {
+  any side in border { side.spans(point) and side.is_in_line_with(stroke) }
+}
+
+pub spec fn Segment.is_in_line_with(self, other: Segment) -> Bool {
+  side_of(other.start, other.end, @start) == 0 and side_of(other.start, other.end, @end) == 0
+}
