@@ -12,6 +12,7 @@ import ./cutting/polygon
 import ./cutting/stretches { are_in_place, find_stretches, joins_into }
 import ./exact/fraction
 import ./exact/plane
+import ./exact/shapes { encloses }
 import ./exact/ratio
 import ./exact/shapes
 
@@ -37,6 +38,12 @@ pub data Cut { pieces: List<Piece>, stretches: List<Stretch> }
 // Cuts a polygon along a blade, which may be any list of points. If the blade separates nothing,
 // there's one piece, which is the polygon just as it was given.
 pub fn cut(shape: Polygon, blade: [Point]) -> Cut {
+  // Each point of the polygon is in just one piece, and no other point is in any.
+  claim every point: Point {
+    result.pieces.count(piece => encloses(piece.border(), point))
+      == Int(encloses(shape.border(), point))
+  }
+
   claim every piece in result.pieces { piece.has_true_origins(shape, blade) }
   claim if result.pieces is [piece] { piece.is_whole(shape) and piece.polygon() == shape }
   claim joins_into(result.stretches, blade) and are_in_place(result.stretches, shape, blade)

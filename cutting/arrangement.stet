@@ -64,7 +64,6 @@ pub fn Arrangement.end_of(self, dart: Dart) -> Size {
 pub fn Arrangement.next(self, dart: Dart) -> Dart {
   proved require @has(dart)
   claim @has(result) and @start_of(result) == @end_of(dart)
-  claim result == @spokes[dart.reversed().number].clockwise
 
   @spokes[dart.reversed().number].clockwise
 }
@@ -227,6 +226,12 @@ pub spec fn Arrangement.lies_within(self, link: Int, segment: Int) -> Bool {
 
 pub spec fn Arrangement.spans(self, link: Int, point: Point) -> Bool {
   0 <= link < @links.size and @extent(link).spans(point)
+}
+
+pub spec fn Arrangement.passes_below(self, link: Int, point: Point) -> Bool {
+  opaque
+
+  0 <= link < @links.size and @extent(link).passes_below(point)
 }
 
 pub spec fn ascend(points: [Point]) -> Bool {

@@ -37,3 +37,20 @@ proof fn counts_one_more(numbers: [Size], value: Size, passes: fn(Int) -> Bool) 
     == numbers.count(number => number < value and passes(number))
       + if passes(value) { numbers.count_of(value) } else { 0 }
 }
+
+pub proof fn tally_alike(
+  a: [Size],
+  b: [Size],
+  limit: Size,
+  a_passes: fn(Int) -> Bool,
+  b_passes: fn(Int) -> Bool,
+) {
+  require every value in 0..limit {
+    (if a_passes(value) { a.count_of(value) } else { 0 })
+      == (if b_passes(value) { b.count_of(value) } else { 0 })
+  }
+
+  claim tally(a, limit, a_passes) == tally(b, limit, b_passes)
+
+  if limit > 0 { tally_alike(a, b, limit - 1, a_passes, b_passes) }
+}

@@ -1,11 +1,13 @@
 // Turns the faces that are inside the polygon into pieces.
 
 import ../exact/plane { Point }
+import ../exact/shapes { Segment, border_of, encloses, sides_of }
 import ./darts { Dart, backward }
-import ./faces { Faces }
+import ./faces { Faces, agree }
 import ./loops { Loop, find_loops, is_closed }
 import ./overlay { Overlay }
-import ./polygon { Edge, Polygon, go_around, ring_edges, source_of }
+import ./partition { are_inner_loops, darts_below, have_face_at, is_inside, is_one_face }
+import ./polygon { Edge, Polygon, go_around, ring_edges, segments_of, source_of }
 
 // A connected part of a polygon.
 pub type Piece {
@@ -24,6 +26,7 @@ pub fn Piece.polygon(self) -> Polygon {
   claim result.outline == corners(@outline) and result.is_clockwise == @is_clockwise
   claim result.holes.size == @holes.size
     and every at, hole in @holes { result.holes[at] == corners(hole) }
+  claim result.border() == @border()
 
   Polygon.unchecked(
     @outline.map(edge => edge.start),
@@ -36,27 +39,94 @@ pub fn find_pieces(overlay: Overlay, shape: Polygon, blade: ProofOnly<List<Point
   proved require overlay.is_of(shape, blade)
   claim every piece in result { piece.has_true_origins(shape, blade) }
   claim if result is [piece] { piece.is_whole(shape) }
+  claim every point: Point {
+    result.count(piece => encloses(piece.border(), point)) == Int(encloses(shape.border(), point))
+  }
 
-  spec graph = overlay.arrangement
-  var loops = find_loops(Faces.of(overlay.arrangement), overlay.arrangement)
-  prove every border in loops { is_closed(border.darts, graph) }
-  loops.retain(border => overlay.has_inside_on_left(border.darts[0]))
-  loops.sort_by(border => (border.face, border.is_hole))
-  by_face = loops.chunks_by(border => border.face)
-  if by_face.size == 1 { return [whole(shape, blade)] }
+  faces = Faces.of(overlay.arrangement)
+  loops = inner_loops(faces, overlay)
+  if loops.size > 0 and end_of_face(loops, 0) == loops.size { return [whole(shape, blade)] }
 
-  var pieces = List<Piece>()
-  for at, borders in by_face {
-    invariant pieces.size == at and every piece in pieces { piece.has_true_origins(shape, blade) }
+  var pieces = List<Piece>(), start = 0
+  while start < loops.size {
+    invariant 0 <= start <= loops.size
+      and (start == 0 or start == loops.size or loops[start - 1].face != loops[start].face)
+    invariant pieces.is_empty() == (start == 0) and (pieces.size != 1 or start < loops.size)
+    invariant every piece in pieces { piece.has_true_origins(shape, blade) }
+    invariant every point: Point {
+      pieces.count(piece => encloses(piece.border(), point))
+        == Int(have_face_at(point, loops[..start], faces, overlay))
+    }
 
-    pieces.push(trace_piece(overlay, borders, shape, blade))
+    decreases loops.size - start
+
+    end = end_of_face(loops, start)
+    piece = trace_piece(overlay, loops[start..end], shape, blade)
+    prove every point: Point {
+      Int(have_face_at(point, loops[..end], faces, overlay))
+        == Int(have_face_at(point, loops[..start], faces, overlay))
+          + Int(encloses(piece.border(), point))
+    } by {
+      partition.one_face_encloses(loops, start, end, faces, overlay, point)
+    }
+
+    pieces.push(piece)
+    start = end
+  }
+
+  prove every point: Point {
+    have_face_at(point, loops, faces, overlay) == encloses(shape.border(), point)
+  } by {
+    partition.cover_the_inside(loops, faces, overlay, point)
   }
 
   pieces
 }
 
+// Returns the loops of the faces that are inside. Each outline is followed by its holes.
+fn inner_loops(faces: Faces, overlay: Overlay) -> List<Loop> {
+  proved require faces.are_of(overlay.arrangement)
+    and agree(overlay.is_inside_on_left, faces.labels)
+  claim are_inner_loops(result, faces, overlay)
+
+  var loops = find_loops(faces, overlay.arrangement)
+  spec all = loops
+  prove every border in loops { border.face < overlay.is_inside_on_left.size } by {
+    prove faces.labels.get(border.darts[0].number) == border.face
+  }
+
+  loops.retain(border => overlay.is_inside_on_left[border.face])
+  prove loops == all.filter(border => is_inside(border.face, overlay))
+  loops.sort_by(border => (border.face, border.is_hole))
+  proof partition.inner_loops_enclose_faces(all, loops, faces, overlay)
+  loops
+}
+
+fn end_of_face(loops: [Loop], start: Size) -> Size {
+  proved require start < loops.size and (start == 0 or loops[start - 1].face != loops[start].face)
+  proved require every later in 0..loops.size {
+    every earlier in 0..later { loops[earlier].face <= loops[later].face }
+  }
+
+  claim result > start
+  claim is_one_face(loops, start, result)
+
+  for end in start + 1..loops.size {
+    invariant every at in start..end { loops[at].face == loops[start].face }
+
+    if loops[end].face != loops[start].face { return end }
+  }
+
+  loops.size
+}
+
 fn whole(shape: Polygon, blade: ProofOnly<List<Point>>) -> Piece {
   claim result.is_whole(shape) and result.has_true_origins(shape, blade)
+  claim result.border() == shape.border() by {
+    prove corners(result.outline) == shape.outline
+    prove every at, hole in result.holes { corners(hole) == shape.holes[at] }
+    prove result.holes.map(hole => corners(hole)) == shape.holes
+  }
 
   Piece {
     outline: ring_edges(:outline, shape.outline),
@@ -74,13 +144,27 @@ fn trace_piece(
   proved require overlay.is_of(shape, blade) and borders.size > 0
   proved require every border in borders { is_closed(border.darts, overlay.arrangement) }
   claim result.has_true_origins(shape, blade)
+  claim every point: Point {
+    Int(encloses(result.border(), point))
+      == borders.sum(border => darts_below(border.darts, overlay.arrangement, point)) % 2
+  }
 
   outline = trace_ring(overlay, borders[0].darts, shape, blade)
   var holes = List<List<Edge>>()
   for at in 1..borders.size {
     invariant every hole in holes { is_ring(hole) and lie_on_origins(hole, shape, blade) }
+    invariant every point: Point {
+      Int(encloses(border_of(corners(outline), holes.map(hole => corners(hole))), point))
+        == borders[..at].sum(border => darts_below(border.darts, overlay.arrangement, point)) % 2
+    }
 
+    spec before = border_of(corners(outline), holes.map(hole => corners(hole)))
     holes.push(trace_ring(overlay, borders[at].darts, shape, blade))
+    spec added = sides_of(corners(holes[holes.size - 1]))
+    prove border_of(corners(outline), holes.map(hole => corners(hole))) == before + added
+    prove every point: Point {
+      encloses(before + added, point) == (encloses(before, point) != encloses(added, point))
+    }
   }
 
   Piece { outline, holes, is_clockwise: shape.is_clockwise }
@@ -94,10 +178,19 @@ fn trace_ring(
 ) -> List<Edge> {
   proved require overlay.is_of(shape, blade) and is_closed(darts, overlay.arrangement)
   claim is_ring(result) and lie_on_origins(result, shape, blade)
+  claim traces(result, darts, overlay)
 
   if not shape.is_clockwise { return trace_edges(overlay, darts, proof_only(shape), blade) }
 
-  trace_edges(overlay, backward(darts), proof_only(shape), blade)
+  reversed = backward(darts)
+  prove every point: Point {
+    darts_below(reversed, overlay.arrangement, point)
+      == darts_below(darts, overlay.arrangement, point)
+  } by {
+    partition.same_either_way(reversed, darts, overlay.arrangement, point)
+  }
+
+  trace_edges(overlay, reversed, proof_only(shape), blade)
 }
 
 // Neighboring darts with one origin become one edge, so a slit or a touch leaves no corner behind.
@@ -110,6 +203,7 @@ fn trace_edges(
 ) -> List<Edge> {
   proved require overlay.is_of(shape, blade) and is_closed(darts, overlay.arrangement)
   claim is_ring(result) and lie_on_origins(result, shape, blade)
+  claim traces(result, darts, overlay)
 
   spec graph = overlay.arrangement
   var edges = List<Edge>()
@@ -118,6 +212,10 @@ fn trace_edges(
     invariant edges.is_empty() == (at == 0)
     invariant at == 0 or edges[0].start == graph.vertices[graph.tail(darts[0])]
     invariant at == 0 or edges[edges.size - 1].end == graph.vertices[graph.head(darts[at - 1])]
+    invariant every point: Point {
+      edges.count(edge => edge.segment().passes_below(point)) % 2
+        == darts_below(darts[..at], graph, point) % 2
+    }
 
     part = edge_along(overlay, dart, shape, blade)
     if edit edges.last() is some(last) and last.origin == part.origin {
@@ -127,6 +225,7 @@ fn trace_edges(
     }
   }
 
+  prove sides_of(corners(edges)) == segments_of(edges)
   edges
 }
 
@@ -142,6 +241,16 @@ fn edge_along(
   claim result.start == graph.vertices[graph.tail(dart)]
     and result.end == graph.vertices[graph.head(dart)]
   claim lies_on_origin(result, shape, blade)
+  claim every point: Point {
+    result.segment().passes_below(point) == graph.passes_below(dart.number / 2, point)
+  }
+
+  // Joining it to an earlier edge with the same origin doesn't change what a ring encloses.
+  claim every earlier: Edge {
+    if earlier.origin == result.origin and lies_on_origin(earlier, shape, blade) {
+      shapes.can_be_joined(earlier.start, result.start, result.end)
+    }
+  }
 
   edge = Edge {
     start: overlay.start_of(dart),
@@ -153,6 +262,21 @@ fn edge_along(
     source = graph.links[dart.link()].segments[0]
     graph.tracks[source].matches(overlay.edges[source].segment(), edge.start)
     graph.tracks[source].matches(overlay.edges[source].segment(), edge.end)
+    prove every start: Point {
+      if overlay.edges[source].segment().has(start) {
+        shapes.can_be_joined(start, edge.start, edge.end)
+      }
+    } by {
+      graph.tracks[source].matches(overlay.edges[source].segment(), start)
+      shapes.join_along(graph.tracks[source].line, start, edge.start, edge.end)
+    }
+
+    prove every point: Point {
+      edge.segment().passes_below(point) == graph.passes_below(dart.link(), point)
+    } by {
+      edge.segment().lies_along(graph.tracks[source].line, point)
+      graph.extent(dart.link()).lies_along(graph.tracks[source].line, point)
+    }
   }
 
   edge
@@ -168,6 +292,10 @@ spec fn is_chain(edges: [Edge]) -> Bool {
 }
 
 pub spec fn corners(ring: [Edge]) -> [Point] { ring.map(edge => edge.start) }
+
+pub spec fn Piece.border(self) -> [Segment] {
+  border_of(corners(@outline), @holes.map(hole => corners(hole)))
+}
 
 // It has the polygon's rings, with all of their points and their edges' numbers.
 pub spec fn Piece.is_whole(self, shape: Polygon) -> Bool {
@@ -190,4 +318,12 @@ spec fn lies_on_origin(edge: Edge, shape: Polygon, blade: [Point]) -> Bool {
   source_of(edge.origin, shape.outline, shape.holes, blade) is some(source)
     and source.has(edge.start)
     and source.has(edge.end)
+}
+
+// The ring encloses the same points as the darts do.
+spec fn traces(ring: [Edge], darts: [Dart], overlay: Overlay) -> Bool {
+  every point: Point {
+    Int(encloses(sides_of(corners(ring)), point))
+      == darts_below(darts, overlay.arrangement, point) % 2
+  }
 }

@@ -101,3 +101,27 @@ pub spec fn runs_along(border: [Segment], stroke: Segment, point: Point) -> Bool
 pub spec fn Segment.is_in_line_with(self, other: Segment) -> Bool {
   side_of(other.start, other.end, @start) == 0 and side_of(other.start, other.end, @end) == 0
 }
+
+// One side from a to c does as much to enclose any point as two sides by way of b.
+pub spec fn can_be_joined(a: Point, b: Point, c: Point) -> Bool {
+  (first, second, both) =
+    (Segment { start: a, end: b }, Segment { start: b, end: c }, Segment { start: a, end: c })
+  every point: Point {
+    both.passes_below(point) == (first.passes_below(point) != second.passes_below(point))
+  }
+}
+
+pub proof fn join_along(line: Line, a: Point, b: Point, c: Point) {
+  require line.runs_rightward(), line.side_of(a) == 0, line.side_of(b) == 0, line.side_of(c) == 0
+  claim can_be_joined(a, b, c)
+
+  (first, second, both) =
+    (Segment { start: a, end: b }, Segment { start: b, end: c }, Segment { start: a, end: c })
+  prove every point: Point {
+    both.passes_below(point) == (first.passes_below(point) != second.passes_below(point))
+  } by {
+    first.lies_along(line, point)
+    second.lies_along(line, point)
+    both.lies_along(line, point)
+  }
+}
