@@ -42,12 +42,13 @@ fn Groups.find(edit self, start: Size) -> Size {
   claim @labels == old @labels and result == @labels[start] and @labels.get(result) == result
 
   var number: Size = start
-  while @parents[number] != number {
+  while @parents[number] < number {
     invariant is_forest(@parents, @labels) and number <= start and @labels[number] == @labels[start]
     decreases number
 
-    @parents[number] = @parents[@parents[number]]
-    number = @parents[number]
+    parent = @parents[number]
+    @parents[number] = @parents[parent]
+    number = parent
   }
 
   number

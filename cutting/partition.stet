@@ -212,7 +212,7 @@ pub proof fn cover_the_inside(loops: [Loop], faces: Faces, overlay: Overlay, poi
 }
 
 // The loops from `start` up to `end` are all those of one face.
-pub spec fn is_one_face(loops: [Loop], start: Int, end: Int) -> Bool {
+spec fn is_one_face(loops: [Loop], start: Int, end: Int) -> Bool {
   0 <= start < end <= loops.size
     and every at, border in loops { (border.face == loops[start].face) == (start <= at < end) }
 }

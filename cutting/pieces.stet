@@ -6,7 +6,7 @@ import ./darts { Dart, backward }
 import ./faces { Faces, agree }
 import ./loops { Loop, find_loops, is_closed }
 import ./overlay { Overlay }
-import ./partition { are_inner_loops, darts_below, have_face_at, is_inside, is_one_face }
+import ./partition { are_inner_loops, darts_below, have_face_at, is_inside }
 import ./polygon { Edge, Polygon, go_around, ring_edges, segments_of, source_of }
 
 // A connected part of a polygon.
@@ -45,12 +45,15 @@ pub fn find_pieces(overlay: Overlay, shape: Polygon, blade: ProofOnly<List<Point
 
   faces = Faces.of(overlay.arrangement)
   loops = inner_loops(faces, overlay)
-  if loops.size > 0 and end_of_face(loops, 0) == loops.size { return [whole(shape, blade)] }
+  if loops.size > 0 and loops[0].face == loops[loops.size - 1].face { return [whole(shape, blade)] }
 
   var pieces = List<Piece>(), start = 0
-  while start < loops.size {
-    invariant 0 <= start <= loops.size
-      and (start == 0 or start == loops.size or loops[start - 1].face != loops[start].face)
+  for at, border in loops {
+    invariant 0 <= start <= at and (at < loops.size or start == at)
+    invariant at == loops.size or every earlier in 0..at {
+      (loops[earlier].face == loops[at].face) == (earlier >= start)
+    }
+
     invariant pieces.is_empty() == (start == 0) and (pieces.size != 1 or start < loops.size)
     invariant every piece in pieces { piece.has_true_origins(shape, blade) }
     invariant every point: Point {
@@ -58,9 +61,9 @@ pub fn find_pieces(overlay: Overlay, shape: Polygon, blade: ProofOnly<List<Point
         == Int(have_face_at(point, loops[..start], faces, overlay))
     }
 
-    decreases loops.size - start
+    end = at + 1
+    if end < loops.size and loops[end].face == border.face { continue }
 
-    end = end_of_face(loops, start)
     piece = trace_piece(overlay, loops[start..end], shape, blade)
     prove every point: Point {
       Int(have_face_at(point, loops[..end], faces, overlay))
@@ -100,24 +103,6 @@ fn inner_loops(faces: Faces, overlay: Overlay) -> List<Loop> {
   loops.sort_by(border => (border.face, border.is_hole))
   proof partition.inner_loops_enclose_faces(all, loops, faces, overlay)
   loops
-}
-
-fn end_of_face(loops: [Loop], start: Size) -> Size {
-  proved require start < loops.size and (start == 0 or loops[start - 1].face != loops[start].face)
-  proved require every later in 0..loops.size {
-    every earlier in 0..later { loops[earlier].face <= loops[later].face }
-  }
-
-  claim result > start
-  claim is_one_face(loops, start, result)
-
-  for end in start + 1..loops.size {
-    invariant every at in start..end { loops[at].face == loops[start].face }
-
-    if loops[end].face != loops[start].face { return end }
-  }
-
-  loops.size
 }
 
 fn whole(shape: Polygon, blade: ProofOnly<List<Point>>) -> Piece {
