@@ -63,6 +63,18 @@ fn scribble(size: Int) -> Case {
   Case { name: "scribble", outline: box(500, 500, 3000), blade }
 }
 
+// The blade is short, but saws along one line, and each stroke ends a little short of the last. So
+// its strokes pass over its points about `size` times.
+fn saw(size: Int) -> Case {
+  count = (2 * size).isqrt()
+  Case {
+    name: "saw",
+    outline: box(-5, -5, 10),
+    blade: List.filled_by(count, at => Point((2 * count - at) * (at % 2 * 2 - 1), 0)),
+    piece_count: 2,
+  }
+}
+
 fn run(case: Case) {
   started = Clock.monotonic()
   shape = Polygon(copy case.outline, copy case.holes)
@@ -83,7 +95,10 @@ fn run(case: Case) {
 fn main() -> u8 {
   size = if Env.args() is [argument] { argument.to_int() } else { some(20_000) }
   if size is some(points) and points >= 1000 {
-    for case in [comb(points), sieve(points), disc(points), scribble(points)] { run(case) }
+    for case in [comb(points), sieve(points), disc(points), scribble(points), saw(points)] {
+      run(case)
+    }
+
     return 0
   }
 
