@@ -65,6 +65,8 @@ internal fn Fraction.reduced(top: Whole, bottom: Whole) -> Fraction {
   claim result.is_ratio(top.value(), bottom.value())
 
   common = top.gcd(bottom)
+  if common == Whole(1) and bottom.sign() > 0 { return Fraction { top, bottom } }
+
   proof gcd_divides(top.value(), bottom.value())
   (top_part, bottom_part) = (top.without_factor(common), bottom.without_factor(common))
   proof parts_are_coprime(top.value(), bottom.value(), top_part.value(), bottom_part.value())
