@@ -25,7 +25,6 @@ pub fn Agenda.new(take tracks: List<Track>) -> Agenda {
 
   var waiting = List<Size>()
   for at, track in tracks {
-    invariant every segment in waiting { segment < at }
     invariant every segment in 0..tracks.size {
       waiting.count_of(segment)
         == Int(segment < at and tracks[segment].left != tracks[segment].right)
@@ -35,7 +34,6 @@ pub fn Agenda.new(take tracks: List<Track>) -> Agenda {
   }
 
   waiting = sorted(waiting, tracks, :leftmost_last)
-  proof sorted_throughout(waiting, tracks)
   Agenda { tracks, now: proof_only(none), waiting, stops: Stops() }
 }
 
@@ -105,7 +103,6 @@ pub fn Agenda.move_to(edit self, point: Point) -> List<Size> {
   }
 
   @now = proof_only(some(point))
-  prove every segment in beginning { @tracks[segment].begins_at(point) }
   prove every segment, track in @tracks {
     if track.begins_at(point) { beginning.has(segment) }
   }
@@ -126,16 +123,9 @@ fn take_beginning(
   claim every segment, track in tracks { result.count_of(segment) == Int(track.begins_at(point)) }
 
   var rest = waiting.size
-  while rest > 0 and tracks[waiting[rest - 1]].left == point {
-    invariant 0 <= rest <= waiting.size
-    invariant every at in rest..waiting.size { tracks[waiting[at]].left == point }
+  while rest > 0 and tracks[waiting[rest - 1]].left == point { rest -= 1 }
 
-    rest -= 1
-  }
-
-  prove every segment in waiting { not precedes(tracks[segment].left, point) }
   beginning = waiting.split_off(rest)
-  prove old waiting == waiting + beginning
   prove every segment in waiting { precedes(point, tracks[segment].left) }
   prove every segment in beginning { tracks[segment].left == point }
   beginning
@@ -160,7 +150,6 @@ pub fn Agenda.watch(edit self, lower_segment: Size, upper_segment: Size) {
   upper = @tracks[upper_segment]
   spec start = @now else lower.left
   proof plane.order_at_end(lower.line, upper.line, start, lower.right)
-  proof plane.order_at_end(lower.line, upper.line, start, upper.right)
   if upper.line.side(lower.right) > 0 and lower.line.side(upper.right) < 0 {
     crossing = lower.line.crossing(upper.line)
     proof plane.order_at_crossing(lower.line, upper.line, start, crossing)
@@ -226,16 +215,5 @@ proof fn last_waiting_is_first(waiting: [Size], tracks: [Track], now: Point?) {
 
   prove every segment, track in tracks {
     waiting.has(segment) == (track.left != track.right and is_ahead(track.left, now))
-  }
-}
-
-proof fn sorted_throughout(waiting: [Size], tracks: [Track]) {
-  require is_sorted(waiting, tracks, :leftmost_last)
-  claim waiting.sorted((a, b) => precedes(tracks[b].left, tracks[a].left))
-
-  if waiting.size > 1 {
-    last = waiting.size - 1
-    sorted_throughout(waiting[..last], tracks)
-    prove not precedes(tracks[waiting[last - 1]].left, tracks[waiting[last]].left)
   }
 }

@@ -91,7 +91,6 @@ pub fn Arrangement.add_vertex(edit self, point: Point, arriving: [Size], take le
   claim @has_wheel(old @vertices.size, arriving, old @links.size, old leaving.size)
 
   connect(edit @spokes, @vertices.size, arriving, leaving.size)
-  proof ends_stay_in_order(old @spokes, @spokes, arriving, @vertices.size)
   @vertices.push(copy point)
   @links.append(leaving)
 }
@@ -115,7 +114,6 @@ fn connect(edit spokes: List<Spoke>, vertex: Size, arriving: [Size], count: Size
   prove every at, dart in darts { dart.number == around(arriving, first, count, at) }
   add_loose(edit spokes, 2 * count, vertex)
   join_wheel(edit spokes, darts, vertex)
-  prove every at, link in arriving { darts[at].number == 2 * link + 1 }
 }
 
 // Clockwise around a vertex is up through the links that arrive, and down through those that leave.
@@ -184,12 +182,6 @@ pub spec fn meet_at(before: [Spoke], after: [Spoke], arriving: [Size], vertex: I
       spoke == before[number]
     }
   }
-}
-
-proof fn ends_stay_in_order(before: [Spoke], after: [Spoke], arriving: [Size], vertex: Int) {
-  require before.size % 2 == 0, ends_are_in_order(before), meet_at(before, after, arriving, vertex)
-  require every spoke in before { spoke.vertex < vertex }
-  claim ends_are_in_order(after)
 }
 
 pub spec fn Arrangement.is_of(self, segments: [Segment]) -> Bool {

@@ -24,9 +24,6 @@ pub proof fn History.closes_all(self) {
   claim every link in 0..@graph.links.size { not @graph.is_open(link) }
 
   sweep.segments_are_active(@active(), @graph.links, @graph.tracks, @graph.vertices.last())
-  if @active().first() is some(link) {
-    prove @graph.tracks[@graph.links[link].segments[0]].is_active(@graph.vertices.last())
-  }
 }
 
 proof fn History.before_vertex(self, vertex: Int) {
@@ -52,7 +49,6 @@ pub proof fn History.column_has_links(self, point: Point) {
   vertex = rank(@graph.vertices, point)
   @closes_all()
   @before_vertex(vertex)
-  prove every at, each in @graph.vertices { precedes(each, point) == (at < vertex) }
 }
 
 pub proof fn History.column_has_segments(self, point: Point) {
@@ -97,7 +93,6 @@ pub proof fn History.covers(self, segment: Size, point: Point) {
   @column_has_links(point)
   @column_has_segments(point)
   sweep.used_if_listed(@column(point), @graph.links, segment)
-  prove every link in @column(point) { @graph.spans(link, point) }
 }
 
 // A segment's links don't overlap, and their numbers go from left to right.
@@ -109,10 +104,7 @@ pub proof fn History.lines_up(self, segment: Size, earlier: Size, later: Size) {
   vertex = @graph.left_of(later) + 1
   active = active_before(@visits, vertex)
   @before_vertex(vertex)
-  prove @graph.left_of(earlier) < vertex and active.count_of(later) == 1
-  prove use_count(active, @graph.links, segment) <= 1
   both_are_counted(active, @graph.links, segment, earlier, later)
-  prove active.count_of(earlier) == 0
 }
 
 proof fn both_are_counted(numbers: [Size], links: [Link], segment: Size, a: Size, b: Size) {
@@ -187,7 +179,6 @@ pub proof fn History.has_one_link_along(
   plane.side_by_points(first, a, b, point)
   plane.side_by_points(second, a, b, point)
   plane.cross_only_once(first, second, a, b)
-  prove column.has(link) and column.has(other)
   if column.find_where(each => each == link) is some(i)
       and column.find_where(each => each == other) is some(j)
       and i != j {

@@ -57,13 +57,6 @@ pub fn add_loose(edit spokes: List<Spoke>, count: Size, vertex: Size) {
 
   for added in 0..count {
     invariant form_wheels(spokes) and spokes.size == old spokes.size + added
-    invariant every number, spoke in spokes {
-      if number < old spokes.size {
-        spoke == (old spokes)[number]
-      } else {
-        spoke.vertex == vertex and spoke.clockwise.number == number
-      }
-    }
 
     spokes.push(Spoke { vertex, clockwise: Dart { number: spokes.size } })
   }
@@ -86,11 +79,6 @@ pub fn join_wheel(edit spokes: [Spoke], darts: [Dart], vertex: Size) {
   }
 
   for at, dart in darts {
-    invariant every done in 0..at { has_spoke(spokes, darts, done, vertex) }
-    invariant every number, spoke in spokes {
-      spoke == (old spokes)[number] or any done in 0..at { darts[done].number == number }
-    }
-
     spokes[dart.number] = Spoke { vertex, clockwise: darts.get(at + 1) else darts[0] }
   }
 
@@ -119,8 +107,4 @@ proof fn wheel_fits_in(before: [Spoke], after: [Spoke], darts: [Dart], vertex: S
   }
 
   claim form_wheels(after)
-
-  prove every number, spoke in after {
-    (any dart in darts { dart.number == number }) or every dart in darts { dart != spoke.clockwise }
-  }
 }

@@ -43,7 +43,6 @@ fn Groups.find(edit self, start: Size) -> Size {
 
   var number: Size = start
   while @parents[number] < number {
-    invariant is_forest(@parents, @labels) and number <= start and @labels[number] == @labels[start]
     decreases number
 
     parent = @parents[number]
@@ -59,8 +58,6 @@ pub fn Groups.list_labels(self) -> List<Size> {
 
   var labels = List<Size>()
   for number, parent in @parents {
-    invariant labels == @labels[..number]
-
     labels.push(if parent == number { parent } else { labels[parent] })
   }
 

@@ -132,26 +132,12 @@ proof fn still_happened(visit: Visit, before: Arrangement, after: Arrangement, v
     before.vertices[vertex],
   )
 
-  (arriving, count) = (visit.arriving(), visit.fresh.size)
   prove every link in visit.active {
     visit.active.count_of(link) > 0 and before.left_of(link) < vertex
   }
-
-  prove every at in 0..arriving.size + count {
-    turns_at(after.spokes, vertex, arriving, visit.first, count, at)
-  } by {
-    prove turns_at(before.spokes, vertex, arriving, visit.first, count, at)
-    dart = around(arriving, visit.first, count, at)
-    prove after.spokes.get(dart) == before.spokes.get(dart)
-  }
-
-  prove identical(
-    after.links[visit.first..visit.first + count],
-    before.links[visit.first..visit.first + count],
-  )
 }
 
-pub proof fn keeps_reaching(active: [Size], before: Arrangement, after: Arrangement, vertex: Int) {
+proof fn keeps_reaching(active: [Size], before: Arrangement, after: Arrangement, vertex: Int) {
   require grows_into(before, after), vertex <= before.vertices.size, reach(active, before, vertex)
   claim reach(active, after, vertex)
 }
@@ -169,7 +155,5 @@ pub proof fn still_fills_strip(
 
   prove every segment in 0..tracks.size {
     use_count(active, links + added, segment) == use_count(active, links, segment)
-  } by {
-    sweep.uses_of_old(active, links, added, segment)
   }
 }

@@ -55,12 +55,6 @@ pub proof fn passes_a_landmark(tracks: [Track], now: Point?, next: Point) {
   } by {
     passes_marks(track, tracks, now, next)
   }
-
-  sum_falls(
-    tracks,
-    track => marks_ahead(track, tracks, some(next)),
-    track => marks_ahead(track, tracks, now),
-  )
 }
 
 proof fn passes_marks(track: Track, tracks: [Track], now: Point?, next: Point) {
@@ -74,12 +68,6 @@ proof fn passes_marks(track: Track, tracks: [Track], now: Point?, next: Point) {
   } by {
     passes_crossing(track, other, now, next)
   }
-
-  sum_falls(
-    tracks,
-    other => Int(meet_ahead(track, other, some(next))),
-    other => Int(meet_ahead(track, other, now)),
-  )
 }
 
 proof fn passes_crossing(first: Track, second: Track, now: Point?, next: Point) {
@@ -94,14 +82,4 @@ proof fn passes_crossing(first: Track, second: Track, now: Point?, next: Point) 
       cross_only_once(first.line, second.line, point, next)
     }
   }
-}
-
-proof fn sum_falls(tracks: [Track], after: fn(Track) -> Int, before: fn(Track) -> Int) {
-  require every track in tracks { after(track) <= before(track) }
-  claim tracks.sum(after) <= tracks.sum(before)
-  claim if (any track in tracks { after(track) < before(track) }) {
-    tracks.sum(after) < tracks.sum(before)
-  }
-
-  if tracks.size > 0 { sum_falls(tracks[..tracks.size - 1], after, before) }
 }

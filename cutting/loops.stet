@@ -18,9 +18,7 @@ pub fn find_loops(faces: Faces, graph: Arrangement) -> List<Loop> {
   var loops = List<Loop>(), is_walked = List.filled(graph.spokes.size, false)
   var position_of = List<Size?>.filled(graph.vertices.size, none)
   for number in 0..graph.spokes.size {
-    invariant is_clear(position_of, graph) and has_whole_walks(is_walked, faces, graph)
     invariant every done in 0..number { is_walked[done] }
-    invariant every border in loops { border.is_of(faces, graph) }
     invariant every dart: Dart {
       times_in(loops, dart) == Int(is_border(dart, faces) and is_walked[dart.number])
     }
@@ -52,19 +50,12 @@ fn walk_from(start: Dart, faces: Faces, graph: Arrangement, edit is_walked: [Boo
   while not is_walked[dart.number] {
     invariant graph.has(dart) and faces.labels[dart.number] == faces.labels[start.number]
     invariant dart == start or (is_walked[start.number] and not is_walked[dart.number])
-    invariant every number, was_walked in old is_walked { is_walked[number] or not was_walked }
     invariant every number in 0..is_walked.size {
       next = successor(number, faces, graph)
       if next == dart.number or is_walked[next] { next == start.number or is_walked[number] }
     }
 
     invariant leads(walk, graph.tail(start), graph.tail(dart), graph)
-    invariant are_beside(walk, faces.labels[start.number], faces)
-    invariant every each: Dart {
-      walk.count_of(each) == Int(
-        is_border(each, faces) and is_walked[each.number] and not (old is_walked)[each.number]
-      )
-    }
 
     decreases is_walked.count(was_walked => not was_walked)
 
@@ -85,7 +76,6 @@ fn step(dart: Dart, edit walk: List<Dart>, faces: Faces, graph: Arrangement) -> 
   claim graph.tail(result)
     == if is_border(dart, faces) { graph.head(dart) } else { graph.tail(dart) }
 
-  prove is_by_face_at(faces.labels, graph, dart.link())
   if faces.left_of(dart) == faces.left_of(dart.reversed()) { return graph.next(dart.reversed()) }
 
   walk.push(dart)
@@ -112,7 +102,6 @@ fn split(walk: [Dart], faces: Faces, graph: Arrangement, edit position_of: [Size
     invariant here == if at == 0 { graph.tail(first) } else { graph.head(walk[at - 1]) }
     invariant leads(path, graph.tail(first), here, graph) and are_beside(path, face, faces)
     invariant indexes(position_of, path, graph) and position_of[here] is none
-    invariant every border in loops { border.is_of(faces, graph) }
     invariant every each: Dart {
       times_in(loops, each) + path.count_of(each) == walk[..at].count_of(each)
     }
@@ -125,7 +114,6 @@ fn split(walk: [Dart], faces: Faces, graph: Arrangement, edit position_of: [Size
     spec here = graph.head(dart)
   }
 
-  prove path.is_empty()
   loops
 }
 
@@ -147,7 +135,6 @@ fn extend(
 
   position_of[graph.start_of(dart)] = path.size
   path.push(dart)
-  prove indexes(position_of, path, graph) and leads(path, start, graph.head(dart), graph)
   position = position_of[graph.end_of(dart)] else return []
 
   darts = path.split_off(position)

@@ -55,7 +55,6 @@ pub fn Overlay.new(shape: Polygon, blade: [Point]) -> Overlay {
   var edges = shape.edges()
   side_count = edges.size
   for at in 0..blade.size - 1 {
-    invariant edges.size >= side_count and segments_of(edges[..side_count]) == shape.border()
     invariant are_inputs(edges, side_count, shape, blade) and edges.size == side_count + at
 
     edges.push(Edge { start: blade[at], end: blade[at + 1], origin: :blade(at) })
@@ -92,8 +91,6 @@ fn shade_inside(graph: Arrangement, side_count: Size) -> List<Bool> {
     invariant every done in 0..number {
       is_inside[2 * done + 1] == is_inside[floor_of(graph, done)]
     }
-
-    invariant toggle_at_sides(is_inside, graph.links[..number], side_count)
 
     crosses_border = link.segments.count(edge => edge < side_count) % 2 == 1
     is_inside_below = link.beneath is some(beneath) and is_inside[Dart.rightward(beneath).number]

@@ -66,9 +66,6 @@ proof fn toggles_by_edges(
   if column.last() is some(last) {
     toggles_by_edges(history, column[..column.size - 1], shades, side_count, point, least)
     link = graph.links[last]
-    prove every edge in link.segments {
-      graph.tracks[edge].line.side_of(point) == history.side(last, point)
-    }
 
     prove link.segments.count(edge => is_side_under(edge, graph.tracks, side_count, point, least))
       == if history.side(last, point) >= least { sides_in(link, side_count) } else { 0 }
@@ -92,7 +89,6 @@ proof fn toggles_by_sides(
     == border.count(side => is_met(side, point, only_below)) % 2
 
   (graph, column) = (history.graph, history.column(point))
-  history.column_has_links(point)
   toggles_by_edges(history, column, shades, border.size, point, least)
   counting.count_by_value(
     edges_in(column, graph.links),
@@ -170,12 +166,9 @@ pub proof fn Overlay.place_is_true(self, link: Size, edge: Size, point: Point) {
 
   @history.column_has_links(point)
   column = @history.column(point)
-  prove column.has(link) and @history.side(link, point) == 0
   prove every at, side in @border {
     graph.links[link].segments.has(at)
       == (side.spans(point) and side.is_in_line_with(@edges[edge].segment()))
-  } by {
-    @shares_link(link, edge, at, point)
   }
 
   prove @is_border[link] == graph.links[link].segments.any(each => each < @side_count)

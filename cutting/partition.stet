@@ -64,18 +64,7 @@ pub proof fn inner_loops_enclose_faces(all: [Loop], inner: [Loop], faces: Faces,
     }
   } by {
     loops_enclose_face(all, faces, overlay.history, face, point)
-    outer_loops_add_nothing(all, overlay, face, point)
   }
-}
-
-proof fn outer_loops_add_nothing(loops: [Loop], overlay: Overlay, face: Size, point: Point) {
-  require is_inside(face, overlay)
-  claim face_below(
-    loops.filter(border => is_inside(border.face, overlay)),
-    face,
-    overlay.arrangement,
-    point,
-  ) == face_below(loops, face, overlay.arrangement, point)
 }
 
 // Shade just this face. The links that toggle the shade are then those of its loops.
@@ -200,11 +189,7 @@ pub proof fn cover_the_inside(loops: [Loop], faces: Faces, overlay: Overlay, poi
   require are_inner_loops(loops, faces, overlay)
   claim have_face_at(point, loops, faces, overlay) == encloses(overlay.border, point)
 
-  prove overlay.is_inside_on_left.get(overlay.history.dart_under(point))
-    == encloses(overlay.border, point)
-
   if face_at(point, faces, overlay.history) is some(face) {
-    prove is_inside(face, overlay) == encloses(overlay.border, point)
     prove if is_inside(face, overlay) {
       face_below(loops, face, overlay.arrangement, point) % 2 == 1
     }
@@ -234,8 +219,6 @@ pub proof fn one_face_encloses(
   prove loops == loops[..start] + loops[start..end] + loops[end..]
   prove face_below(loops[..start], face, graph, point) == 0
     and face_below(loops[end..], face, graph, point) == 0
-  prove face_below(loops[start..end], face, graph, point)
-    == loops[start..end].sum(border => darts_below(border.darts, graph, point))
   prove face_below(loops, face, graph, point) % 2
     == Int(face_at(point, faces, overlay.history) == face)
 }

@@ -55,7 +55,6 @@ pub fn find_pieces(overlay: Overlay, shape: Polygon, blade: ProofOnly<List<Point
     }
 
     invariant pieces.is_empty() == (start == 0) and (pieces.size != 1 or start < loops.size)
-    invariant every piece in pieces { piece.has_true_origins(shape, blade) }
     invariant every point: Point {
       pieces.count(piece => encloses(piece.border(), point))
         == Int(have_face_at(point, loops[..start], faces, overlay))
@@ -94,12 +93,8 @@ fn inner_loops(faces: Faces, overlay: Overlay) -> List<Loop> {
 
   var loops = find_loops(faces, overlay.arrangement)
   spec all = loops
-  prove every border in loops { border.face < overlay.is_inside_on_left.size } by {
-    prove faces.labels.get(border.darts[0].number) == border.face
-  }
 
   loops.retain(border => overlay.is_inside_on_left[border.face])
-  prove loops == all.filter(border => is_inside(border.face, overlay))
   loops.sort_by(border => (border.face, border.is_hole))
   proof partition.inner_loops_enclose_faces(all, loops, faces, overlay)
   loops
@@ -108,9 +103,7 @@ fn inner_loops(faces: Faces, overlay: Overlay) -> List<Loop> {
 fn whole(shape: Polygon, blade: ProofOnly<List<Point>>) -> Piece {
   claim result.is_whole(shape) and result.has_true_origins(shape, blade)
   claim result.border() == shape.border() by {
-    prove corners(result.outline) == shape.outline
     prove every at, hole in result.holes { corners(hole) == shape.holes[at] }
-    prove result.holes.map(hole => corners(hole)) == shape.holes
   }
 
   Piece {

@@ -56,11 +56,7 @@ pub Polygon is Equal
 pub fn Polygon.new(take outline: List<Point>, take holes: List<List<Point>> = []) -> Polygon
     fails InvalidPolygon {
   check_size(:outline, outline)
-  for hole, points in holes {
-    invariant every done in holes[..hole] { done.size > 0 }
-
-    check_size(:hole(hole), points)
-  }
+  for hole, points in holes { check_size(:hole(hole), points) }
 
   edges = all_edges(outline, holes)
   prove every at in 0..outline.size {
@@ -96,8 +92,6 @@ fn all_edges(outline: [Point], holes: [List<Point>]) -> List<Edge> {
   var edges = ring_edges(:outline, outline)
   for hole, points in holes {
     invariant are_named(edges, outline, holes)
-    invariant segments_of(edges) == border_of(outline, holes[..hole])
-    invariant edges.size >= outline.size and go_around(edges[..outline.size], :outline, outline)
 
     edges.append(ring_edges(:hole(hole), points))
   }

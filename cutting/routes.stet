@@ -42,11 +42,9 @@ fn rightward_routes(overlay: Overlay) -> List<List<Dart>> {
   first = overlay.side_count
   var routes = List.filled(overlay.edges.size - first, List<Dart>())
   for number, link in overlay.arrangement.links {
-    invariant routes.size == overlay.edges.size - first
     invariant every at, route in routes { lists_links(route, first + at, links, number) }
 
     for index, edge in link.segments {
-      invariant routes.size == overlay.edges.size - first
       invariant every at, route in routes {
         lists_links(route, first + at, links, number + Int(link.segments[..index].has(first + at)))
       }

@@ -71,15 +71,6 @@ proof fn Visit.keeps_gap(self, graph: Arrangement, vertex: Int, shades: [Bool], 
   claim if at < @low + @fresh.size or @is_balanced(shades) {
     gap_agrees(@active_after(), at, shades)
   }
-
-  if at < @low {
-    prove gap_agrees(@active, at, shades)
-  } else if at < @low + @fresh.size {
-    link = @first + at - @low
-    prove @active_after()[at] == link and graph.links[link].beneath == @active_after().get(at - 1)
-  } else {
-    prove gap_agrees(@active, at - @low - @fresh.size + @high, shades)
-  }
 }
 
 // The corners around a vertex are its gaps, and only the one on top can disagree.
@@ -92,12 +83,7 @@ proof fn Visit.has_corner(self, graph: Arrangement, vertex: Int, shades: [Bool],
   claim @corner_agrees(at, shades) == (at != top or @is_balanced(shades))
 
   prove every link in @active + @fresh { link < graph.links.size }
-  prove gap_agrees(@active, @low, shades)
-  if at < arrived {
-    prove gap_agrees(@active, @low + at + 1, shades)
-  } else {
-    @keeps_gap(graph, vertex, shades, @low + @fresh.size - 1 - (at - arrived))
-  }
+  if at < arrived { prove gap_agrees(@active, @low + at + 1, shades) }
 }
 
 proof fn History.is_layered_before(self, vertex: Int, shades: [Bool]) {
@@ -107,7 +93,6 @@ proof fn History.is_layered_before(self, vertex: Int, shades: [Bool]) {
   if vertex == 0 { return }
   @is_layered_before(vertex - 1, shades)
   visit = @visits[vertex - 1]
-  prove visit.is_ready(@graph, vertex - 1, shades)
 
   top = if visit.high > visit.low { visit.high - visit.low - 1 } else { visit.fresh.size - 1 }
   if top >= 0 {
@@ -120,7 +105,6 @@ proof fn History.is_layered_before(self, vertex: Int, shades: [Bool]) {
     visit.has_corner(@graph, vertex - 1, shades, top)
   }
 
-  prove visit.is_balanced(shades)
   prove every at in 0..=visit.active_after().size {
     gap_agrees(visit.active_after(), at, shades)
   } by {
@@ -135,10 +119,7 @@ proof fn counts_toggles(column: [Size], height: Int, shades: [Bool]) {
   claim Int(floor_shade(column, height, shades))
     == column[..height].count(link => toggles(link, shades)) % 2
 
-  if height > 0 {
-    counts_toggles(column, height - 1, shades)
-    prove gap_agrees(column, height - 1, shades)
-  }
+  if height > 0 { counts_toggles(column, height - 1, shades) }
 }
 
 pub spec fn History.toggles_evenly(self, shades: [Bool]) -> Bool {
@@ -170,7 +151,6 @@ proof fn History.balances(self, vertex: Int, shades: [Bool]) {
   if vertex > 0 { @balances(vertex - 1, shades) }
   prove visit.active == active_before(@visits, vertex) and visit.is_ready(@graph, vertex, shades)
   @is_even_before(vertex, shades)
-  @is_even_before(vertex + 1, shades)
   visit.balances(@graph, vertex, shades)
   prove every at in 0..=visit.active_after().size {
     gap_agrees(visit.active_after(), at, shades)
@@ -191,7 +171,6 @@ proof fn Visit.balances(self, graph: Arrangement, vertex: Int, shades: [Bool]) {
   }
 
   counts_toggles(@active, @high, shades)
-  counts_toggles(after, height, shades)
   prove @active == @active[..@high] + @active[@high..]
     and after == after[..height] + @active[@high..]
 }
@@ -219,7 +198,6 @@ proof fn History.agrees_at_left(self, link: Size, shades: [Bool]) {
   @is_visited(link)
   at = visit.arriving().size + visit.first + visit.fresh.size - 1 - link
   @balances(vertex, shades)
-  prove visit.first <= link < visit.first + visit.fresh.size
   visit.has_corner(@graph, vertex, shades, at)
   prove turns_at(@graph.spokes, vertex, visit.arriving(), visit.first, visit.fresh.size, at)
 }
@@ -267,8 +245,6 @@ proof fn History.changes_at(self, vertex: Int, link: Size) {
 
   @before_vertex(vertex)
   @before_vertex(vertex + 1)
-  prove active_before(@visits, vertex)
-    == visit.active[..visit.low] + visit.arriving() + visit.active[visit.high..]
 }
 
 // The links that pass below a point are the first ones in its column.
@@ -297,12 +273,6 @@ pub proof fn History.shade_by_toggles(self, point: Point, shades: [Bool]) {
   @is_layered_before(rank(@graph.vertices, point), shades)
   counts_toggles(column, depth, shades)
   prove column == column[..depth] + column[depth..]
-  prove column[depth..].count(link => toggles(link, shades) and @side(link, point) > 0) == 0
-  count_same(
-    column[..depth],
-    link => toggles(link, shades),
-    link => toggles(link, shades) and @side(link, point) > 0,
-  )
 }
 
 // A point on a link has the link's shade, unless a link through that point toggles it.
@@ -321,7 +291,6 @@ pub proof fn History.shade_on_link(self, link: Size, point: Point, shades: [Bool
   if column.find_where(each => each == link) is some(at) {
     counts_toggles(column, at + 1, shades)
     prove column == column[..at + 1] + column[at + 1..]
-    prove column[at + 1..].count(each => toggles(each, shades) and @side(each, point) > 0) == 0
     count_same(
       column[..at + 1],
       each => toggles(each, shades),

@@ -27,18 +27,9 @@ pub fn Stops.first(self) -> read Point? {
     if @has(point) { result is some(first) and not precedes(point, first) }
   }
 
-  prove every at in 0..@heap.size { not precedes(@heap[at], @heap[0]) } by {
-    root_is_first(self, at)
-  }
+  prove every at in 0..@heap.size { not precedes(@heap[at], @heap[0]) }
 
   @heap.first()
-}
-
-proof fn root_is_first(stops: Stops, at: Int) {
-  require 0 <= at < stops.heap.size
-  claim not precedes(stops.heap[at], stops.heap[0])
-
-  if at > 0 { root_is_first(stops, (at - 1) / 2) }
 }
 
 pub fn Stops.add(edit self, take stop: Point) {
@@ -82,7 +73,6 @@ fn raise_last(edit heap: [Point]) {
 
   var child = heap.size - 1
   while child > 0 and is_before(heap[child], heap[(child - 1) / 2]) {
-    invariant child < heap.size and is_permutation(heap, old heap)
     invariant every at in 1..heap.size { at == child or not precedes(heap[at], heap[(at - 1) / 2]) }
     invariant could_be_skipped(heap, child)
 
@@ -98,7 +88,6 @@ fn lower_first(edit heap: [Point]) {
 
   var parent = 0
   while parent < heap.size / 2 {
-    invariant parent >= 0 and is_permutation(heap, old heap)
     invariant every at in 1..heap.size {
       (at - 1) / 2 == parent or not precedes(heap[at], heap[(at - 1) / 2])
     }

@@ -32,9 +32,8 @@ pub fn find_stretches(overlay: Overlay, shape: Polygon, blade: [Point]) -> List<
     Stretch { place: first_place, points: [blade[0]], first_segment: 0 },
   ]
   for segment, route in routes {
+    // So far, the stretches join into the part of the blade that comes before this segment.
     invariant reaches(stretches, blade, segment) and tip_of(stretches) == blade[segment]
-    invariant every stretch in stretches { is_placed(stretch, overlay.border, blade) }
-    invariant if never_moves(blade) { stretches.size == 1 and stretches[0].place == first_place }
 
     follow_route(edit stretches, route, segment, blade, overlay)
   }
@@ -74,8 +73,6 @@ fn follow_route(
         stroke,
         overlay.border,
       )
-    invariant every stretch in stretches { is_placed(stretch, overlay.border, blade) }
-    invariant at > 0 or stretches == old stretches
 
     prove is_leg(route, at, stroke, overlay)
     place = overlay.place_of(dart)

@@ -21,7 +21,6 @@ pub fn arrange(segments: [Segment]) -> (Arrangement, ProofOnly<History>) {
 
   var sweep = Sweep(segments)
   loop {
-    invariant sweep.arrangement.is_of(segments)
     decreases sweep.remaining()
 
     if not sweep.advance() { return (take sweep.arrangement, sweep.history) }
@@ -61,9 +60,10 @@ pub fn Sweep.advance(edit self) -> Bool {
   claim if result { @arrangement.vertices.size > 0 } else { @history.is_finished() }
 
   point = @agenda.next_stop() else return false
-  prove if @agenda.now is some(now) { leave_in_order(@active, @arrangement.links, now) }
   beginning = @agenda.move_to(point)
   spec before = @arrangement
+
+  // Each pair of neighbors was watched, so none has crossed since the last stop.
   prove arrive_in_order(@active, before.links, point)
 
   (low, high) = find_arriving(@active, @arrangement.links, @agenda.tracks, point)
@@ -85,7 +85,6 @@ pub fn Sweep.advance(edit self) -> Bool {
   proof arrival.still_lists_the_open(@arrangement, fresh)
   proof arrival.still_carries_the_active(added, fresh)
   proof arrival.stays_in_order(added, fresh)
-  proof arrival.keeps_others_watched(@agenda, added, fresh)
   spec visit = Visit { active: old @active, low, high, first, fresh }
   proof arrival.is_recorded(@arrangement, added, visit)
   @history = proof_only(@history.then(@arrangement, visit))
@@ -103,7 +102,6 @@ fn find_arriving(active: [Size], links: [Link], tracks: [Track], point: Point) -
   proof sides_descend(active, links, point)
   var low = 0, high = active.size
   while low < high {
-    invariant 0 <= low <= high <= active.size
     invariant low == 0 or links[active[low - 1]].line.side_of(point) > 0
     invariant high == active.size or links[active[high]].line.side_of(point) <= 0
 
@@ -113,7 +111,6 @@ fn find_arriving(active: [Size], links: [Link], tracks: [Track], point: Point) -
 
   while high < active.size and side(links[active[high]], tracks, point) == 0 {
     invariant low <= high <= active.size
-    invariant every at in low..high { links[active[at]].line.side_of(point) == 0 }
 
     high += 1
   }
@@ -147,7 +144,6 @@ fn add_continuing(
   }
 
   for at, link in arriving {
-    invariant every segment in segments { segment < tracks.size }
     invariant every segment, track in tracks {
       segments.count_of(segment)
         == (old segments).count_of(segment)
@@ -170,7 +166,6 @@ fn add_unfinished(edit segments: List<Size>, more: [Size], tracks: [Track], poin
   }
 
   for at, each in more {
-    invariant every segment in segments { segment < tracks.size }
     invariant every segment, track in tracks {
       segments.count_of(segment)
         == (old segments).count_of(segment)
@@ -243,11 +238,7 @@ fn end_of_bundle(by_slope: [Size], start: Size, tracks: [Track], point: ProofOnl
 
   line = tracks[by_slope[start]].line
   for end in start + 1..by_slope.size {
-    invariant every at in start..end { plane.coincide(tracks[by_slope[at]].line, line) }
-    invariant line.turn_to(tracks[by_slope[end - 1]].line) == 0
-
     other = tracks[by_slope[end]].line
-    prove tracks[by_slope[end - 1]].line.turn_to(other) >= 0
     proof plane.slopes_are_ordered(line, tracks[by_slope[end - 1]].line, other)
     if line.turn(other) != 0 { return end }
     proof plane.parallels_coincide(other, line, point)
@@ -267,7 +258,6 @@ fn watch_neighbors(edit agenda: Agenda, links: [Link], active: [Size], low: Size
   claim every at in 1..active.size { is_watched(agenda, links, active, at) }
 
   for upper in max(low, 1)..min(high + 1, active.size) {
-    invariant identical(agenda.tracks, old agenda.tracks) and agenda.now == old agenda.now
     invariant every at in 1..active.size {
       upper <= at <= high or is_watched(agenda, links, active, at)
     }

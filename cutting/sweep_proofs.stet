@@ -168,7 +168,6 @@ proof fn Arrival.ends_the_arriving(self) {
   }
 
   segments_are_active(@active, @before.links, @before.tracks, @before.vertices.last())
-  prove every link in @active { @active.count_of(link) == 1 }
   no_repeats(@active)
 }
 
@@ -256,7 +255,7 @@ proof fn Arrival.still_carries_the_active(self, added: [Link], fresh: [Size]) {
   }
 }
 
-pub proof fn uses_of_old(numbers: [Size], links: [Link], added: [Link], segment: Size) {
+proof fn uses_of_old(numbers: [Size], links: [Link], added: [Link], segment: Size) {
   require every number in numbers { number < links.size }
   claim use_count(numbers, links + added, segment) == use_count(numbers, links, segment)
 }
@@ -274,7 +273,6 @@ proof fn Arrival.stays_in_order(self, added: [Link], fresh: [Size]) {
   claim are_in_order(@replaced(fresh), @before.links + added, @before.tracks, some(@point))
 
   (active, links) = (@replaced(fresh), @before.links + added)
-  prove every link in active { link < links.size and links[link].is_along(@before.tracks) }
   @still_carries_the_active(added, fresh)
   segments_are_active(active, links, @before.tracks, some(@point))
   prove every at in 1..active.size {
@@ -293,7 +291,6 @@ proof fn Arrival.orders_neighbors(self, added: [Link], fresh: [Size], at: Int) {
   claim is_under_after(links[active[at - 1]].line, links[active[at]].line, @point)
 
   (lower, upper) = (links[active[at - 1]].line, links[active[at]].line)
-  prove every link in added { link.line.side_of(@point) == 0 }
   prove passes_through(active, @low, @low + fresh.size, links, @point)
   plane.leave_in_order(lower, upper, @point)
   if at < @low or at > @low + fresh.size {
@@ -301,20 +298,6 @@ proof fn Arrival.orders_neighbors(self, added: [Link], fresh: [Size], at: Int) {
     prove lower == @before.links[@active[was - 1]].line
       and upper == @before.links[@active[was]].line
     plane.pass_in_order(lower, upper, @point)
-  }
-}
-
-proof fn Arrival.keeps_others_watched(self, agenda: Agenda, added: [Link], fresh: [Size]) {
-  require every at in 1..@active.size {
-    @low <= at <= @high or is_watched(agenda, @before.links, @active, at)
-  }
-
-  claim every at in 1..@replaced(fresh).size {
-    @low <= at <= @low + fresh.size
-      or is_watched(agenda, @before.links + added, @replaced(fresh), at)
-  } by {
-    was = if at < @low { at } else { at - fresh.size - @low + @high }
-    prove is_watched(agenda, @before.links, @active, was)
   }
 }
 
@@ -332,10 +315,6 @@ proof fn Arrival.is_recorded(self, after: Arrangement, added: [Link], visit: Vis
   require after.has_wheel(@before.vertices.size, @arriving(), visit.first, added.size)
   claim history.grows_into(@before, after) and visit.happened(after, @before.vertices.size)
 
-  @ends_the_arriving()
-  prove history.grows_into(@before, after)
-  history.keeps_reaching(@active, @before, after, @before.vertices.size)
-  prove history.fills_strip(@active, @before.links, @before.tracks, @before.vertices.last(), @point)
   history.still_fills_strip(
     @active,
     @before.links,
@@ -344,5 +323,4 @@ proof fn Arrival.is_recorded(self, after: Arrangement, added: [Link], visit: Vis
     @before.vertices.last(),
     @point,
   )
-  prove identical(after.links[visit.first..visit.first + visit.fresh.size], added)
 }

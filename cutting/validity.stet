@@ -29,11 +29,7 @@ fn check_size(ring: Ring, points: [Point]) fails InvalidPolygon {
 
   var corners = 0
   for at, point in points {
-    invariant corners == 0 or any side in 0..points.size { has_length(points, side) }
-
-    is_corner = point != (points.get(at + 1) else points[0])
-    prove is_corner == has_length(points, at)
-    if is_corner { corners += 1 }
+    if point != (points.get(at + 1) else points[0]) { corners += 1 }
   }
 
   if corners < 3 { fail :too_few_corners(ring) }

@@ -10,8 +10,6 @@ pub fn area_between(outline: [Point], holes: [List<Point>]) -> Fraction {
 
   var area = enclosed_area(outline)
   for at, hole in holes {
-    invariant area.value().is_same(shoelace_area(outline, holes[..at]))
-
     hole_area = enclosed_area(hole)
     spec before = area.value()
     area = area.sub(hole_area)
@@ -32,8 +30,6 @@ fn enclosed_area(ring: [Point]) -> Fraction {
 
   var doubled = Fraction(0)
   for at, start in ring {
-    invariant doubled.value().is_same(shoelace_sum(ring, at))
-
     term = cross(start, ring[(at + 1) % ring.size])
     spec before = doubled.value()
     doubled = doubled.add(term)

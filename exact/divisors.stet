@@ -50,17 +50,10 @@ pub spec fn divides(factor: Int, number: Int) -> Bool {
   factor != 0 and number % factor == 0
 }
 
-pub proof fn divides_multiple(factor: Int, times: Int) {
-  require factor != 0
-  claim divides(factor, times * factor)
-}
-
 pub proof fn leaves_no_remainder(factor: Int, number: Int, quotient: Int, remainder: Int) {
   require divides(factor, number), number == quotient * factor + remainder
   require max(remainder, -remainder) < max(factor, -factor)
   claim remainder == 0
-
-  prove remainder == (number / factor - quotient) * factor
 }
 
 proof fn gcd_is_unique(a: Int, b: Int, other: Evidence) {
@@ -70,12 +63,6 @@ proof fn gcd_is_unique(a: Int, b: Int, other: Evidence) {
   own = euclid(a, b)
   prove own.gcd == (own.a_weight * other.a_part + own.b_weight * other.b_part) * other.gcd
   prove other.gcd == (other.a_weight * own.a_part + other.b_weight * own.b_part) * own.gcd
-  mutual_multiples(
-    own.gcd,
-    other.gcd,
-    own.a_weight * other.a_part + own.b_weight * other.b_part,
-    other.a_weight * own.a_part + other.b_weight * own.b_part,
-  )
 }
 
 proof fn mutual_multiples(a: Int, b: Int, a_over_b: Int, b_over_a: Int) {
@@ -86,11 +73,6 @@ proof fn mutual_multiples(a: Int, b: Int, a_over_b: Int, b_over_a: Int) {
 pub proof fn gcd_divides(a: Int, b: Int) {
   require a != 0 or b != 0
   claim divides(gcd_of(a, b), a) and divides(gcd_of(a, b), b)
-
-  found = euclid(a, b)
-  prove gcd_of(a, b) == found.gcd
-  divides_multiple(found.gcd, found.a_part)
-  divides_multiple(found.gcd, found.b_part)
 }
 
 // A common divisor that the gcd divides is the gcd.
@@ -104,8 +86,6 @@ pub proof fn gcd_is_greatest(a: Int, b: Int, common: Int) {
   }
 
   found = euclid(a, b)
-  prove gcd == found.gcd
-  if gcd > 0 { gcd_divides(a, b) }
   if gcd > 0 and common > 0 and a % common == 0 and b % common == 0 and common % gcd == 0 {
     times = found.a_weight * (a / common) + found.b_weight * (b / common)
     mutual_multiples(gcd, common, times, common / gcd)
@@ -148,8 +128,6 @@ pub proof fn parts_are_coprime(a: Int, b: Int, a_part: Int, b_part: Int) {
   claim are_coprime(a_part, b_part) and are_coprime(b_part, a_part)
 
   found = euclid(a, b)
-  prove gcd_of(a, b) == found.gcd
-  prove (found.a_weight * a_part + found.b_weight * b_part) * found.gcd == found.gcd
   coprime_by_sum(a_part, b_part, found.a_weight, found.b_weight)
 }
 
@@ -158,7 +136,6 @@ pub proof fn factors_are_coprime(a: Int, a_rest: Int, b: Int, b_rest: Int) {
   claim are_coprime(a, b) and are_coprime(b, a)
 
   found = euclid(a * a_rest, b * b_rest)
-  prove found.gcd == 1
   coprime_by_sum(a, b, found.a_weight * a_rest, found.b_weight * b_rest)
 }
 
@@ -167,7 +144,6 @@ pub proof fn coprime_to_product(a: Int, b: Int, c: Int) {
   claim are_coprime(a, b * c)
 
   (first, second) = (euclid(a, b), euclid(a, c))
-  prove first.gcd == 1 and second.gcd == 1
   coprime_by_sum(
     a,
     b * c,
@@ -208,6 +184,5 @@ pub proof fn reduced_top_is_coprime(a: Int, b: Int, c: Int, d: Int, other: Int) 
   found = euclid(a, b)
   prove found.gcd == 1
   rest = found.a_weight * c + found.b_weight * d
-  prove a * rest == c
   factors_are_coprime(a, rest, other, 1)
 }

@@ -67,7 +67,6 @@ internal fn Fraction.reduced(top: Whole, bottom: Whole) -> Fraction {
   common = top.gcd(bottom)
   if common == Whole(1) and bottom.sign() > 0 { return Fraction { top, bottom } }
 
-  proof gcd_divides(top.value(), bottom.value())
   (top_part, bottom_part) = (top.without_factor(common), bottom.without_factor(common))
   proof parts_are_coprime(top.value(), bottom.value(), top_part.value(), bottom_part.value())
   if bottom.sign() > 0 { return Fraction { top: top_part, bottom: bottom_part } }
@@ -100,7 +99,6 @@ pub fn Fraction.add(self, other: Fraction) -> Fraction {
   // Only a factor that the denominators share can cancel. Looking just there keeps a long sum fast,
   // since it never takes the gcd of two huge numbers.
   common = @bottom.gcd(other.bottom)
-  proof gcd_divides(@bottom.value(), other.bottom.value())
   (own_scale, other_scale) = (other.bottom.without_factor(common), @bottom.without_factor(common))
   top = @top.mul(own_scale).add(other.top.mul(other_scale))
   part = Fraction.reduced(top, common)
@@ -135,7 +133,6 @@ proof fn sum_is_in_lowest_terms(
     common,
     a_scale * b_scale,
   )
-  divisors.coprime_to_product(part.top.value(), part.bottom.value(), a_scale * b_scale)
 }
 
 pub fn Fraction.sub(self, other: Fraction) -> Fraction {

@@ -65,7 +65,6 @@ fn leap(a: Integer, b: Integer) -> (Integer, Integer)? {
       head: first.head % second.head,
     }
 
-    prove rest.value(a, b) == first.value(a, b) - quotient * second.value(a, b)
     proof step_keeps_gcd(first.value(a, b), second.value(a, b), quotient)
     (first, second) = (second, rest)
   }

@@ -38,11 +38,6 @@ pub proof fn slopes_are_ordered(first: Line, second: Line, third: Line) {
   claim if first.turn_to(second) >= 0 and second.turn_to(third) >= 0 {
     first.turn_to(third) == max(first.turn_to(second), second.turn_to(third))
   }
-
-  (early, late) = (meeting(first, second).scale, meeting(second, third).scale)
-  whole_turn = meeting(first, third).scale
-  prove whole_turn * second.a.value() == late * first.a.value() + early * third.a.value()
-  prove whole_turn * second.b.value() == late * first.b.value() + early * third.b.value()
 }
 
 // Two lines meet at (x / scale, y / scale). If they're parallel, the scale is 0.
@@ -82,8 +77,6 @@ proof fn clearance_from_sides(lower: Line, upper: Line, point: Point) {
   met = meeting(lower, upper)
   (over_lower, over_upper) = (lower.offset(point), upper.offset(point))
   (x, y) = (excess(point.x, met.x, met.scale), excess(point.y, met.y, met.scale))
-  prove x * point.y.bottom.value() == upper.b.value() * over_lower - lower.b.value() * over_upper
-  prove y * point.x.bottom.value() == lower.a.value() * over_upper - upper.a.value() * over_lower
   sign_of_blend(
     lower,
     upper,
@@ -190,7 +183,6 @@ pub proof fn stay_in_order(lower: Line, upper: Line, start: Point, point: Point,
   }
 
   if precedes(start, point) { clearance_drifts(lower, upper, start, point) }
-  if precedes(point, end) { clearance_drifts(lower, upper, point, end) }
 }
 
 // A later point on either line shows whether they have changed places by then.

@@ -28,6 +28,4 @@ pub proof fn same_is_transitive(a: Ratio, b: Ratio, c: Ratio) {
 pub proof fn sum_of_same(sum: Ratio, a: Ratio, b: Ratio, like_a: Ratio, like_b: Ratio) {
   require sum.is_same(a.add(b)), a.is_same(like_a), b.is_same(like_b)
   claim sum.is_same(like_a.add(like_b))
-
-  same_is_transitive(sum, a.add(b), like_a.add(like_b))
 }

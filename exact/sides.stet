@@ -5,8 +5,6 @@ part of plane
 pub proof fn side_by_ends(line: Line, start: Point, end: Point, point: Point) {
   require line.is_through(start, end)
   claim line.side_of(point) == side_of(start, end, point)
-
-  prove line.offset(point) == cross_product(start, end, point)
 }
 
 // Any two points of a line give the same sides as it does, or the opposite if they run backward.
@@ -21,13 +19,9 @@ pub proof fn side_by_points(line: Line, start: Point, end: Point, point: Point) 
       -line.side_of(point)
     }
 
-  (a, b) = (line.a.value(), line.b.value())
-  (run, rise) = step(start, end)
-  (x, y) = step(start, point)
   offset_by_step(line, start, end)
   offset_by_step(line, start, point)
   cross_product_by_steps(start, end, point)
-  same_direction(a, b, run, rise, x, y)
 }
 
 // end - start, multiplied by all four denominators.
@@ -50,7 +44,6 @@ proof fn offset_by_step(line: Line, start: Point, point: Point) {
 
   claim line.side_of(point) == sign_of(change)
 
-  prove line.offset(start) == 0
   prove change == line.offset(point) * (start.x.bottom.value() * start.y.bottom.value())
 }
 
@@ -61,19 +54,4 @@ proof fn cross_product_by_steps(start: Point, end: Point, point: Point) {
 
   prove cross
     == cross_product(start, end, point) * (start.x.bottom.value() * start.y.bottom.value())
-}
-
-proof fn same_direction(a: Int, b: Int, run: Int, rise: Int, x: Int, y: Int) {
-  require is_forward(b, -a), a * run + b * rise == 0
-  claim sign_of(run * y - rise * x)
-    == if is_forward(run, rise) {
-      sign_of(a * x + b * y)
-    } else if is_forward(-run, -rise) {
-      -sign_of(a * x + b * y)
-    } else {
-      0
-    }
-
-  prove (run * y - rise * x) * b == (a * x + b * y) * run
-  prove (run * y - rise * x) * -a == (a * x + b * y) * rise
 }

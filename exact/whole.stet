@@ -117,7 +117,6 @@ pub fn Whole.gcd(self, other: Whole) -> Whole {
   proof divisors.gcd_ignores_signs(@value(), other.value())
   var a = @to_big().abs(), b = other.to_big().abs()
   loop {
-    invariant a.value() >= 0 and b.value() >= 0
     invariant gcd_of(a.value(), b.value()) == gcd_of(@value(), other.value())
     decreases b.value()
 
