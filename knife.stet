@@ -12,15 +12,6 @@ import ./cutting/polygon
 import ./cutting/stretches { are_in_place, find_stretches, joins_into }
 import ./exact/fraction
 import ./exact/plane
-import ./exact/shapes { encloses }
-import ./exact/ratio
-import ./exact/shapes
-
-pub type Line = plane.Line
-
-pub type Segment = shapes.Segment
-
-pub type Ratio = ratio.Ratio
 
 pub type Fraction = fraction.Fraction
 pub type Point = plane.Point
@@ -40,8 +31,7 @@ pub data Cut { pieces: List<Piece>, stretches: List<Stretch> }
 pub fn cut(shape: Polygon, blade: [Point]) -> Cut {
   // Each point of the polygon is in just one piece, and no other point is in any.
   claim every point: Point {
-    result.pieces.count(piece => encloses(piece.border(), point))
-      == Int(encloses(shape.border(), point))
+    result.pieces.count(piece => piece.covers(point)) == Int(shape.covers(point))
   }
 
   claim every piece in result.pieces { piece.has_true_origins(shape, blade) }

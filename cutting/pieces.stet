@@ -26,7 +26,7 @@ pub fn Piece.polygon(self) -> Polygon {
   claim result.outline == corners(@outline) and result.is_clockwise == @is_clockwise
   claim result.holes.size == @holes.size
     and every at, hole in @holes { result.holes[at] == corners(hole) }
-  claim result.border() == @border()
+  claim every point: Point { result.covers(point) == @covers(point) }
 
   Polygon.unchecked(
     @outline.map(edge => edge.start),
@@ -40,7 +40,7 @@ pub fn find_pieces(overlay: Overlay, shape: Polygon, blade: ProofOnly<List<Point
   claim every piece in result { piece.has_true_origins(shape, blade) }
   claim if result is [piece] { piece.is_whole(shape) }
   claim every point: Point {
-    result.count(piece => encloses(piece.border(), point)) == Int(encloses(shape.border(), point))
+    result.count(piece => piece.covers(point)) == Int(shape.covers(point))
   }
 
   faces = Faces.of(overlay.arrangement)
@@ -56,7 +56,7 @@ pub fn find_pieces(overlay: Overlay, shape: Polygon, blade: ProofOnly<List<Point
 
     invariant pieces.is_empty() == (start == 0) and (pieces.size != 1 or start < loops.size)
     invariant every point: Point {
-      pieces.count(piece => encloses(piece.border(), point))
+      pieces.count(piece => piece.covers(point))
         == Int(have_face_at(point, loops[..start], faces, overlay))
     }
 
@@ -66,8 +66,7 @@ pub fn find_pieces(overlay: Overlay, shape: Polygon, blade: ProofOnly<List<Point
     piece = trace_piece(overlay, loops[start..end], shape, blade)
     prove every point: Point {
       Int(have_face_at(point, loops[..end], faces, overlay))
-        == Int(have_face_at(point, loops[..start], faces, overlay))
-          + Int(encloses(piece.border(), point))
+        == Int(have_face_at(point, loops[..start], faces, overlay)) + Int(piece.covers(point))
     } by {
       partition.one_face_encloses(loops, start, end, faces, overlay, point)
     }
@@ -77,7 +76,7 @@ pub fn find_pieces(overlay: Overlay, shape: Polygon, blade: ProofOnly<List<Point
   }
 
   prove every point: Point {
-    have_face_at(point, loops, faces, overlay) == encloses(shape.border(), point)
+    have_face_at(point, loops, faces, overlay) == shape.covers(point)
   } by {
     partition.cover_the_inside(loops, faces, overlay, point)
   }
@@ -123,7 +122,7 @@ fn trace_piece(
   proved require every border in borders { is_closed(border.darts, overlay.arrangement) }
   claim result.has_true_origins(shape, blade)
   claim every point: Point {
-    Int(encloses(result.border(), point))
+    Int(result.covers(point))
       == borders.sum(border => darts_below(border.darts, overlay.arrangement, point)) % 2
   }
 
@@ -271,7 +270,9 @@ spec fn is_chain(edges: [Edge]) -> Bool {
 
 pub spec fn corners(ring: [Edge]) -> [Point] { ring.map(edge => edge.start) }
 
-pub spec fn Piece.border(self) -> [Segment] {
+pub spec fn Piece.covers(self, point: Point) -> Bool { encloses(@border(), point) }
+
+spec fn Piece.border(self) -> [Segment] {
   border_of(corners(@outline), @holes.map(hole => corners(hole)))
 }
 

@@ -2,7 +2,7 @@
 
 part validity
 
-import ../exact/area { area_between, shoelace_area }
+import ../exact/area { area_between, is_area_between }
 import ../exact/fraction { Fraction }
 import ../exact/plane { Line, Point, is_before }
 import ../exact/shapes { Segment, border_of, encloses, runs_along, side_at, sides_of, touches }
@@ -111,7 +111,7 @@ internal fn ring_edges(ring: Ring, points: [Point]) -> List<Edge> {
 
 // Returns the exact area, without the holes.
 pub fn Polygon.area(self) -> Fraction {
-  claim result.value().is_same(shoelace_area(@outline, @holes))
+  claim is_area_between(result, @outline, @holes)
 
   area_between(@outline, @holes)
 }
@@ -159,7 +159,9 @@ fn locate_in_ring(ring: [Point], point: Point) -> Place {
   if is_inside { :inside } else { :outside }
 }
 
-pub spec fn Polygon.border(self) -> [Segment] { border_of(@outline, @holes) }
+pub spec fn Polygon.covers(self, point: Point) -> Bool { encloses(@border(), point) }
+
+internal spec fn Polygon.border(self) -> [Segment] { border_of(@outline, @holes) }
 
 pub spec fn segments_of(edges: [Edge]) -> [Segment] {
   edges.map(edge => Segment { start: edge.start, end: edge.end })

@@ -6,7 +6,7 @@ import ./ratio { Ratio, same_is_transitive, sum_of_same }
 
 // Returns the area inside the outline, less that inside each hole.
 pub fn area_between(outline: [Point], holes: [List<Point>]) -> Fraction {
-  claim result.value().is_same(shoelace_area(outline, holes))
+  claim is_area_between(result, outline, holes)
 
   var area = enclosed_area(outline)
   for at, hole in holes {
@@ -60,7 +60,11 @@ fn cross(start: Point, end: Point) -> Fraction {
   Fraction.reduced(p.x.mul(q.y).sub(q.x.mul(p.y)), p.scale.mul(q.scale))
 }
 
-pub spec fn shoelace_area(outline: [Point], holes: [List<Point>]) -> Ratio {
+pub spec fn is_area_between(area: Fraction, outline: [Point], holes: [List<Point>]) -> Bool {
+  area.value().is_same(shoelace_area(outline, holes))
+}
+
+spec fn shoelace_area(outline: [Point], holes: [List<Point>]) -> Ratio {
   last = holes.last() else return ring_area(outline)
   shoelace_area(outline, holes[..holes.size - 1]).sub(ring_area(last))
 }

@@ -156,4 +156,6 @@ pub spec fn Fraction.is_ratio(self, numerator: Int, denominator: Int) -> Bool {
   @top.value() * denominator == numerator * @bottom.value()
 }
 
-pub spec fn Fraction.value(self) -> Ratio { Ratio { top: @top.value(), bottom: @bottom.value() } }
+internal spec fn Fraction.value(self) -> Ratio {
+  Ratio { top: @top.value(), bottom: @bottom.value() }
+}

@@ -1,4 +1,4 @@
-// The words that claims use to say where a point is. None of this runs.
+// Segments, and the words that claims use to say where a point is.
 
 import ./plane { Line, Point, precedes, side_of }
 
