@@ -15,6 +15,8 @@ SPEC.md is silent on these. Each has the answer that the package gives today.
 5. The blade's stretches, joined in order, give back the whole blade, and each one is wholly where it says: inside, outside or on the border.
 6. Nothing is rounded, however large or fine the coordinates are.
 7. Every piece is a valid polygon, which can be cut again.
+8. Fractions are in lowest terms, so `==` on fractions and points compares their values.
+9. No polygon or blade makes a call panic or run forever.
 
 ## Other rules
 - Where the blade goes over the same line more than once, the edge's origin is the earliest of those segments.

@@ -53,21 +53,37 @@ demo/main.stet makes a winding cut through a plate with holes, and draws it: `st
 
 **Speed** depends on the number of points and crossings, including the blade's with itself. A cut with 10,000 takes about 0.1 s, and one with 100,000 takes 0.5 to 2 s. It grows faster than that once a single vertical line meets some 100,000 edges: a comb with 400,000 takes about 20 s.
 
+A blade that saws back and forth along one line is slower, since each stroke is split at the end of every other. If each ends a little short of the last, time and memory grow with the square of their number: 1,000 points take about 0.02 s, 4,000 take 0.3 s and 150 MB, and 10,000 take 2.5 s and 1 GB.
+
 ## What's proved
 
-These hold for every call that returns.
-- The stretches lead from the blade's first point to its last, through all of its points in order. Each begins where the one before it ended, and has a different place. Those joints are the only points that are added.
-- Adding, subtracting, multiplying and comparing fractions is exact at any size. So are the test for which side of a line a point is on, and the point where two lines cross.
+These hold for every input, with coordinates of any size. A point counts as inside a polygon or a piece if an odd number of its edges pass below the point.
 
-Reducing a fraction checks, on every call, that its division leaves no remainder.
+**Pieces**
+- Each point of the polygon is in just one piece, and no other point is in any. So no area is lost or added, and no two pieces overlap. A point on an edge counts with the area just to its left and below it.
+- Every ring closes.
+- Every edge lies on the edge of the shape, or the segment of the blade, that it names as its origin.
+- If there's only one piece, it's the polygon as you gave it, with the same points and the same numbers for its edges.
+
+**Stretches**
+- They give back the blade. They lead from its first point to its last, through all of its points in order. Each begins where the one before it ended, and has a different place. Those joints are the only points that are added, and they lie on the blade, in order.
+- Each is wholly where it says. One on the border runs along the polygon's edges all the way. One that's inside or outside never runs along an edge, and is in that place everywhere except at points where it touches the border.
+
+**Numbers and measures**
+- Adding, subtracting, multiplying and comparing fractions is exact. They're always in lowest terms, so two are `==` exactly when they're the same number.
+- The test for which side of a line a point is on is exact, and so is the point where two lines cross.
+- `area` is exactly what the shoelace formula gives for the outline, less what it gives for each hole.
+- `locate` gives `:border` just for a point on an edge, and otherwise says whether the point is inside.
+
+**No call panics or runs forever,** given enough memory and stack. The one exception is a caller's own mistake, `Fraction(n, 0)`. `stet add` takes about a minute, since it proves again that nothing panics. It still mentions 4 loops that "may not terminate", because it counts those without using the claims. `stet prove` proves that all four end.
 
 ## What's only tested
 
-Everything about the pieces is tested, and not proved. These are checked on random and exhaustive cases on small grids, mostly against a separate, plain model (tests/):
-- The pieces' areas add up exactly, and the pieces cover the original without overlapping.
-- The pieces are just the areas that the blade separates, and each is a valid polygon.
-- Each edge lies on its origin.
-- The joints between stretches lie on the blade, in order, and each stretch is where it says.
+These are checked on random and exhaustive cases on small grids, mostly against a separate, plain model (tests/). The cases include second cuts through the first one's fractional corners and along its edges.
+- **The pieces are just the areas that the blade separates.** The claims about pieces would also hold for a cut that wrongly left the polygon whole.
+- **Each piece is a valid polygon:** its outline is the outer ring, and its rings run the right way.
+- **The pieces' `area()`s add up to the original's.** The proof is about the points that they cover, and the shoelace formula only measures those if the rings are valid. The model measures each piece and the original by trapezoids, and test/large.stet adds up the areas of large cuts.
 - A polygon is accepted exactly when it's valid.
+- Which origin an edge gets where several overlap, where the corners are, the order of the pieces, and that each stretch has some length.
 
-Other tests cover floats, lowest terms, and huge and tiny coordinates. test/large.stet checks the areas of large cuts. That a cut always finishes, without a panic, is also only tested.
+Converting numbers to and from floats, and printing them, are only tested too. No rule is left to a check at run time.
