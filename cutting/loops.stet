@@ -18,14 +18,15 @@ pub fn find_loops(faces: Faces, graph: Arrangement) -> List<Loop> {
   var loops = List<Loop>(), is_walked = List.filled(graph.spokes.size, false)
   var position_of = List<Size?>.filled(graph.vertices.size, none)
   for number in 0..graph.spokes.size {
-    invariant every done in 0..number { is_walked[done] }
+    invariant every done in 0..number { is_walked[done] or not separates(done / 2, faces) }
     invariant every dart: Dart {
       times_in(loops, dart) == Int(is_border(dart, faces) and is_walked[dart.number])
     }
 
-    if is_walked[number] { continue }
-
+    // A walk that began on a slit would find its loops earlier, and so change their order.
     start = Dart { number }
+    if is_walked[number] or faces.left_of(start) == faces.left_of(start.reversed()) { continue }
+
     walk = walk_from(start, faces, graph, edit is_walked)
     loops.append(split(walk, faces, graph, edit position_of))
   }

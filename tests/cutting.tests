@@ -86,6 +86,12 @@ test "a slit leaves no mark on a piece" {
   expect pieces(square(), [(4, -1), (4, 10), (7, 5)]) == pieces(square(), [(4, -1), (4, 10)])
 }
 
+test "a slit into a hole doesn't change the order of the holes" {
+  shape = Polygon(box(0, 0, 9, 9), [box(2, 1, 3, 2), box(5, 4, 6, 5)])
+  expect pieces(shape, [(8, -1), (8, 10), (-1, 10), (-1, 4), (5, 4)])
+    == pieces(shape, [(8, -1), (8, 10)])
+}
+
 test "an edge belongs to the shape before the blade, and to the blade's first pass before its second" {
   expect described(pieces(square(), [(0, 0), (9, 0), (0, 9), (9, 0)])[0].outline) == [
     "(0, 0) edge 0 of the outline",
