@@ -75,7 +75,7 @@ These hold for every input, with coordinates of any size. A point counts as insi
 - `area` is exactly what the shoelace formula gives for the outline, less what it gives for each hole.
 - `locate` gives `:border` just for a point on an edge, and otherwise says whether the point is inside.
 
-**No call panics or runs forever,** given enough memory and stack. The one exception is a caller's own mistake, `Fraction(n, 0)`. `stet add` takes about a minute, since it proves again that nothing panics. It still mentions 4 loops that "may not terminate", because it counts those without using the claims. `stet prove` proves that all four end.
+**No call panics or runs forever,** given enough memory and stack. The one exception is a caller's own mistake, `Fraction(n, 0)`. `stet add` can take a minute, since it proves again that nothing panics. It still mentions 4 loops that "may not terminate", because it counts those without using the claims. `stet prove` proves that all four end.
 
 ## What's only tested
 

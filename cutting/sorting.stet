@@ -58,6 +58,8 @@ fn merged(first: [Size], second: [Size], tracks: [Track], order: Order) -> List<
   var both = List<Size>(), a = 0, b = 0
   both.reserve(first.size + second.size)
   while a < first.size or b < second.size {
+    // With this, a plain check can see that the loop ends.
+    invariant 0 <= a <= first.size and 0 <= b <= second.size
     invariant every segment: Size {
       both.count_of(segment) == first[..a].count_of(segment) + second[..b].count_of(segment)
     }
