@@ -53,6 +53,11 @@ test "edges may not cross, even at a corner" {
   expect refusal(box(0, 0, 9, 9), [box(7, 2, 11, 4)]) == "the polygon's edges cross at (9, 2)"
 }
 
+test "the crossing is named, even if the loop that it makes begins further left" {
+  expect refusal(path([(0, 0), (8, 0), (6, 10), (8, 8), (0, 8)]))
+    == "the polygon's edges cross at (32/5, 8)"
+}
+
 test "a hole has to be in the polygon" {
   expect refusal(box(0, 0, 9, 9), [box(11, 1, 12, 2)])
     == "hole 0 reaches outside the outline, or into another hole"
