@@ -115,6 +115,34 @@ pub fn place_of(border: [Wall], spot: Spot) -> knife.Place {
   if encloses(border, spot) { :inside } else { :outside }
 }
 
+// Orders directions by their angles. Those that point down come after those that point up.
+fn is_sooner(a: Spot, b: Spot) -> Bool {
+  halves = [a, b].map(way => (way.y.sign(), way.x.sign()) < (0, 0))
+  if halves[0] == halves[1] { cross(a, b).sign() > 0 } else { halves[1] }
+}
+
+// Whether a ring goes through the spot from one side to the other of a ring, which may be itself.
+pub fn cross_at(rings: [List<Wall>], spot: Spot) -> Bool {
+  var passes = List<(Spot, Spot)>()  // The directions back and ahead.
+  for ring in rings {
+    walls = ring.filter(wall => wall.start != wall.end)
+    for at, wall in walls {
+      if wall.start == spot or not wall.has(spot) { continue }
+      ahead = if wall.end == spot { walls[(at + 1) % walls.size].end } else { wall.end }
+      passes.push((wall.start.sub(spot), ahead.sub(spot)))
+    }
+  }
+
+  passes.any(((a, b)) => passes.any(((c, d)) => {
+    is_within(a, c, b) and is_within(b, d, a)
+  }))
+}
+
+// Whether turning counterclockwise from one direction to another passes the middle one.
+fn is_within(from: Spot, middle: Spot, to: Spot) -> Bool {
+  Int(is_sooner(from, middle)) + Int(is_sooner(middle, to)) + Int(is_sooner(to, from)) == 2
+}
+
 // A trapezoid that no wall passes through.
 pub data Cell { left: Ratio, right: Ratio, floor: Wall, ceiling: Wall, center: Spot }
 

@@ -1,6 +1,6 @@
-import knife { Fraction, Point, Polygon }
-import random
-import ./model
+import knife { Fraction, InvalidPolygon, Origin, Point, Polygon, Ring }
+import random { Rng }
+import ./model { Spot, Wall }
 import ./shapes { box, path, random_path }
 
 fn refusal(outline: List<Point>, holes: List<List<Point>> = []) -> Text {
@@ -115,17 +115,61 @@ fn is_valid(rings: [List<Point>]) -> Bool {
   model.rooms(inside, walls).all(room => room == 0)
 }
 
+// Returns an outline and its holes, which are seldom valid.
+fn random_rings(edit rng: Rng) -> List<List<Point>> {
+  grid = rng.between(2, 6)
+  outline = if rng.chance(0.3) {
+    box(0, 0, grid, grid)
+  } else {
+    random_path(edit rng, rng.between(3, 8), grid)
+  }
+
+  [outline] + List.filled_by(rng.below(3), _ => random_path(edit rng, rng.between(3, 4), grid))
+}
+
 test "random rings are accepted exactly when the model says that they're valid" (seed: u64) {
   var rng = random.new(seed)
   for _ in 0..10 {
-    grid = rng.between(2, 6)
-    outline = if rng.chance(0.3) {
-      box(0, 0, grid, grid)
-    } else {
-      random_path(edit rng, rng.between(3, 8), grid)
-    }
+    rings = random_rings(edit rng)
+    expect (refusal(rings[0], copy rings[1..]) == "accepted") == is_valid(rings)
+  }
+}
 
-    holes = List.filled_by(rng.below(3), _ => random_path(edit rng, rng.between(3, 4), grid))
-    expect (refusal(outline, holes) == "accepted") == is_valid([outline] + holes)
+fn walls_of(ring: Ring, rings: [List<Point>]) -> List<Wall> {
+  model.walls_around(rings[if ring is :hole(hole) { hole + 1 } else { 0 }])
+}
+
+fn wall_of(origin: Origin, rings: [List<Point>]) -> Wall {
+  :shape(ring, edge) = origin else panic("a polygon has no blade")
+  walls_of(ring, rings)[edge]
+}
+
+fn is_true_of(problem: InvalidPolygon, rings: [List<Point>]) -> Bool {
+  borders = rings.map(ring => model.walls_around(ring))
+  walls = borders.flat_map(border => copy border)
+  match problem {
+    :too_few_corners(ring) => walls_of(ring, rings).count(wall => wall.start != wall.end) < 3
+    :edges_overlap(first, second) => {
+      (a, b) = (wall_of(first, rings), wall_of(second, rings))
+      on_both = [a.start, a.end, b.start, b.end].filter(spot => a.has(spot) and b.has(spot))
+      first != second and Set.of(on_both).size > 1
+    }
+    :edges_cross(point) => model.cross_at(borders, Spot.of(point))
+    :misplaced_hole(hole) => model.cells_between(walls).any(cell => {
+      is_in = borders.map(border => model.encloses(border, cell.center))
+      is_in[hole + 1] and is_in[1..].count(each => each) > Int(is_in[0])
+    })
+    :disconnected => {
+      inside = model.cells_between(walls).filter(cell => model.encloses(walls, cell.center))
+      model.rooms(inside, walls).any(room => room != 0)
+    }
+  }
+}
+
+test "whatever a refusal says about random rings is true" (seed: u64) {
+  var rng = random.new(seed)
+  for _ in 0..30 {
+    rings = random_rings(edit rng)
+    _ = Polygon(rings[0], copy rings[1..]) catch problem { expect is_true_of(problem, rings) }
   }
 }
