@@ -6,6 +6,7 @@ SPEC.md is silent on these. Each has the answer that the package gives today.
 - **Is a slit that separates nothing kept anywhere?** Only in the blade's stretches. That includes a slit from the outline to a hole, so two drags that would only separate a piece together don't separate it.
 - **Who made an edge that the blade runs along?** The shape, since the edge was there before the cut.
 - **Is touching the border at one point a stretch?** No. A stretch has some length, unless the whole blade has none.
+- **May three or more of a polygon's edges pass through one point?** Yes, if the areas around it are in and out by turns, as with a hole shaped like a clover. It counts as touching, since there's no doubt what's inside.
 
 ## Rules that must always hold
 1. The pieces' areas add up exactly to the original's.
@@ -25,3 +26,4 @@ SPEC.md is silent on these. Each has the answer that the package gives today.
 - When there are several pieces, none of their rings passes a point twice. A border that touches itself becomes an outline and a hole, or two holes, that touch.
 - Pieces come in order of their leftmost corners, from left to right and then from bottom to top. When there are several, each ring starts at its leftmost corner.
 - The blade's repeated points stay in its stretches. An empty blade has no stretches, and one that never moves has one.
+- A refusal names one fault, which is really there. So the point in `:edges_cross` is one where rings cross, and don't just touch.

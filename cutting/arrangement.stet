@@ -31,12 +31,14 @@ pub spec fn Link.may_reach(self, point: Point, tracks: [Track]) -> Bool {
 pub type Arrangement {
   pub readonly vertices: List<Point> = [],
   pub readonly links: List<Link> = [],
-  pub readonly spokes: List<Spoke> = [],  // One for each dart.
+  pub readonly spokes: List<Spoke> = [],     // One for each dart.
+  pub readonly last_wheel: List<Dart> = [],  // The darts that leave the latest vertex, clockwise.
   pub readonly tracks: ProofOnly<List<Track>>,
 }
   claim @tracks.size <= Size.max_items()
   claim @spokes.size == 2 * @links.size and form_wheels(@spokes)
   claim every spoke in @spokes { spoke.vertex < @vertices.size }
+  claim every dart in @last_wheel { dart.number < @spokes.size }
   claim every number, link in @links {
     link.is_along(@tracks) and (if link.beneath is some(beneath) { beneath < number })
   }
@@ -90,12 +92,12 @@ pub fn Arrangement.add_vertex(edit self, point: Point, arriving: [Size], take le
   claim meet_at(old @spokes, @spokes, arriving, old @vertices.size)
   claim @has_wheel(old @vertices.size, arriving, old @links.size, old leaving.size)
 
-  connect(edit @spokes, @vertices.size, arriving, leaving.size)
+  @last_wheel = connect(edit @spokes, @vertices.size, arriving, leaving.size)
   @vertices.push(copy point)
   @links.append(leaving)
 }
 
-fn connect(edit spokes: List<Spoke>, vertex: Size, arriving: [Size], count: Size) {
+fn connect(edit spokes: List<Spoke>, vertex: Size, arriving: [Size], count: Size) -> List<Dart> {
   proved require spokes.size % 2 == 0 and form_wheels(spokes) and count <= Size.max_items()
   proved require every link in arriving {
     2 * link + 1 < spokes.size and spokes[2 * link + 1].clockwise.number == 2 * link + 1
@@ -108,12 +110,14 @@ fn connect(edit spokes: List<Spoke>, vertex: Size, arriving: [Size], count: Size
   claim form_wheels(spokes) and spokes.size == old spokes.size + 2 * count
   claim meet_at(old spokes, spokes, arriving, vertex)
   claim go_around(spokes, vertex, arriving, old spokes.size / 2, count)
+  claim every dart in result { dart.number < spokes.size }
 
   first = spokes.size / 2
   darts = List.filled_by(arriving.size + count, at => dart_around(arriving, first, count, at))
   prove every at, dart in darts { dart.number == around(arriving, first, count, at) }
   add_loose(edit spokes, 2 * count, vertex)
   join_wheel(edit spokes, darts, vertex)
+  darts
 }
 
 // Clockwise around a vertex is up through the links that arrive, and down through those that leave.

@@ -88,6 +88,7 @@ pub fn Polygon.edges(self) -> List<Edge> {
 fn all_edges(outline: [Point], holes: [List<Point>]) -> List<Edge> {
   claim are_named(result, outline, holes) and segments_of(result) == border_of(outline, holes)
   claim result.size >= outline.size and go_around(result[..outline.size], :outline, outline)
+  claim are_numbered(result)
 
   var edges = ring_edges(:outline, outline)
   for hole, points in holes {

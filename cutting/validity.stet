@@ -39,13 +39,17 @@ fn check_size(ring: Ring, points: [Point]) fails InvalidPolygon {
 // checked during the sweep, so a scribble is refused before all of its crossings have been found.
 // Returns whether the outline runs clockwise.
 fn check_layout(edges: [Edge]) -> Bool fails InvalidPolygon {
-  proved require every edge in edges { edge.origin is :shape(_, _) }
+  proved require are_numbered(edges)
   proved require any edge in edges {
     edge.origin is :shape(:outline, _) and edge.start != edge.end
   }
 
   segments = edges.map(edge => edge.segment())
   var sweep = Sweep(segments), windings = Map<Ring, Bool>(), is_inside_above = List<Bool>()
+
+  // Where an edge was first found to lead the wrong way. The crossing that turned it around may be
+  // further to the right.
+  var twist: Point? = none
   loop {
     invariant sweep.arrangement.is_of(segments)
       and is_inside_above.size == sweep.arrangement.links.size
@@ -53,8 +57,15 @@ fn check_layout(edges: [Edge]) -> Bool fails InvalidPolygon {
     decreases sweep.remaining()
 
     if not sweep.advance() { break }
-    check_new_links(sweep.arrangement, edges, edit windings, edit is_inside_above)
+    graph = sweep.arrangement
+    check_new_links(graph, edges, edit windings, edit is_inside_above, edit twist)
+
+    point = graph.vertices[graph.vertices.size - 1]
+    if twist is not none and cross_at(point, graph, edges) { fail :edges_cross(point) }
   }
+
+  // That each twist leads to a crossing is only tested, so the refusal doesn't depend on it.
+  if twist is some(point) { fail :edges_cross(point) }
 
   check_connected(Faces.of(sweep.arrangement), is_inside_above)
   prove every at, edge in edges {
@@ -72,9 +83,9 @@ fn check_new_links(
   edges: [Edge],
   edit windings: Map<Ring, Bool>,
   edit is_inside_above: List<Bool>,
+  edit twist: Point?,
 ) fails InvalidPolygon {
-  proved require edges.size == graph.tracks.size
-    and every edge in edges { edge.origin is :shape(_, _) }
+  proved require edges.size == graph.tracks.size and are_numbered(edges)
   proved require graph.vertices.size > 0 and is_inside_above.size <= graph.links.size
   proved require have_windings(graph.links[..is_inside_above.size], edges, windings)
   claim if succeeds {
@@ -100,13 +111,42 @@ fn check_new_links(
     encloses_above = windings.get_or_insert(ring, runs_leftward) == runs_leftward
     leads_in = encloses_above == (ring == :outline)
     is_inside_below = link.beneath is some(beneath) and is_inside_above[beneath]
-    if leads_in == is_inside_below {
+    if leads_in == is_inside_below and twist is none {
       if is_first and ring is :hole(hole) { fail :misplaced_hole(hole) }
-      fail :edges_cross(graph.vertices[graph.vertices.size - 1])
+      twist = graph.vertices[graph.vertices.size - 1]
     }
 
     is_inside_above.push(leads_in)
   }
+}
+
+// Whether rings cross at the latest vertex. Each pass through it has two darts, and if the passes
+// only touch, those nest like brackets.
+fn cross_at(point: Point, graph: Arrangement, edges: [Edge]) -> Bool {
+  proved require edges.size == graph.tracks.size and are_numbered(edges)
+
+  var open = List<Size>()
+  for dart in graph.last_wheel {
+    pass = exit_from(point, graph.links[dart.link()].segments[0], edges)
+    if open.last() == pass { _ = open.pop() } else { open.push(pass) }
+  }
+
+  not open.is_empty()
+}
+
+// Follows a ring from an edge that has the point, and returns the edge by which it leaves.
+fn exit_from(point: Point, edge: Size, edges: [Edge]) -> Size {
+  proved require edge < edges.size and are_numbered(edges)
+
+  var at: Size = edge
+  for _ in edges {
+    if edges[at].end != point { break }
+    :shape(_, side) = edges[at].origin else never
+    ring_goes_on = edges.get(at + 1)?.origin is some(:shape(_, next)) and next > 0
+    at = if ring_goes_on { at + 1 } else { at - side }
+  }
+
+  at
 }
 
 fn check_connected(faces: Faces, is_inside_above: [Bool]) fails InvalidPolygon {
@@ -122,6 +162,10 @@ spec fn has_length(ring: [Point], at: Int) -> Bool {
   opaque
 
   side_at(ring, at) is some(side) and side.start != side.end
+}
+
+spec fn are_numbered(edges: [Edge]) -> Bool {
+  every at, edge in edges { edge.origin is :shape(_, side) and side <= at }
 }
 
 spec fn have_windings(links: [Link], edges: [Edge], windings: Map<Ring, Bool>) -> Bool {

@@ -133,9 +133,7 @@ pub fn cross_at(rings: [List<Wall>], spot: Spot) -> Bool {
     }
   }
 
-  passes.any(((a, b)) => passes.any(((c, d)) => {
-    is_within(a, c, b) and is_within(b, d, a)
-  }))
+  passes.any(((a, b)) => passes.any(((c, d)) => { is_within(a, c, b) and is_within(b, d, a) }))
 }
 
 // Whether turning counterclockwise from one direction to another passes the middle one.

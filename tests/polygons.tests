@@ -58,6 +58,22 @@ test "the crossing is named, even if the loop that it makes begins further left"
     == "the polygon's edges cross at (32/5, 8)"
 }
 
+test "a touch isn't named as a crossing, wherever the ring starts and whichever points it repeats" {
+  // The loop beyond the crossing at (6, 4) comes back to touch the rest at (2, 4).
+  ring = path([(0, 0), (6, 0), (6, 4), (6, 7), (2, 4), (5, 5), (6, 4), (5, 2), (2, 4), (0, 4)])
+  expect refusal(ring) == "the rings touch in a way that splits the polygon into separate parts"
+
+  twisted = ring[..3] + ring[3..6].reversed() + ring[6..]
+  points = twisted.flat_map(point => List.filled(2, point))
+  start = each(0..points.size)
+  expect refusal(points[start..] + points[..start]) == "the polygon's edges cross at (6, 4)"
+}
+
+test "three edges may meet in their middles, if each area between them is plainly in or out" {
+  clover = path([(2, 4), (6, 4), (6, 6), (2, 2), (4, 2), (4, 6)])
+  expect Polygon(box(0, 0, 9, 9), [clover]).area() == Fraction(75)
+}
+
 test "a hole has to be in the polygon" {
   expect refusal(box(0, 0, 9, 9), [box(11, 1, 12, 2)])
     == "hole 0 reaches outside the outline, or into another hole"
