@@ -70,6 +70,7 @@ These hold for every input, with coordinates of any size. A point counts as insi
 - Each is wholly where it says. One on the border runs along the polygon's edges all the way. One that's inside or outside never runs along an edge, and is in that place everywhere except at points where it touches the border.
 
 **Numbers and measures**
+- `Point(x, y)` and `Polygon(outline, holes)` hold just what you gave them, and `numerator()` and `denominator()` give a fraction's exact value.
 - Adding, subtracting, multiplying and comparing fractions is exact. They're always in lowest terms, so two are `==` exactly when they're the same number.
 - The test for which side of a line a point is on is exact, and so is the point where two lines cross.
 - `area` is exactly what the shoelace formula gives for the outline, less what it gives for each hole.

@@ -55,6 +55,8 @@ pub Polygon is Equal
 // and rings may touch themselves and each other at single points.
 pub fn Polygon.new(take outline: List<Point>, take holes: List<List<Point>> = []) -> Polygon
     fails InvalidPolygon {
+  claim if succeeds { result.outline == old outline and result.holes == old holes }
+
   check_size(:outline, outline)
   for hole, points in holes { check_size(:hole(hole), points) }
 

@@ -75,10 +75,18 @@ internal fn Fraction.reduced(top: Whole, bottom: Whole) -> Fraction {
   Fraction { top: Whole(0).sub(top_part), bottom: Whole(0).sub(bottom_part) }
 }
 
-pub fn Fraction.numerator(self) -> Integer { @top.to_big() }
+pub fn Fraction.numerator(self) -> Integer {
+  claim result.value() == @top.value()
+
+  @top.to_big()
+}
 
 // This is always positive.
-pub fn Fraction.denominator(self) -> Integer { @bottom.to_big() }
+pub fn Fraction.denominator(self) -> Integer {
+  claim result.value() == @bottom.value()
+
+  @bottom.to_big()
+}
 
 // Returns the nearest float, for drawing, or none if the number is too large for one.
 pub fn Fraction.to_float(self) -> F64? { @numerator().divide_to_float(@denominator()) }

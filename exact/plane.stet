@@ -12,7 +12,11 @@ pub Point is Shown {
   fn text(self) -> Text { "({@x}, {@y})" }
 }
 
-pub fn Point.new(x: Int, y: Int) -> Point { Point { x: Fraction(x), y: Fraction(y) } }
+pub fn Point.new(x: Int, y: Int) -> Point {
+  claim result.x.is_ratio(x, 1) and result.y.is_ratio(y, 1)
+
+  Point { x: Fraction(x), y: Fraction(y) }
+}
 
 // Returns the point at exactly these coordinates, or none if one is a NaN or an infinity.
 pub fn Point.from_floats(x: F64, y: F64) -> Point? {
