@@ -67,6 +67,7 @@ These hold for every input, with coordinates of any size. A point counts as insi
 
 **Stretches**
 - They give back the blade. They lead from its first point to its last, through all of its points in order. Each begins where the one before it ended, and has a different place. Those joints are the only points that are added, and they lie on the blade, in order.
+- Each has some length, unless the blade has none.
 - Each is wholly where it says. One on the border runs along the polygon's edges all the way. One that's inside or outside never runs along an edge, and is in that place everywhere except at points where it touches the border.
 
 **Numbers and measures**
@@ -84,7 +85,7 @@ These are checked on random and exhaustive cases on small grids, mostly against 
 - **The pieces are just the areas that the blade separates.** The claims about pieces would also hold for a cut that wrongly left the polygon whole.
 - **Each piece is a valid polygon:** its outline is the outer ring, and its rings run the right way.
 - **The pieces' `area()`s add up to the original's.** The proof is about the points that they cover, and the shoelace formula only measures those if the rings are valid. The model measures each piece and the original by trapezoids, and test/large.stet adds up the areas of large cuts.
-- A polygon is accepted exactly when it's valid.
-- Which origin an edge gets where several overlap, where the corners are, the order of the pieces, and that each stretch has some length.
+- A polygon is accepted exactly when it's valid, and what a refusal says is true.
+- Which origin an edge gets where several overlap, where the corners are, and the order of the pieces.
 
 Converting numbers to and from floats, and printing them, are only tested too. No rule is left to a check at run time.

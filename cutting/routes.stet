@@ -85,6 +85,7 @@ pub spec fn is_route(route: [Dart], stroke: Segment, overlay: Overlay) -> Bool {
 pub spec fn is_leg(route: [Dart], at: Int, stroke: Segment, overlay: Overlay) -> Bool {
   (start, end) = (leg_start(route, at, stroke, overlay), leg_start(route, at + 1, stroke, overlay))
   overlay.arrangement.has(route[at])
+    and start != end
     and stroke.has_in_order(start, end)
     and keeps_place(overlay.place_at(route[at].link()), start, end, stroke, overlay.border)
 }

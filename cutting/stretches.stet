@@ -34,6 +34,9 @@ pub fn find_stretches(overlay: Overlay, shape: Polygon, blade: [Point]) -> List<
   for segment, route in routes {
     // So far, the stretches join into the part of the blade that comes before this segment.
     invariant reaches(stretches, blade, segment) and tip_of(stretches) == blade[segment]
+    invariant have_length(stretches)
+      or (is_only_in(stretches, first_place)
+        and every done in 0..segment { routes[done].is_empty() })
 
     follow_route(edit stretches, route, segment, blade, overlay)
   }
@@ -54,6 +57,10 @@ fn follow_route(
   proved require segment + 1 < blade.size and is_route(route, stroke, overlay)
   proved require reaches(stretches, blade, segment) and tip_of(stretches) == blade[segment]
   proved require every stretch in stretches { is_placed(stretch, overlay.border, blade) }
+  proved require have_length(stretches)
+    or route.is_empty()
+    or is_only_in(stretches, overlay.place_at(route[0].link()))
+  claim if have_length(old stretches) or not route.is_empty() { have_length(stretches) }
   claim every stretch in stretches { is_placed(stretch, overlay.border, blade) }
   claim if route.is_empty() {
     stretches.size == old stretches.size and stretches[0].place == (old stretches)[0].place
@@ -63,6 +70,14 @@ fn follow_route(
 
   for at, dart in route {
     invariant reaches(stretches, blade, segment)
+    invariant route.is_empty() or have_length(stretches[..stretches.size - 1])
+    invariant has_length(stretches[stretches.size - 1].points)
+      or if at == 0 {
+        identical(stretches, old stretches)
+      } else {
+        tip_of(stretches) != leg_start(route, at, stroke, overlay)
+      }
+
     invariant stretches[stretches.size - 1].points.size == 1 or tip_of(stretches) == blade[segment]
     invariant tip_of(stretches) is some(tip)
       and stroke.has_in_order(tip, leg_start(route, at, stroke, overlay))
@@ -102,6 +117,7 @@ fn Stretch.extend(
   proved require end_of(self) is some(tip)
     and keeps_place(@place, tip, point, stroke_at(blade, next_segment(self)), border)
   claim stays_on(self, blade) and is_placed(self, border, blade)
+  claim has_length(@points) == (has_length(old @points) or end_of(old self) != point)
   claim @points == old @points + [point]
     and @place == old @place
     and @first_segment == old @first_segment
@@ -118,12 +134,31 @@ pub spec fn joins_into(stretches: [Stretch], blade: [Point]) -> Bool {
     and end_of(stretches[stretches.size - 1]) == blade[blade.size - 1]
 }
 
-// Each stretch is wholly where it says. If the blade has no length, that's where its one point is.
+// Each stretch has some length, and is wholly where it says. If the blade has no length, that's
+// where its one point is.
 pub spec fn are_in_place(stretches: [Stretch], shape: Polygon, blade: [Point]) -> Bool {
   every stretch in stretches {
     is_placed(stretch, shape.border(), blade)
-      and if never_moves(blade) { stretch.place == place_in(shape.border(), blade[0]) }
+      and if never_moves(blade) {
+        stretch.place == place_in(shape.border(), blade[0])
+      } else {
+        has_length(stretch.points)
+      }
   }
+}
+
+spec fn have_length(stretches: [Stretch]) -> Bool {
+  every stretch in stretches { has_length(stretch.points) }
+}
+
+spec fn has_length(points: [Point]) -> Bool {
+  opaque
+
+  any point in points { point != points[0] }
+}
+
+spec fn is_only_in(stretches: [Stretch], place: Place) -> Bool {
+  stretches.size == 1 and stretches[0].place == place
 }
 
 spec fn never_moves(blade: [Point]) -> Bool {
