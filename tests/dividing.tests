@@ -1,4 +1,5 @@
-import knife { Polygon }
+import knife { Point, Polygon, Stretch }
+import random
 import ./shapes { box, path }
 
 // Divides a blade by a square frame.
@@ -48,4 +49,15 @@ test "a blade with no length is given back as it is" {
   expect divided([]).is_empty()
   expect divided([(4, 4)]) == ["outside 0 [(4, 4)]"]
   expect divided([(3, 4), (3, 4)]) == ["border 0 [(3, 4), (3, 4)]"]
+}
+
+test "a polyline that crosses itself millions of times, and never the border, is divided at once" {
+  // It's like the track of a GPS receiver that was left on a table.
+  var rng = random.new(1)
+  track = List.filled_by(5_000, _ => {
+    Point.from_floats(1.0 + rng.float(), 1.0 + rng.float()) else panic("it's finite")
+  })
+
+  expect knife.divide(Polygon(box(0, 0, 9, 9)), track)
+    == [Stretch { place: :inside, points: track, first_segment: 0 }]
 }
