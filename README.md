@@ -51,9 +51,11 @@ demo/main.stet makes a winding cut through a plate with holes, and draws it: `st
 
 **Stretches** have a `place`, their `points` and a `first_segment`. The edge from a stretch's point `n` lies on the blade's segment `first_segment + n`.
 
-**Speed** depends on the number of points and crossings, including the blade's with itself. A cut with 10,000 takes about 0.1 s, and one with 100,000 takes 0.5 to 2 s. It grows faster than that once a single vertical line meets some 100,000 edges: a comb with 400,000 takes about 20 s.
+**Speed.** A cut's time depends on the number of points and crossings, including the blade's with itself. One with 10,000 takes about 0.1 s, and one with 100,000 takes 0.5 to 2 s. It grows faster than that once a single vertical line meets some 100,000 edges: a comb with 400,000 takes about 20 s.
 
 A blade that saws back and forth along one line is slower, since each stroke is split at the end of every other. If each ends a little short of the last, time and memory grow with the square of their number: 1,000 points take about 0.02 s, 4,000 take 0.3 s and 150 MB, and 10,000 take 2.5 s and 1 GB.
+
+If you only need the stretches, call `divide`, which takes a tangled polyline a batch at a time, and so skips most of its crossings with itself. Dividing a scribble of 100,000 points by a square takes about 1.5 s. Each batch goes over the whole polygon again, so it saves less when that's large.
 
 ## What's proved
 

@@ -6,6 +6,7 @@ pub module
 must not panic
 must terminate
 
+import ./cutting/batches { lay_batch }
 import ./cutting/overlay { Overlay }
 import ./cutting/pieces { find_pieces }
 import ./cutting/polygon
@@ -49,5 +50,6 @@ pub fn cut(shape: Polygon, blade: [Point]) -> Cut {
 pub fn divide(shape: Polygon, blade: [Point]) -> List<Stretch> {
   claim joins_into(result, blade) and are_in_place(result, shape, blade)
 
-  find_stretches(Overlay(shape, blade), shape, blade)
+  if blade.is_empty() { return [] }
+  find_stretches(lay_batch(shape, blade, first: 0, wanted: blade.size), shape, blade)
 }

@@ -10,7 +10,7 @@ import ./darts { Dart }
 import ./faces { floor_of }
 import ./history { History, is_grounded, is_shading, toggles }
 import ./polygon { Edge, Origin, Place, Polygon, is_in_place, segments_of, source_of }
-import ./sweep { arrange, use_count }
+import ./sweep { arrange, arrange_within, arranges, use_count }
 import ./track { Track }
 
 pub type Overlay {
@@ -49,18 +49,57 @@ spec fn are_inputs(edges: [Edge], side_count: Int, shape: Polygon, blade: [Point
   }
 }
 
+spec fn are_edges_of(edges: [Edge], shape: Polygon, blade: [Point]) -> Bool {
+  border = shape.border()
+  edges.size == border.size + max(blade.size - 1, 0)
+    and are_inputs(edges, border.size, shape, blade)
+    and every at, side in border { edges[at].segment() == side }
+}
+
 pub fn Overlay.new(shape: Polygon, blade: [Point]) -> Overlay {
   claim result.is_of(shape, blade)
 
+  edges = list_edges(shape, blade)
+  (arrangement, history) = arrange(edges.map(edge => edge.segment()))
+  Overlay.of(edges, arrangement, history, proof_only(shape), blade)
+}
+
+// Returns none if the edges meet so often that the sweep would take more steps than this.
+pub fn Overlay.within(shape: Polygon, blade: [Point], steps_per_edge: u8) -> Overlay? {
+  claim if result is some(overlay) { overlay.is_of(shape, blade) }
+
+  edges = list_edges(shape, blade)
+  (arrangement, history) =
+    try arrange_within(edges.map(edge => edge.segment()), edges.size * steps_per_edge)
+  Overlay.of(edges, arrangement, history, proof_only(shape), blade)
+}
+
+fn list_edges(shape: Polygon, blade: [Point]) -> List<Edge> {
+  claim are_edges_of(result, shape, blade)
+
   var edges = shape.edges()
-  side_count = edges.size
+  spec side_count = edges.size
   for at in 0..blade.size - 1 {
     invariant are_inputs(edges, side_count, shape, blade) and edges.size == side_count + at
 
     edges.push(Edge { start: blade[at], end: blade[at + 1], origin: :blade(at) })
   }
 
-  (arrangement, history) = arrange(edges.map(edge => edge.segment()))
+  edges
+}
+
+fn Overlay.of(
+  take edges: List<Edge>,
+  take arrangement: Arrangement,
+  history: ProofOnly<History>,
+  shape: ProofOnly<Polygon>,
+  blade: [Point],
+) -> Overlay {
+  proved require are_edges_of(edges, shape, blade)
+  proved require arranges(arrangement, history, segments_of(edges))
+  claim result.is_of(shape, blade)
+
+  side_count = edges.size - max(blade.size - 1, 0)
   is_inside_on_left = shade_inside(arrangement, side_count)
   is_border = arrangement.links.map(link => link.segments.count(edge => edge < side_count) > 0)
 
@@ -100,6 +139,9 @@ fn shade_inside(graph: Arrangement, side_count: Size) -> List<Bool> {
 
   is_inside
 }
+
+// Returns how many of the edges are the blade's.
+pub fn Overlay.stroke_count(self) -> Size { @edges.size - @side_count }
 
 pub fn Overlay.has_inside_on_left(self, dart: Dart) -> Bool {
   proved require @arrangement.has(dart)

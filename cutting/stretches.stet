@@ -2,6 +2,7 @@
 
 import ../exact/plane { Point }
 import ../exact/shapes { Segment }
+import ./batches { is_batch, lay_batch, wanted_after }
 import ./darts { Dart }
 import ./overlay { Overlay }
 import ./polygon { Place, Polygon, place_in }
@@ -11,8 +12,9 @@ import ./routes { find_routes, is_leg, is_route, keeps_place, leg_start }
 // blade's segment first_segment + n.
 pub data Stretch { place: Place, points: List<Point>, first_segment: Size }
 
+// The overlay has the blade's first segments, or all of them. Any others are laid in batches.
 pub fn find_stretches(overlay: Overlay, shape: Polygon, blade: [Point]) -> List<Stretch> {
-  proved require overlay.is_of(shape, blade)
+  proved require blade.is_empty() or is_batch(overlay, shape, blade, 0)
   claim joins_into(result, blade) and are_in_place(result, shape, blade)
 
   if blade.is_empty() { return [] }
@@ -31,17 +33,56 @@ pub fn find_stretches(overlay: Overlay, shape: Polygon, blade: [Point]) -> List<
   var stretches: List<Stretch> = [
     Stretch { place: first_place, points: [blade[0]], first_segment: 0 },
   ]
-  for segment, route in routes {
-    // So far, the stretches join into the part of the blade that comes before this segment.
-    invariant reaches(stretches, blade, segment) and tip_of(stretches) == blade[segment]
-    invariant have_length(stretches)
-      or (is_only_in(stretches, first_place)
-        and every done in 0..segment { routes[done].is_empty() })
+  follow_routes(edit stretches, routes, 0, blade, overlay)
 
-    follow_route(edit stretches, route, segment, blade, overlay)
+  var done = routes.size, wanted = wanted_after(overlay)
+  while done < blade.size - 1 {
+    invariant if never_moves(blade) {
+      is_only_in(stretches, first_place)
+    } else {
+      have_length(stretches)
+    }
+
+    invariant lead_up_to(stretches, blade, done, shape.border())
+    decreases blade.size - done
+
+    batch = lay_batch(shape, blade, done, wanted)
+    follow_routes(edit stretches, find_routes(batch), done, blade, batch)
+    done += batch.stroke_count()
+    wanted = wanted_after(batch)
   }
 
   stretches
+}
+
+// Follows a batch of the blade's segments, from `first` on.
+fn follow_routes(
+  edit stretches: List<Stretch>,
+  routes: [List<Dart>],
+  first: Size,
+  blade: [Point],
+  overlay: Overlay,
+) {
+  proved require first + routes.size < blade.size
+  proved require every at, route in routes {
+    is_route(route, stroke_at(blade, first + at), overlay)
+  }
+
+  proved require lead_up_to(stretches, blade, first, overlay.border)
+  proved require have_length(stretches)
+    or if routes.first_where(route => not route.is_empty()) is some(route) {
+      is_only_in(stretches, overlay.place_at(route[0].link()))
+    }
+
+  claim lead_up_to(stretches, blade, first + routes.size, overlay.border)
+  claim have_grown(stretches, old stretches, routes)
+
+  for at, route in routes {
+    invariant lead_up_to(stretches, blade, first + at, overlay.border)
+    invariant have_grown(stretches, old stretches, routes[..at])
+
+    follow_route(edit stretches, route, first + at, blade, overlay)
+  }
 }
 
 // Follows one of the blade's segments, and begins a new stretch wherever the place changes.
@@ -144,6 +185,22 @@ pub spec fn are_in_place(stretches: [Stretch], shape: Polygon, blade: [Point]) -
       } else {
         has_length(stretch.points)
       }
+  }
+}
+
+// The stretches join into the part of the blade that comes before this segment, and are in place.
+spec fn lead_up_to(stretches: [Stretch], blade: [Point], segment: Int, border: [Segment]) -> Bool {
+  reaches(stretches, blade, segment)
+    and tip_of(stretches) == blade[segment]
+    and every stretch in stretches { is_placed(stretch, border, blade) }
+}
+
+// Until the blade moves, no stretch is added. From then on, each has some length.
+spec fn have_grown(stretches: [Stretch], before: [Stretch], routes: [List<Dart>]) -> Bool {
+  if have_length(before) or any route in routes { not route.is_empty() } {
+    have_length(stretches)
+  } else {
+    stretches.size == before.size and stretches.first()?.place == before.first()?.place
   }
 }
 

@@ -17,7 +17,7 @@ import ./track { Track, is_ahead }
 
 // Segments that have no length are left out.
 pub fn arrange(segments: [Segment]) -> (Arrangement, ProofOnly<History>) {
-  claim result.0.is_of(segments) and identical(result.1.graph, result.0) and result.1.is_finished()
+  claim arranges(result.0, result.1, segments)
 
   var sweep = Sweep(segments)
   loop {
@@ -25,6 +25,25 @@ pub fn arrange(segments: [Segment]) -> (Arrangement, ProofOnly<History>) {
 
     if not sweep.advance() { return (take sweep.arrangement, sweep.history) }
   }
+}
+
+// Gives up after this many steps. Each vertex takes one, and so does each segment in each link.
+pub fn arrange_within(segments: [Segment], steps: Size) -> (Arrangement, ProofOnly<History>)? {
+  claim if result is some((graph, history)) { arranges(graph, history, segments) }
+
+  var sweep = Sweep(segments), left: Size = steps
+  loop {
+    decreases left
+
+    first = sweep.arrangement.links.size
+    if not sweep.advance() { return (take sweep.arrangement, sweep.history) }
+    left = try Size.of(left - 1)
+    for link in sweep.arrangement.links[first..] { left = try Size.of(left - link.segments.size) }
+  }
+}
+
+pub spec fn arranges(graph: Arrangement, history: History, segments: [Segment]) -> Bool {
+  graph.is_of(segments) and identical(history.graph, graph) and history.is_finished()
 }
 
 // An arrangement that's being built, for a caller that may want to stop early.

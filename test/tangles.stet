@@ -8,7 +8,7 @@ const size = 6_000
 const part_size = 8
 
 // This leaves room for a busy machine. Meeting each stroke with every other costs far more.
-const slack = 10
+const slack = 40
 
 data Case { name: Text, blade: List<Point> }
 
@@ -16,7 +16,7 @@ fn cases() -> List<Case> {
   var rng = random.new(1)
   scribble = List.filled_by(size, _ => Point(rng.below(4000), rng.below(4000)))
   approach = List.filled_by(size, at => Point(at - size, at % 2))
-  saw = List.filled_by(size, at => Point((2 * size - at) * (at % 2 * 2 - 1), 1000))
+  saw = List.filled_by(3 * size, at => Point((4 * size - at) * (at % 2 * 2 - 1), 1000))
   laps = List.filled_by(size, at => {
     Point((at + 1) / 2 % 2 * 2000 + rng.below(99), at / 2 % 2 * 2000 + rng.below(99))
   })
