@@ -69,6 +69,14 @@ test "a touch isn't named as a crossing, wherever the ring starts and whichever 
   expect refusal(points[start..] + points[..start]) == "the polygon's edges cross at (6, 4)"
 }
 
+test "a hole isn't blamed for an outline that goes around it twice, or backward" {
+  coil = path([(0, 0), (9, 0), (9, 6), (2, 6), (2, 2), (7, 2), (7, 9), (0, 9)])
+  expect refusal(coil, [box(3, 3, 4, 4)]) == "the polygon's edges cross at (7, 6)"
+
+  twisted = path([(0, 0), (80, 0), (20, 140), (80, 80), (0, 80)])
+  expect refusal(twisted, [box(40, 100, 42, 102)]) == "the polygon's edges cross at (320/7, 80)"
+}
+
 test "three edges may meet in their middles, if each area between them is plainly in or out" {
   clover = path([(2, 4), (6, 4), (6, 6), (2, 2), (4, 2), (4, 6)])
   expect Polygon(box(0, 0, 9, 9), [clover]).area() == Fraction(75)
