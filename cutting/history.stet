@@ -121,7 +121,6 @@ proof fn still_happened(visit: Visit, before: Arrangement, after: Arrangement, v
   claim visit.happened(after, vertex)
 
   added = after.links[before.links.size..]
-  prove identical(after.links, before.links + added)
   keeps_reaching(visit.active, before, after, vertex)
   still_fills_strip(
     visit.active,

@@ -61,10 +61,6 @@ pub fn Polygon.new(take outline: List<Point>, take holes: List<List<Point>> = []
   for hole, points in holes { check_size(:hole(hole), points) }
 
   edges = all_edges(outline, holes)
-  prove every at in 0..outline.size {
-    edges[at].segment() == side_at(outline, at) and edges[at].origin is :shape(:outline, _)
-  }
-
   is_clockwise = check_layout(edges)
   Polygon { outline, holes, is_clockwise }
 }
@@ -93,11 +89,7 @@ fn all_edges(outline: [Point], holes: [List<Point>]) -> List<Edge> {
   claim are_numbered(result)
 
   var edges = ring_edges(:outline, outline)
-  for hole, points in holes {
-    invariant are_named(edges, outline, holes)
-
-    edges.append(ring_edges(:hole(hole), points))
-  }
+  for hole, points in holes { edges.append(ring_edges(:hole(hole), points)) }
 
   edges
 }

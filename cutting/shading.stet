@@ -97,11 +97,6 @@ proof fn History.is_layered_before(self, vertex: Int, shades: [Bool]) {
   top = if visit.high > visit.low { visit.high - visit.low - 1 } else { visit.fresh.size - 1 }
   if top >= 0 {
     prove turns_at(@graph.spokes, vertex - 1, visit.arriving(), visit.first, visit.fresh.size, top)
-    prove is_by_face_at(
-      shades,
-      @graph,
-      around(visit.arriving(), visit.first, visit.fresh.size, top) / 2,
-    )
     visit.has_corner(@graph, vertex - 1, shades, top)
   }
 

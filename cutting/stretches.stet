@@ -78,6 +78,7 @@ fn follow_routes(
   claim have_grown(stretches, old stretches, routes)
 
   for at, route in routes {
+    // So far, the stretches join into the part of the blade that comes before this segment.
     invariant lead_up_to(stretches, blade, first + at, overlay.border)
     invariant have_grown(stretches, old stretches, routes[..at])
 

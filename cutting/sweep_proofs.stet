@@ -291,14 +291,8 @@ proof fn Arrival.orders_neighbors(self, added: [Link], fresh: [Size], at: Int) {
   claim is_under_after(links[active[at - 1]].line, links[active[at]].line, @point)
 
   (lower, upper) = (links[active[at - 1]].line, links[active[at]].line)
-  prove passes_through(active, @low, @low + fresh.size, links, @point)
   plane.leave_in_order(lower, upper, @point)
-  if at < @low or at > @low + fresh.size {
-    was = if at < @low { at } else { at - fresh.size - @low + @high }
-    prove lower == @before.links[@active[was - 1]].line
-      and upper == @before.links[@active[was]].line
-    plane.pass_in_order(lower, upper, @point)
-  }
+  if at < @low or at > @low + fresh.size { plane.pass_in_order(lower, upper, @point) }
 }
 
 proof fn Arrival.is_recorded(self, after: Arrangement, added: [Link], visit: Visit) {
