@@ -7,6 +7,7 @@ SPEC.md is silent on these. Each has the answer that the package gives today.
 - **Who made an edge that the blade runs along?** The shape, since the edge was there before the cut.
 - **Is touching the border at one point a stretch?** No. A stretch has some length, unless the whole blade has none.
 - **May three or more of a polygon's edges pass through one point?** Yes, if the areas around it are in and out by turns, as with a hole shaped like a clover. It counts as touching, since there's no doubt what's inside.
+- **Does `cut` have to stay fast on any blade?** No, and it has no limit. 20,000 strokes that saw along one line take about 11 s and 3.8 GB, and a scribble of 4,000 long strokes takes 4 s and 650 MB even if it misses the polygon. Skipping such strokes would take a second sweep, and wouldn't help with a scribble inside, whose crossings each make a piece. So a caller has to limit blades that it doesn't trust. The alternative is a limit on `cut` itself, which could then fail.
 
 ## Rules that must always hold
 1. The pieces' areas add up exactly to the original's.

@@ -62,7 +62,7 @@ If you only need the stretches, call `divide`, which takes a tangled polyline a 
 These hold for every input, with coordinates of any size. A point counts as inside a polygon or a piece if an odd number of its edges pass below the point.
 
 **Pieces**
-- Each point of the polygon is in just one piece, and no other point is in any. So no area is lost or added, and no two pieces overlap. A point on an edge counts with the area just to its left and below it.
+- Each point of the polygon is in just one piece, and no other point is in any. So no area is lost or added, and no two pieces overlap. A point on an edge counts with the area just below it, or for a vertical edge, just to its right.
 - Every ring closes.
 - Every edge lies on the edge of the shape, or the segment of the blade, that it names as its origin.
 - If there's only one piece, it's the polygon as you gave it, with the same points and the same numbers for its edges.

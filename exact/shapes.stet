@@ -30,7 +30,7 @@ pub spec fn Segment.passes_below(self, point: Point) -> Bool {
 }
 
 // A point is inside closed rings if an odd number of their edges pass below it. A point on an edge
-// counts with the area just to its left and below it.
+// counts with the area just below it, or for a vertical edge, just to its right.
 pub spec fn encloses(border: [Segment], point: Point) -> Bool {
   border.count(edge => edge.passes_below(point)) % 2 == 1
 }
