@@ -36,15 +36,16 @@ pub fn find_stretches(overlay: Overlay, shape: Polygon, blade: [Point]) -> List<
   follow_routes(edit stretches, routes, 0, blade, overlay)
 
   var done = routes.size, wanted = wanted_after(overlay)
-  while done < blade.size - 1 {
+  for segment in 0..blade.size - 1 {
     invariant if never_moves(blade) {
       is_only_in(stretches, first_place)
     } else {
       have_length(stretches)
     }
 
-    invariant lead_up_to(stretches, blade, done, shape.border())
-    decreases blade.size - done
+    invariant segment <= done and lead_up_to(stretches, blade, done, shape.border())
+
+    if segment < done { continue }
 
     batch = lay_batch(shape, blade, done, wanted)
     follow_routes(edit stretches, find_routes(batch), done, blade, batch)
