@@ -1,13 +1,8 @@
 # Notes
 
 ## Open questions
-SPEC.md is silent on these. Each has the answer that the package gives today.
-- **Does a blade that crosses itself cut out the loop?** Yes. The loop separates something, so it becomes a piece, and leaves a hole in the piece around it.
-- **Is a slit that separates nothing kept anywhere?** Only in the blade's stretches. That includes a slit from the outline to a hole, so two drags that would only separate a piece together don't separate it.
-- **Who made an edge that the blade runs along?** The shape, since the edge was there before the cut.
-- **Is touching the border at one point a stretch?** No. A stretch has some length, unless the whole blade has none.
-- **May three or more of a polygon's edges pass through one point?** Yes, if the areas around it are in and out by turns, as with a hole shaped like a clover. It counts as touching, since there's no doubt what's inside.
-- **Does `cut` have to stay fast on any blade?** No, and it has no limit. 20,000 strokes that saw along one line take about 11 s and 3.8 GB, and a scribble of 4,000 long strokes takes 4 s and 650 MB even if it misses the polygon. Skipping such strokes would take a second sweep, and wouldn't help with a scribble inside, whose crossings each make a piece. So a caller has to limit blades that it doesn't trust. The alternative is a limit on `cut` itself, which could then fail.
+The ticket for the board is silent on this. It has the answer that the package gives today.
+- **Is adding no blades at all an addition?** Yes. It takes no number, and each piece becomes its own parent, as after a blade that misses. So an editor can carry its colors over after every call.
 
 ## Rules that must always hold
 1. The pieces' areas add up exactly to the original's.
@@ -20,7 +15,19 @@ SPEC.md is silent on these. Each has the answer that the package gives today.
 8. Fractions are in lowest terms, so `==` on fractions and points compares their values.
 9. No polygon or blade makes a call panic or run forever.
 
+On a board, those hold for each shape and all the blades so far, and so do these:
+
+10. No drag is forgotten: every length of blade inside a shape lies along an edge of its pieces or on exactly one of their slits, never both.
+11. The same lines separate the same areas, whatever their order and direction, and however they're shared among blades.
+12. After every addition, each shape's pieces add up exactly to it without overlapping, and each lies within its parent.
+
 ## Other rules
+- A blade that crosses itself cuts out the loop, which becomes a piece and leaves a hole in the piece around it.
+- `cut` forgets a slit that separates nothing, even one from the outline to a hole. It's only in the blade's stretches. A board remembers it.
+- An edge that a blade runs along keeps the shape as its origin.
+- Touching the border at one point isn't a stretch. A stretch has some length, unless the whole blade has none.
+- Three or more of a polygon's edges may pass through one point, if the areas around it are in and out by turns. So a hole shaped like a clover is valid.
+- Cutting has no limit, by `cut` or on a board, so a caller has to limit blades that it doesn't trust. 20,000 strokes that saw along one line take `cut` about 11 s and 3.8 GB, and a scribble of 4,000 long strokes takes it 4 s and 650 MB even if it misses the polygon.
 - Where the blade goes over the same line more than once, the edge's origin is the earliest of those segments.
 - A piece's ring has a corner wherever the origin changes, even on a straight line, and nowhere else. So one piece's corner may lie partway along its neighbor's edge.
 - Areas that meet only at a point are separate pieces.
