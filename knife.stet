@@ -13,6 +13,7 @@ import ./cutting/polygon
 import ./cutting/stretches { are_in_place, find_stretches, joins_into }
 import ./exact/fraction
 import ./exact/plane
+import ./exact/shapes { list_strokes, strokes_of }
 
 pub type Fraction = fraction.Fraction
 pub type Point = plane.Point
@@ -39,9 +40,9 @@ pub fn cut(shape: Polygon, blade: [Point]) -> Cut {
   claim if result.pieces is [piece] { piece.is_whole(shape) and piece.polygon() == shape }
   claim joins_into(result.stretches, blade) and are_in_place(result.stretches, shape, blade)
 
-  both = Overlay(shape, blade)
+  both = Overlay(shape, list_strokes(blade))
   Cut {
-    pieces: find_pieces(both, shape, proof_only(blade)),
+    pieces: find_pieces(both, shape, proof_only(strokes_of(blade))),
     stretches: find_stretches(both, shape, blade),
   }
 }

@@ -3,6 +3,7 @@
 // polyline is tangled, and otherwise long, since each one sweeps the whole polygon again.
 
 import ../exact/plane { Point }
+import ../exact/shapes { list_strokes, strokes_of }
 import ./overlay { Overlay }
 import ./polygon { Polygon }
 
@@ -21,11 +22,12 @@ pub fn lay_batch(shape: Polygon, blade: [Point], first: Size, wanted: Size) -> O
   while count > least {
     decreases count
 
-    if Overlay.within(shape, rest[..count + 1], steps_per_edge) is some(overlay) { return overlay }
+    strokes = list_strokes(rest[..count + 1])
+    if Overlay.within(shape, strokes, steps_per_edge) is some(overlay) { return overlay }
     count /= 2
   }
 
-  Overlay(shape, rest[..least + 1])
+  Overlay(shape, list_strokes(rest[..least + 1]))
 }
 
 // Returns how many segments to try after this batch: twice as many, if it had few crossings.
@@ -39,6 +41,6 @@ pub fn wanted_after(batch: Overlay) -> Size {
 pub spec fn is_batch(overlay: Overlay, shape: Polygon, blade: [Point], first: Int) -> Bool {
   last = first + overlay.edges.size - overlay.side_count
   0 <= first <= last < blade.size
-    and overlay.is_of(shape, blade[first..last + 1])
+    and overlay.is_of(shape, strokes_of(blade[first..last + 1]))
     and (last == blade.size - 1 or any at in first..last { blade[at] != blade[at + 1] })
 }

@@ -1,4 +1,5 @@
-// Lays a blade over a polygon, and works out which parts of the result are inside.
+// Lays strokes over a polygon, and works out which parts of the result are inside. The strokes
+// needn't join up. Stroke n has the origin `:blade(n)`.
 
 part overlay_proofs
 
@@ -36,53 +37,53 @@ pub spec fn shows_the_inside(shades: [Bool], history: History, border: [Segment]
   }
 }
 
-pub spec fn Overlay.is_of(self, shape: Polygon, blade: [Point]) -> Bool {
+pub spec fn Overlay.is_of(self, shape: Polygon, strokes: [Segment]) -> Bool {
   @border == shape.border()
-    and are_inputs(@edges, @side_count, shape, blade)
-    and @edges.size == @side_count + max(blade.size - 1, 0)
+    and are_inputs(@edges, @side_count, shape, strokes)
+    and @edges.size == @side_count + strokes.size
 }
 
-spec fn are_inputs(edges: [Edge], side_count: Int, shape: Polygon, blade: [Point]) -> Bool {
+spec fn are_inputs(edges: [Edge], side_count: Int, shape: Polygon, strokes: [Segment]) -> Bool {
   every at, edge in edges {
-    source_of(edge.origin, shape.outline, shape.holes, blade) == edge.segment()
+    source_of(edge.origin, shape.outline, shape.holes, strokes) == edge.segment()
       and (at < side_count or (edge.origin is :blade(segment) and segment == at - side_count))
   }
 }
 
-spec fn are_edges_of(edges: [Edge], shape: Polygon, blade: [Point]) -> Bool {
+spec fn are_edges_of(edges: [Edge], shape: Polygon, strokes: [Segment]) -> Bool {
   border = shape.border()
-  edges.size == border.size + max(blade.size - 1, 0)
-    and are_inputs(edges, border.size, shape, blade)
+  edges.size == border.size + strokes.size
+    and are_inputs(edges, border.size, shape, strokes)
     and every at, side in border { edges[at].segment() == side }
 }
 
-pub fn Overlay.new(shape: Polygon, blade: [Point]) -> Overlay {
-  claim result.is_of(shape, blade)
+pub fn Overlay.new(shape: Polygon, strokes: [Segment]) -> Overlay {
+  claim result.is_of(shape, strokes)
 
-  edges = list_edges(shape, blade)
+  edges = list_edges(shape, strokes)
   (arrangement, history) = arrange(edges.map(edge => edge.segment()))
-  Overlay.of(edges, arrangement, history, proof_only(shape), blade)
+  Overlay.of(edges, arrangement, history, proof_only(shape), strokes)
 }
 
 // Returns none if the edges meet so often that the sweep would take more steps than this.
-pub fn Overlay.within(shape: Polygon, blade: [Point], steps_per_edge: u8) -> Overlay? {
-  claim if result is some(overlay) { overlay.is_of(shape, blade) }
+pub fn Overlay.within(shape: Polygon, strokes: [Segment], steps_per_edge: u8) -> Overlay? {
+  claim if result is some(overlay) { overlay.is_of(shape, strokes) }
 
-  edges = list_edges(shape, blade)
+  edges = list_edges(shape, strokes)
   (arrangement, history) =
     try arrange_within(edges.map(edge => edge.segment()), edges.size * steps_per_edge)
-  Overlay.of(edges, arrangement, history, proof_only(shape), blade)
+  Overlay.of(edges, arrangement, history, proof_only(shape), strokes)
 }
 
-fn list_edges(shape: Polygon, blade: [Point]) -> List<Edge> {
-  claim are_edges_of(result, shape, blade)
+fn list_edges(shape: Polygon, strokes: [Segment]) -> List<Edge> {
+  claim are_edges_of(result, shape, strokes)
 
   var edges = shape.edges()
   spec side_count = edges.size
-  for at in 0..blade.size - 1 {
-    invariant are_inputs(edges, side_count, shape, blade) and edges.size == side_count + at
+  for at, stroke in strokes {
+    invariant are_inputs(edges, side_count, shape, strokes) and edges.size == side_count + at
 
-    edges.push(Edge { start: blade[at], end: blade[at + 1], origin: :blade(at) })
+    edges.push(Edge { start: stroke.start, end: stroke.end, origin: :blade(at) })
   }
 
   edges
@@ -93,13 +94,13 @@ fn Overlay.of(
   take arrangement: Arrangement,
   history: ProofOnly<History>,
   shape: ProofOnly<Polygon>,
-  blade: [Point],
+  strokes: [Segment],
 ) -> Overlay {
-  proved require are_edges_of(edges, shape, blade)
+  proved require are_edges_of(edges, shape, strokes)
   proved require arranges(arrangement, history, segments_of(edges))
-  claim result.is_of(shape, blade)
+  claim result.is_of(shape, strokes)
 
-  side_count = edges.size - max(blade.size - 1, 0)
+  side_count = edges.size - strokes.size
   is_inside_on_left = shade_inside(arrangement, side_count)
   is_border = arrangement.links.map(link => link.segments.count(edge => edge < side_count) > 0)
 

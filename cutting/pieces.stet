@@ -1,7 +1,7 @@
 // Turns the faces that are inside the polygon into pieces.
 
 import ../exact/plane { Point }
-import ../exact/shapes { Segment, border_of, encloses, sides_of }
+import ../exact/shapes { Segment, border_of, encloses, sides_of, strokes_of }
 import ./darts { Dart, backward }
 import ./faces { Faces, agree }
 import ./loops { Loop, find_loops, is_closed }
@@ -35,9 +35,13 @@ pub fn Piece.polygon(self) -> Polygon {
   )
 }
 
-pub fn find_pieces(overlay: Overlay, shape: Polygon, blade: ProofOnly<List<Point>>) -> List<Piece> {
-  proved require overlay.is_of(shape, blade)
-  claim every piece in result { piece.has_true_origins(shape, blade) }
+pub fn find_pieces(
+  overlay: Overlay,
+  shape: Polygon,
+  strokes: ProofOnly<List<Segment>>,
+) -> List<Piece> {
+  proved require overlay.is_of(shape, strokes)
+  claim every piece in result { piece.comes_from(shape, strokes) }
   claim if result is [piece] { piece.is_whole(shape) }
   claim every point: Point {
     result.count(piece => piece.covers(point)) == Int(shape.covers(point))
@@ -45,7 +49,9 @@ pub fn find_pieces(overlay: Overlay, shape: Polygon, blade: ProofOnly<List<Point
 
   faces = Faces.of(overlay.arrangement)
   loops = inner_loops(faces, overlay)
-  if loops.size > 0 and loops[0].face == loops[loops.size - 1].face { return [whole(shape, blade)] }
+  if loops.size > 0 and loops[0].face == loops[loops.size - 1].face {
+    return [whole(shape, strokes)]
+  }
 
   var pieces = List<Piece>(), start = 0
   for at, border in loops {
@@ -63,7 +69,7 @@ pub fn find_pieces(overlay: Overlay, shape: Polygon, blade: ProofOnly<List<Point
     end = at + 1
     if end < loops.size and loops[end].face == border.face { continue }
 
-    piece = trace_piece(overlay, loops[start..end], shape, blade)
+    piece = trace_piece(overlay, loops[start..end], shape, strokes)
     prove every point: Point {
       Int(have_face_at(point, loops[..end], faces, overlay))
         == Int(have_face_at(point, loops[..start], faces, overlay)) + Int(piece.covers(point))
@@ -99,8 +105,8 @@ fn inner_loops(faces: Faces, overlay: Overlay) -> List<Loop> {
   loops
 }
 
-fn whole(shape: Polygon, blade: ProofOnly<List<Point>>) -> Piece {
-  claim result.is_whole(shape) and result.has_true_origins(shape, blade)
+fn whole(shape: Polygon, strokes: ProofOnly<List<Segment>>) -> Piece {
+  claim result.is_whole(shape) and result.comes_from(shape, strokes)
   claim result.border() == shape.border() by {
     prove every at, hole in result.holes { corners(hole) == shape.holes[at] }
   }
@@ -116,27 +122,27 @@ fn trace_piece(
   overlay: Overlay,
   borders: [Loop],
   shape: Polygon,
-  blade: ProofOnly<List<Point>>,
+  strokes: ProofOnly<List<Segment>>,
 ) -> Piece {
-  proved require overlay.is_of(shape, blade) and borders.size > 0
+  proved require overlay.is_of(shape, strokes) and borders.size > 0
   proved require every border in borders { is_closed(border.darts, overlay.arrangement) }
-  claim result.has_true_origins(shape, blade)
+  claim result.comes_from(shape, strokes)
   claim every point: Point {
     Int(result.covers(point))
       == borders.sum(border => darts_below(border.darts, overlay.arrangement, point)) % 2
   }
 
-  outline = trace_ring(overlay, borders[0].darts, shape, blade)
+  outline = trace_ring(overlay, borders[0].darts, shape, strokes)
   var holes = List<List<Edge>>()
   for at in 1..borders.size {
-    invariant every hole in holes { is_ring(hole) and lie_on_origins(hole, shape, blade) }
+    invariant every hole in holes { is_ring(hole) and lie_on_origins(hole, shape, strokes) }
     invariant every point: Point {
       Int(encloses(border_of(corners(outline), holes.map(hole => corners(hole))), point))
         == borders[..at].sum(border => darts_below(border.darts, overlay.arrangement, point)) % 2
     }
 
     spec before = border_of(corners(outline), holes.map(hole => corners(hole)))
-    holes.push(trace_ring(overlay, borders[at].darts, shape, blade))
+    holes.push(trace_ring(overlay, borders[at].darts, shape, strokes))
     spec added = sides_of(corners(holes[holes.size - 1]))
     prove border_of(corners(outline), holes.map(hole => corners(hole))) == before + added
     prove every point: Point {
@@ -151,13 +157,15 @@ fn trace_ring(
   overlay: Overlay,
   darts: [Dart],
   shape: Polygon,
-  blade: ProofOnly<List<Point>>,
+  strokes: ProofOnly<List<Segment>>,
 ) -> List<Edge> {
-  proved require overlay.is_of(shape, blade) and is_closed(darts, overlay.arrangement)
-  claim is_ring(result) and lie_on_origins(result, shape, blade)
+  proved require overlay.is_of(shape, strokes) and is_closed(darts, overlay.arrangement)
+  claim is_ring(result) and lie_on_origins(result, shape, strokes)
   claim traces(result, darts, overlay)
 
-  if not shape.is_clockwise { return trace_edges(overlay, darts, proof_only(shape), blade) }
+  if not shape.is_clockwise {
+    return trace_edges(overlay, darts, proof_only(shape), strokes)
+  }
 
   reversed = backward(darts)
   prove every point: Point {
@@ -167,7 +175,7 @@ fn trace_ring(
     partition.same_either_way(reversed, darts, overlay.arrangement, point)
   }
 
-  trace_edges(overlay, reversed, proof_only(shape), blade)
+  trace_edges(overlay, reversed, proof_only(shape), strokes)
 }
 
 // Neighboring darts with one origin become one edge, so a slit or a touch leaves no corner behind.
@@ -176,16 +184,16 @@ fn trace_edges(
   overlay: Overlay,
   darts: [Dart],
   shape: ProofOnly<Polygon>,
-  blade: ProofOnly<List<Point>>,
+  strokes: ProofOnly<List<Segment>>,
 ) -> List<Edge> {
-  proved require overlay.is_of(shape, blade) and is_closed(darts, overlay.arrangement)
-  claim is_ring(result) and lie_on_origins(result, shape, blade)
+  proved require overlay.is_of(shape, strokes) and is_closed(darts, overlay.arrangement)
+  claim is_ring(result) and lie_on_origins(result, shape, strokes)
   claim traces(result, darts, overlay)
 
   spec graph = overlay.arrangement
   var edges = List<Edge>()
   for at, dart in darts {
-    invariant is_chain(edges) and lie_on_origins(edges, shape, blade)
+    invariant is_chain(edges) and lie_on_origins(edges, shape, strokes)
     invariant edges.is_empty() == (at == 0)
     invariant at == 0 or edges[0].start == graph.vertices[graph.tail(darts[0])]
     invariant at == 0 or edges[edges.size - 1].end == graph.vertices[graph.head(darts[at - 1])]
@@ -194,7 +202,7 @@ fn trace_edges(
         == darts_below(darts[..at], graph, point) % 2
     }
 
-    part = edge_along(overlay, dart, shape, blade)
+    part = edge_along(overlay, dart, shape, strokes)
     if edit edges.last() is some(last) and last.origin == part.origin {
       last.end = part.end
     } else {
@@ -210,21 +218,21 @@ fn edge_along(
   overlay: Overlay,
   dart: Dart,
   shape: ProofOnly<Polygon>,
-  blade: ProofOnly<List<Point>>,
+  strokes: ProofOnly<List<Segment>>,
 ) -> Edge {
   spec graph = overlay.arrangement
 
-  proved require overlay.is_of(shape, blade) and graph.has(dart)
+  proved require overlay.is_of(shape, strokes) and graph.has(dart)
   claim result.start == graph.vertices[graph.tail(dart)]
     and result.end == graph.vertices[graph.head(dart)]
-  claim lies_on_origin(result, shape, blade)
+  claim lies_on_origin(result, shape, strokes)
   claim every point: Point {
     result.segment().passes_below(point) == graph.passes_below(dart.number / 2, point)
   }
 
   // Joining it to an earlier edge with the same origin doesn't change what a ring encloses.
   claim every earlier: Edge {
-    if earlier.origin == result.origin and lies_on_origin(earlier, shape, blade) {
+    if earlier.origin == result.origin and lies_on_origin(earlier, shape, strokes) {
       shapes.can_be_joined(earlier.start, result.start, result.end)
     }
   }
@@ -285,16 +293,20 @@ pub spec fn Piece.is_whole(self, shape: Polygon) -> Bool {
 }
 
 pub spec fn Piece.has_true_origins(self, shape: Polygon, blade: [Point]) -> Bool {
-  lie_on_origins(@outline, shape, blade)
-    and every hole in @holes { lie_on_origins(hole, shape, blade) }
+  @comes_from(shape, strokes_of(blade))
 }
 
-spec fn lie_on_origins(edges: [Edge], shape: Polygon, blade: [Point]) -> Bool {
-  every edge in edges { lies_on_origin(edge, shape, blade) }
+internal spec fn Piece.comes_from(self, shape: Polygon, strokes: [Segment]) -> Bool {
+  lie_on_origins(@outline, shape, strokes)
+    and every hole in @holes { lie_on_origins(hole, shape, strokes) }
 }
 
-spec fn lies_on_origin(edge: Edge, shape: Polygon, blade: [Point]) -> Bool {
-  source_of(edge.origin, shape.outline, shape.holes, blade) is some(source)
+spec fn lie_on_origins(edges: [Edge], shape: Polygon, strokes: [Segment]) -> Bool {
+  every edge in edges { lies_on_origin(edge, shape, strokes) }
+}
+
+spec fn lies_on_origin(edge: Edge, shape: Polygon, strokes: [Segment]) -> Bool {
+  source_of(edge.origin, shape.outline, shape.holes, strokes) is some(source)
     and source.has(edge.start)
     and source.has(edge.end)
 }

@@ -206,11 +206,11 @@ pub spec fn source_of(
   origin: Origin,
   outline: [Point],
   holes: [List<Point>],
-  blade: [Point],
+  strokes: [Segment],
 ) -> Segment? {
   match origin {
     :shape(:outline, at) => side_at(outline, at)
     :shape(:hole(hole), at) => if hole < holes.size { side_at(holes[hole], at) } else { none }
-    :blade(at) => if at + 1 < blade.size { side_at(blade, at) } else { none }
+    :blade(at) => strokes.get(at)
   }
 }

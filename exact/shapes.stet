@@ -6,6 +6,23 @@ pub data Segment { start: Point, end: Point }
 
 pub fn Segment.runs_rightward(self) -> Bool { plane.is_before(@start, @end) }
 
+// Returns a polyline's segments, which are also called its strokes.
+pub fn list_strokes(points: [Point]) -> List<Segment> {
+  claim result == strokes_of(points)
+
+  List.filled_by(max(points.size - 1, 0), at => Segment { start: points[at], end: points[at + 1] })
+}
+
+pub spec fn strokes_of(points: [Point]) -> [Segment] {
+  opaque
+
+  claim result.size == max(points.size - 1, 0)
+  claim every at, stroke in result { stroke == Segment { start: points[at], end: points[at + 1] } }
+
+  range_list(0, max(points.size - 1, 0))
+    .map(at => Segment { start: points[at], end: points[at + 1] })
+}
+
 // Whether the point is on the segment, which includes its ends.
 pub spec fn Segment.has(self, point: Point) -> Bool {
   side_of(@start, @end, point) == 0 and is_between(@start, point, @end)
