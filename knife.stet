@@ -7,6 +7,7 @@ must not panic
 must terminate
 
 import ./cutting/batches { lay_batch }
+import ./cutting/faces { Faces }
 import ./cutting/overlay { Overlay }
 import ./cutting/pieces { find_pieces }
 import ./cutting/polygon
@@ -42,7 +43,7 @@ pub fn cut(shape: Polygon, blade: [Point]) -> Cut {
 
   both = Overlay(shape, list_strokes(blade))
   Cut {
-    pieces: find_pieces(both, shape, proof_only(strokes_of(blade))),
+    pieces: find_pieces(both, Faces.of(both.arrangement), shape, proof_only(strokes_of(blade))).0,
     stretches: find_stretches(both, shape, blade),
   }
 }

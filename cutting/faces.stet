@@ -6,6 +6,7 @@ import ./groups { Groups }
 
 // Each dart has the label of the face on its left. One more label is for the unbounded face.
 pub type Faces { pub readonly labels: List<Size> }
+  claim every label in @labels { label < @labels.size }
 
 pub fn Faces.of(graph: Arrangement) -> Faces {
   claim result.are_of(graph)

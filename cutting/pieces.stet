@@ -35,25 +35,29 @@ pub fn Piece.polygon(self) -> Polygon {
   )
 }
 
+// Returns the pieces, and the label of each one's face.
 pub fn find_pieces(
   overlay: Overlay,
+  faces: Faces,
   shape: Polygon,
   strokes: ProofOnly<List<Segment>>,
-) -> List<Piece> {
+) -> (List<Piece>, List<Size>) {
   proved require overlay.is_of(shape, strokes)
-  claim every piece in result { piece.comes_from(shape, strokes) }
-  claim if result is [piece] { piece.is_whole(shape) }
+  proved require faces.are_of(overlay.arrangement)
+    and agree(overlay.is_inside_on_left, faces.labels)
+  claim result.1.size == result.0.size and every label in result.1 { label < faces.labels.size }
+  claim every piece in result.0 { piece.comes_from(shape, strokes) }
+  claim if result.0 is [piece] { piece.is_whole(shape) }
   claim every point: Point {
-    result.count(piece => piece.covers(point)) == Int(shape.covers(point))
+    result.0.count(piece => piece.covers(point)) == Int(shape.covers(point))
   }
 
-  faces = Faces.of(overlay.arrangement)
   loops = inner_loops(faces, overlay)
   if loops.size > 0 and loops[0].face == loops[loops.size - 1].face {
-    return [whole(shape, strokes)]
+    return ([whole(shape, strokes)], [loops[0].face])
   }
 
-  var pieces = List<Piece>(), start = 0
+  var pieces = List<Piece>(), labels = List<Size>(), start = 0
   for at, border in loops {
     invariant 0 <= start <= at and (at < loops.size or start == at)
     invariant at == loops.size or every earlier in 0..at {
@@ -78,6 +82,7 @@ pub fn find_pieces(
     }
 
     pieces.push(piece)
+    labels.push(border.face)
     start = end
   }
 
@@ -87,7 +92,7 @@ pub fn find_pieces(
     partition.cover_the_inside(loops, faces, overlay, point)
   }
 
-  pieces
+  (pieces, labels)
 }
 
 // Returns the loops of the faces that are inside. Each outline is followed by its holes.
