@@ -1,4 +1,5 @@
-// Cuts a polygon along a drawn line, exactly.
+// Cuts a polygon along a drawn line, exactly. To cut several, or to cut again and again, use a
+// Board.
 
 pub module
 
@@ -7,6 +8,9 @@ must not panic
 must terminate
 
 import ./cutting/batches { lay_batch }
+import ./cutting/board
+import ./cutting/board_edges
+import ./cutting/board_pieces
 import ./cutting/faces { Faces }
 import ./cutting/overlay { Overlay }
 import ./cutting/pieces { find_pieces }
@@ -26,6 +30,10 @@ pub type Ring = polygon.Ring
 pub type Place = polygon.Place
 pub type Piece = pieces.Piece
 pub type Stretch = stretches.Stretch
+pub type Board = board.Board
+pub type BoardPiece = board_pieces.BoardPiece
+pub type BoardEdge = board_edges.BoardEdge
+pub type BoardOrigin = board_edges.BoardOrigin
 
 pub data Cut { pieces: List<Piece>, stretches: List<Stretch> }
 
