@@ -102,6 +102,20 @@ pub fn Wall.samples(self, border: [Wall]) -> List<Spot> {
   gaps(@breaks(border)).map(((low, high)) => @at(mean(low, high)))
 }
 
+// Returns its parts in order, split wherever another wall crosses it or ends on it.
+pub fn Wall.parts(self, others: [Wall]) -> List<Wall> {
+  if @start == @end { return [] }
+
+  ends = (others.map(other => other.start) + others.map(other => other.end))
+    .filter(spot => @has(spot))
+    .map(spot => dot(spot.sub(@start), @direction()).div(dot(@direction(), @direction())))
+  gaps(@breaks(others) + ends).map(((low, high)) => Wall { start: @at(low), end: @at(high) })
+}
+
+pub fn Wall.middle(self) -> Spot {
+  Spot { x: mean(@start.x, @end.x), y: mean(@start.y, @end.y) }
+}
+
 // How many times closed rings wind counterclockwise around a spot that isn't on them.
 pub fn winding(border: [Wall], spot: Spot) -> Int {
   below = border.filter(wall => wall.spans(spot.x) and is_less(wall.height_at(spot.x), spot.y))

@@ -5,7 +5,7 @@ import random { Rng }
 import ./model { Ratio, Spot, Wall }
 import ./shapes { box, path, random_path }
 
-fn border_of(shape: Polygon) -> List<Wall> {
+pub fn border_of(shape: Polygon) -> List<Wall> {
   model.walls_around(shape.outline) + shape.holes.flat_map(hole => model.walls_around(hole))
 }
 
@@ -18,10 +18,10 @@ fn expect_same_area(shape: Polygon, pieces: [Piece]) {
 }
 
 // No piece's edge passes through a cell, so what's true of the cells' centers is true everywhere.
-fn expect_one_piece_per_room(shape: Polygon, blade: [Point], pieces: [Piece]) {
+pub fn expect_one_piece_per_room(shape: Polygon, strokes: [Wall], pieces: [Polygon]) {
   border = border_of(shape)
-  walls = border + model.walls_along(blade)
-  piece_borders = pieces.map(piece => border_of(piece.polygon()))
+  walls = border + strokes
+  piece_borders = pieces.map(border_of)
   var inside = List<model.Cell>(), owners = List<Int>()
   for cell in model.cells_between(walls) {
     is_inside = model.encloses(border, cell.center)
@@ -37,7 +37,7 @@ fn expect_one_piece_per_room(shape: Polygon, blade: [Point], pieces: [Piece]) {
   expect Ratio.of(shape.area()) == model.area_of(inside)
   for at, piece in pieces {
     cells = inside.filter(cell => model.encloses(piece_borders[at], cell.center))
-    expect Ratio.of(piece.polygon().area()) == model.area_of(cells)
+    expect Ratio.of(piece.area()) == model.area_of(cells)
   }
 }
 
@@ -109,7 +109,7 @@ fn expect_true_stretches(shape: Polygon, blade: [Point], stretches: [Stretch]) {
 fn checked_cut(shape: Polygon, blade: [Point]) -> Cut {
   cut = knife.cut(shape, blade)
   expect_same_area(shape, cut.pieces)
-  expect_one_piece_per_room(shape, blade, cut.pieces)
+  expect_one_piece_per_room(shape, model.walls_along(blade), cut.pieces.map(Piece.polygon))
   for piece in cut.pieces {
     for edge in edges_of(piece) { expect_true_origin(shape, blade, edge) }
     expect_valid(shape, piece)
@@ -126,7 +126,7 @@ fn checked_cut(shape: Polygon, blade: [Point]) -> Cut {
 }
 
 // Dents a square and punches holes in it, and keeps each change that leaves it valid.
-fn random_shape(edit rng: Rng, grid: Int) -> Polygon {
+pub fn random_shape(edit rng: Rng, grid: Int) -> Polygon {
   square = box(0, 0, grid, grid)
   var shape = Polygon(if rng.chance(0.5) { square.reversed() } else { square })
   for _ in 0..rng.below(14) {
@@ -146,7 +146,7 @@ fn random_shape(edit rng: Rng, grid: Int) -> Polygon {
 }
 
 // It may reach just outside the grid.
-fn random_blade(edit rng: Rng, grid: Int) -> List<Point> {
+pub fn random_blade(edit rng: Rng, grid: Int) -> List<Point> {
   List.filled_by(rng.below(10), _ => Point(rng.between(-1, grid + 1), rng.between(-1, grid + 1)))
 }
 
@@ -160,7 +160,7 @@ test "the rules hold for a random cut, and for a second cut of one of its pieces
 }
 
 // Returns the point that's this share of the way from start to end.
-fn toward(start: Point, end: Point, share: Fraction) -> Point {
+pub fn toward(start: Point, end: Point, share: Fraction) -> Point {
   Point {
     x: start.x.add(end.x.sub(start.x).mul(share)),
     y: start.y.add(end.y.sub(start.y).mul(share)),
@@ -229,7 +229,7 @@ test "the rules hold for every three-point blade on a small shape whose hole tou
 }
 
 // Stretches and shifts the plane by amounts that are far beyond an Int, and the model.
-fn distorted(point: Point) -> Point {
+pub fn distorted(point: Point) -> Point {
   huge = Fraction(Int.max_value(), 7).mul(Fraction(Int.max_value() - 2, 11))
   tiny = Fraction(3, Int.max_value()).mul(Fraction(5, Int.max_value() - 24))
   Point { x: point.x.mul(huge).add(tiny), y: point.y.mul(tiny).sub(huge) }
