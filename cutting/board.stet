@@ -3,6 +3,7 @@
 import ../exact/plane { Point }
 import ./board_edges { name_strokes }
 import ./board_pieces { BoardPiece }
+import ./nearby { split_into_runs, strokes_in }
 import ./polygon { Polygon }
 
 pub type Board {
@@ -24,10 +25,13 @@ pub fn Board.add(edit self, take blade: List<Point>) { @add_all([blade]) }
 pub fn Board.add_all(edit self, take blades: List<List<Point>>) {
   first = @blades.size
   @blades.append(blades)
-  strokes = name_strokes(@blades, first)
+  runs = split_into_runs(name_strokes(@blades, first))
 
   parents = replace(edit @pieces, [])
-  for at, parent in take parents { @pieces.append(parent.cut(at, strokes)) }
+  for at, parent in take parents {
+    strokes = strokes_in(parent.bounds, runs)
+    @pieces.append(parent.cut(at, strokes))
+  }
 
   @pieces.sort_with((a, b) => a.goes_before(b))
 }

@@ -4,6 +4,7 @@
 import ../exact/plane { Line, Point, is_before }
 import ./board_edges { BoardEdge, BoardOrigin, name_sides }
 import ./faces { Faces }
+import ./nearby { Bounds }
 import ./overlay { Overlay }
 import ./pieces { Piece, find_pieces }
 import ./polygon { Edge, Polygon }
@@ -16,6 +17,7 @@ pub type BoardPiece {
   pub readonly holes: List<List<BoardEdge>>,
   pub readonly slits: List<BoardEdge>,
   is_clockwise: Bool,
+  internal readonly bounds: Bounds,
 }
 
 pub BoardPiece is Equal
@@ -30,10 +32,12 @@ pub fn BoardPiece.polygon(self) -> Polygon {
 }
 
 internal fn BoardPiece.whole(shape: Polygon, number: Size) -> BoardPiece {
+  outline = name_sides(:outline, shape.outline)
   BoardPiece {
     shape: number,
     parent: number,
-    outline: name_sides(:outline, shape.outline),
+    bounds: Bounds.around(outline),
+    outline,
     holes: List.filled_by(shape.holes.size, hole => name_sides(:hole(hole), shape.holes[hole])),
     slits: [],
     is_clockwise: shape.is_clockwise,
@@ -62,10 +66,12 @@ internal fn BoardPiece.cut(take self, position: Size, added: [BoardEdge]) -> Lis
 }
 
 fn BoardPiece.child(self, part: Piece, slits: [Edge], strokes: [BoardEdge]) -> BoardPiece {
+  outline = @trace_ring(part.outline, strokes)
   BoardPiece {
     shape: @shape,
     parent: @parent,
-    outline: @trace_ring(part.outline, strokes),
+    bounds: Bounds.around(outline),
+    outline,
     holes: part.holes.map(hole => @trace_ring(hole, strokes)),
     slits: slits.map(slit => @trace_back(slit, strokes)),
     is_clockwise: @is_clockwise,
