@@ -2,8 +2,8 @@
 // number would break its callers' matches.
 
 import ../exact/plane { Point }
-import ../exact/shapes { Segment, list_strokes }
-import ./polygon { Ring, ring_edges }
+import ../exact/shapes { Segment, list_strokes, side_at, strokes_of }
+import ./polygon { Polygon, Ring, ring_edges, source_of }
 
 // Names an edge of the piece's original shape, or a blade and one of its segments.
 pub type BoardOrigin = shape(Ring, Size) | blade(Size, Size)
@@ -22,6 +22,9 @@ pub data BoardEdge { start: Point, end: Point, origin: BoardOrigin }
 internal fn BoardEdge.segment(self) -> Segment { Segment { start: @start, end: @end } }
 
 pub fn name_sides(ring: Ring, points: [Point]) -> List<BoardEdge> {
+  claim go_around(result, ring, points) and corners(result) == points
+  claim points.is_empty() or is_ring(result)
+
   sides = ring_edges(ring, points)
   List.filled_by(sides.size, at => BoardEdge {
     start: sides[at].start,
@@ -32,12 +35,71 @@ pub fn name_sides(ring: Ring, points: [Point]) -> List<BoardEdge> {
 
 // Returns the segments of the blades from `first` on.
 pub fn name_strokes(blades: [List<Point>], first: Size) -> List<BoardEdge> {
+  claim every stroke in result { stroke.follows_origin(blades) }
+
   var strokes = List<BoardEdge>()
   for blade in first..blades.size {
+    invariant every earlier in strokes { earlier.follows_origin(blades) }
+
     for at, stroke in list_strokes(blades[blade]) {
+      invariant every earlier in strokes { earlier.follows_origin(blades) }
+
       strokes.push(BoardEdge { start: stroke.start, end: stroke.end, origin: :blade(blade, at) })
     }
   }
 
   strokes
 }
+
+// The side of the shape or the segment of a blade that it names, if there is one.
+internal spec fn BoardOrigin.source(self, shape: Polygon, blades: [List<Point>]) -> Segment? {
+  match self {
+    :shape(ring, at) => source_of(:shape(ring, at), shape.outline, shape.holes, [])
+    :blade(_, _) => @stroke(blades)
+  }
+}
+
+internal spec fn BoardOrigin.stroke(self, blades: [List<Point>]) -> Segment? {
+  :blade(blade, at) = self else return none
+  if blade < blades.size { strokes_of(blades[blade]).get(at) } else { none }
+}
+
+pub spec fn BoardEdge.lies_on_origin(self, shape: Polygon, blades: [List<Point>]) -> Bool {
+  opaque
+
+  @origin.source(shape, blades) is some(source) and source.has(@start) and source.has(@end)
+}
+
+// It's a part of the blade's segment that it names, and runs the same way.
+pub spec fn BoardEdge.follows_origin(self, blades: [List<Point>]) -> Bool {
+  opaque
+
+  @origin.stroke(blades) is some(source) and source.has_in_order(@start, @end)
+}
+
+pub spec fn lie_on_origins(edges: [BoardEdge], shape: Polygon, blades: [List<Point>]) -> Bool {
+  every edge in edges { edge.lies_on_origin(shape, blades) }
+}
+
+// Each edge ends where the next one starts, and the last where the first does.
+pub spec fn is_ring(edges: [BoardEdge]) -> Bool {
+  edges.size > 0 and is_chain(edges) and edges[edges.size - 1].end == edges[0].start
+}
+
+pub spec fn is_chain(edges: [BoardEdge]) -> Bool {
+  every at in 1..edges.size { edges[at - 1].end == edges[at].start }
+}
+
+pub spec fn corners(ring: [BoardEdge]) -> [Point] { ring.map(edge => edge.start) }
+
+// The edges are the ring's sides, in order, and each has its own number as its origin.
+pub spec fn go_around(edges: [BoardEdge], ring: Ring, points: [Point]) -> Bool {
+  edges.size == points.size and every at, edge in edges {
+    edge.segment() == side_at(points, at)
+      and edge.origin is :shape(named, side)
+      and named == ring
+      and side == at
+  }
+}
+
+pub spec fn segments_of(edges: [BoardEdge]) -> [Segment] { edges.map(edge => edge.segment()) }

@@ -1,14 +1,20 @@
 // A board's pieces. Each one's edges and slits hold all that earlier blades left in it, so it can
 // be cut again without looking at those blades, or at its neighbors.
 
+part board_proofs
+
 import ../exact/plane { Line, Point, is_before }
-import ./board_edges { BoardEdge, BoardOrigin, name_sides }
+import ../exact/shapes { Segment, border_of, encloses, sides_of }
+import ./board_edges {
+  BoardEdge, BoardOrigin, corners, go_around, is_chain, is_ring, lie_on_origins, name_sides,
+  segments_of,
+}
 import ./faces { Faces }
 import ./nearby { Bounds }
 import ./overlay { Overlay }
 import ./pieces { Piece, find_pieces }
 import ./polygon { Edge, Polygon }
-import ./slits { find_slits }
+import ./slits { find_slits, follows_a_stroke }
 
 pub type BoardPiece {
   pub readonly shape: Size,
@@ -19,11 +25,17 @@ pub type BoardPiece {
   is_clockwise: Bool,
   internal readonly bounds: Bounds,
 }
+  // Its rings are closed, and each slit has some length.
+  claim is_ring(@outline) and every hole in @holes { is_ring(hole) }
+  claim every slit in @slits { slit.start != slit.end }
 
 pub BoardPiece is Equal
 
 // Returns the piece as a polygon, without its slits.
 pub fn BoardPiece.polygon(self) -> Polygon {
+  claim @has_corners_of(result) and result.is_clockwise == @is_clockwise
+  claim every point: Point { result.covers(point) == @covers(point) }
+
   Polygon.unchecked(
     @outline.map(edge => edge.start),
     @holes.map(hole => hole.map(edge => edge.start)),
@@ -32,6 +44,9 @@ pub fn BoardPiece.polygon(self) -> Polygon {
 }
 
 internal fn BoardPiece.whole(shape: Polygon, number: Size) -> BoardPiece {
+  claim result.shape == number and result.parent == number and result.is_whole(shape)
+  claim result.has_corners_of(shape)
+
   outline = name_sides(:outline, shape.outline)
   BoardPiece {
     shape: number,
@@ -45,7 +60,25 @@ internal fn BoardPiece.whole(shape: Polygon, number: Size) -> BoardPiece {
 }
 
 // Returns what becomes of the piece at this position when some strokes are added.
-internal fn BoardPiece.cut(take self, position: Size, added: [BoardEdge]) -> List<BoardPiece> {
+internal fn BoardPiece.cut(
+  take self,
+  position: Size,
+  added: [BoardEdge],
+  original: ProofOnly<Polygon>,
+  blades: ProofOnly<List<List<Point>>>,
+) -> List<BoardPiece> {
+  proved require @has_true_origins(original, blades)
+  proved require every stroke in added { stroke.follows_origin(blades) }
+  claim every child in result {
+    child.shape == old @shape
+      and child.parent == position
+      and child.has_true_origins(original, blades)
+  }
+
+  claim every point: Point {
+    result.count(child => child.covers(point)) == Int((old self).covers(point))
+  }
+
   @parent = position
   if added.is_empty() { return [self] }
 
@@ -57,52 +90,150 @@ internal fn BoardPiece.cut(take self, position: Size, added: [BoardEdge]) -> Lis
   (parts, labels) = find_pieces(both, regions, area, proof_only(segments))
   slits_by_face = find_slits(both, regions)
 
+  prove segments == segments_of(strokes)
+  prove @is_cut_from(area, strokes, original, blades)
   var children = List<BoardPiece>()
   for at, part in parts {
-    children.push(@child(part, slits_by_face[labels[at]], strokes))
+    invariant every child in children {
+      child.shape == @shape
+        and child.parent == position
+        and child.has_true_origins(original, blades)
+    }
+
+    invariant every point: Point {
+      children.count(child => child.covers(point))
+        == parts[..at].count(piece => piece.covers(point))
+    }
+
+    prove labels[at] < slits_by_face.size
+    prove every slit in slits_by_face[labels[at]] { is_slit_of(slit, strokes) } by {
+      names_its_stroke(slit, both, area, strokes)
+    }
+
+    children.push(
+      @child(part, slits_by_face[labels[at]], strokes, proof_only(area), original, blades)
+    )
   }
 
   children
 }
 
-fn BoardPiece.child(self, part: Piece, slits: [Edge], strokes: [BoardEdge]) -> BoardPiece {
-  outline = @trace_ring(part.outline, strokes)
+fn BoardPiece.child(
+  self,
+  part: Piece,
+  slits: [Edge],
+  strokes: [BoardEdge],
+  area: ProofOnly<Polygon>,
+  original: ProofOnly<Polygon>,
+  blades: ProofOnly<List<List<Point>>>,
+) -> BoardPiece {
+  proved require @is_cut_from(area, strokes, original, blades)
+  proved require part.comes_from(area, segments_of(strokes))
+  proved require every slit in slits { is_slit_of(slit, strokes) }
+  claim result.shape == @shape and result.parent == @parent
+  claim result.has_true_origins(original, blades)
+  claim every point: Point { result.covers(point) == part.covers(point) } by {
+    enclose_alike(result.outline, result.holes, part.outline, part.holes, point)
+  }
+
+  outline = @trace_ring(part.outline, strokes, area, original, blades)
   BoardPiece {
     shape: @shape,
     parent: @parent,
     bounds: Bounds.around(outline),
     outline,
-    holes: part.holes.map(hole => @trace_ring(hole, strokes)),
-    slits: slits.map(slit => @trace_back(slit, strokes)),
+    holes: part.holes.map(hole => @trace_ring(hole, strokes, area, original, blades)),
+    slits: slits.map(slit => @trace_back(slit, strokes, area, original, blades)),
     is_clockwise: @is_clockwise,
   }
 }
 
-// One segment may have made both an edge and the slit that continues it. If that slit has become an
-// edge too, the two are joined.
-fn BoardPiece.trace_ring(self, ring: [Edge], strokes: [BoardEdge]) -> List<BoardEdge> {
+fn BoardPiece.trace_ring(
+  self,
+  ring: [Edge],
+  strokes: [BoardEdge],
+  area: ProofOnly<Polygon>,
+  original: ProofOnly<Polygon>,
+  blades: ProofOnly<List<List<Point>>>,
+) -> List<BoardEdge> {
+  proved require @is_cut_from(area, strokes, original, blades)
+  proved require pieces.is_ring(ring) and pieces.lie_on_origins(ring, area, segments_of(strokes))
+  claim is_ring(result) and lie_on_origins(result, original, blades) and traces(result, ring)
+
   var edges = List<BoardEdge>()
-  for edge in ring {
-    part = @trace_back(edge, strokes)
-    if edit edges.last() is some(last) and last.origin == part.origin {
-      last.end = part.end
-    } else {
-      edges.push(part)
+  for at, edge in ring {
+    invariant is_chain(edges) and lie_on_origins(edges, original, blades)
+    invariant edges.is_empty() == (at == 0)
+    invariant at == 0
+      or (edges[0].start == ring[0].start and edges[edges.size - 1].end == ring[at - 1].end)
+    invariant every point: Point {
+      edges.count(each => each.segment().passes_below(point)) % 2
+        == ring[..at].count(each => each.segment().passes_below(point)) % 2
     }
+
+    part = @trace_back(edge, strokes, area, original, blades)
+    extend(edit edges, part, original, blades)
   }
 
+  prove sides_of(corners(edges)) == segments_of(edges)
+  prove sides_of(pieces.corners(ring)) == ring.map(edge => edge.segment())
   edges
 }
 
-// The edge names one of this piece's edges or one of the strokes, and inherits its origin.
-fn BoardPiece.trace_back(self, edge: Edge, strokes: [BoardEdge]) -> BoardEdge {
-  origin = match edge.origin {
-    :shape(:outline, at) => @outline[at].origin
-    :shape(:hole(hole), at) => @holes[hole][at].origin
-    :blade(at) => strokes[at].origin
+// One segment may have made both an edge and the slit that continues it. If that slit has become an
+// edge too, the two are joined.
+fn extend(
+  edit edges: List<BoardEdge>,
+  part: BoardEdge,
+  original: ProofOnly<Polygon>,
+  blades: ProofOnly<List<List<Point>>>,
+) {
+  proved require is_chain(edges) and lie_on_origins(edges, original, blades)
+  proved require part.lies_on_origin(original, blades)
+    and (edges.is_empty() or edges[edges.size - 1].end == part.start)
+  claim is_chain(edges) and lie_on_origins(edges, original, blades)
+  claim edges.size > 0 and edges[edges.size - 1].end == part.end
+  claim edges[0].start == ((old edges).first() else part).start
+  claim every point: Point {
+    edges.count(each => each.segment().passes_below(point)) % 2
+      == (
+        (old edges).count(each => each.segment().passes_below(point))
+          + Int(part.segment().passes_below(point))
+      ) % 2
   }
 
-  BoardEdge { start: edge.start, end: edge.end, origin }
+  if edit edges.last() is some(last) and last.origin == part.origin {
+    proof join_on_origin(last, part, original, blades)
+    last.end = part.end
+  } else {
+    edges.push(part)
+  }
+}
+
+// The edge names one of this piece's edges or one of the strokes, and inherits its origin.
+fn BoardPiece.trace_back(
+  self,
+  edge: Edge,
+  strokes: [BoardEdge],
+  area: ProofOnly<Polygon>,
+  original: ProofOnly<Polygon>,
+  blades: ProofOnly<List<List<Point>>>,
+) -> BoardEdge {
+  proved require @is_cut_from(area, strokes, original, blades)
+  proved require pieces.lies_on_origin(edge, area, segments_of(strokes))
+  claim result.start == edge.start and result.end == edge.end
+  claim result.lies_on_origin(original, blades)
+  claim if is_slit_of(edge, strokes) { result.follows_origin(blades) }
+
+  source = match edge.origin {
+    :shape(:outline, at) => @outline[at]
+    :shape(:hole(hole), at) => @holes[hole][at]
+    :blade(at) => strokes[at]
+  }
+
+  traced = BoardEdge { start: edge.start, end: edge.end, origin: source.origin }
+  proof inherits_origin(traced, source, original, blades)
+  traced
 }
 
 // Within a shape, this is the order that one cut gives: by leftmost corner, and from bottom to top
@@ -119,4 +250,33 @@ internal fn BoardPiece.goes_before(self, other: BoardPiece) -> Bool {
 // a piece may fill a hole that touches that corner.
 fn BoardPiece.along_the_bottom(self) -> Point {
   if @is_clockwise { @outline[@outline.size - 1].start } else { @outline[0].end }
+}
+
+pub spec fn BoardPiece.covers(self, point: Point) -> Bool {
+  opaque
+
+  encloses(border_of(corners(@outline), @holes.map(hole => corners(hole))), point)
+}
+
+// It has the polygon's rings, with all of their points and their edges' numbers, and no slits.
+pub spec fn BoardPiece.is_whole(self, shape: Polygon) -> Bool {
+  go_around(@outline, :outline, shape.outline)
+    and @holes.size == shape.holes.size
+    and (every at, hole in @holes { go_around(hole, :hole(at), shape.holes[at]) })
+    and @is_clockwise == shape.is_clockwise
+    and @slits.is_empty()
+}
+
+pub spec fn BoardPiece.has_true_origins(self, shape: Polygon, blades: [List<Point>]) -> Bool {
+  opaque
+
+  lie_on_origins(@outline, shape, blades)
+    and (every hole in @holes { lie_on_origins(hole, shape, blades) })
+    and every slit in @slits { slit.follows_origin(blades) }
+}
+
+pub spec fn BoardPiece.has_corners_of(self, area: Polygon) -> Bool {
+  area.outline == corners(@outline)
+    and area.holes.size == @holes.size
+    and every at, hole in @holes { area.holes[at] == corners(hole) }
 }

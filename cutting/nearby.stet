@@ -73,12 +73,22 @@ pub type Run { strokes: List<Stroke>, bounds: Bounds }
 
 // There are about as many runs as each has strokes, which makes a search shortest.
 pub fn split_into_runs(strokes: [BoardEdge]) -> List<Run> {
+  claim every blades: List<List<Point>> {
+    if every stroke in strokes { stroke.follows_origin(blades) } { follow_origins(result, blades) }
+  }
+
   strokes.chunks(strokes.size.isqrt() + 1)
     .map(edges => Run { strokes: edges.map(Stroke.of), bounds: Bounds.around(edges) })
 }
 
 // Returns the strokes that meet the bounds, in order.
 pub fn strokes_in(bounds: Bounds, runs: [Run]) -> List<BoardEdge> {
+  claim every blades: List<List<Point>> {
+    if follow_origins(runs, blades) {
+      every stroke in result { stroke.follows_origin(blades) }
+    }
+  }
+
   var near = List<BoardEdge>()
   for run in runs {
     if not bounds.meets(run.bounds) { continue }
@@ -88,4 +98,10 @@ pub fn strokes_in(bounds: Bounds, runs: [Run]) -> List<BoardEdge> {
   }
 
   near
+}
+
+pub spec fn follow_origins(runs: [Run], blades: [List<Point>]) -> Bool {
+  every run in runs {
+    every stroke in run.strokes { stroke.edge.follows_origin(blades) }
+  }
 }

@@ -306,11 +306,11 @@ internal spec fn Piece.comes_from(self, shape: Polygon, strokes: [Segment]) -> B
     and every hole in @holes { lie_on_origins(hole, shape, strokes) }
 }
 
-spec fn lie_on_origins(edges: [Edge], shape: Polygon, strokes: [Segment]) -> Bool {
+pub spec fn lie_on_origins(edges: [Edge], shape: Polygon, strokes: [Segment]) -> Bool {
   every edge in edges { lies_on_origin(edge, shape, strokes) }
 }
 
-spec fn lies_on_origin(edge: Edge, shape: Polygon, strokes: [Segment]) -> Bool {
+pub spec fn lies_on_origin(edge: Edge, shape: Polygon, strokes: [Segment]) -> Bool {
   source_of(edge.origin, shape.outline, shape.holes, strokes) is some(source)
     and source.has(edge.start)
     and source.has(edge.end)

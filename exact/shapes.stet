@@ -142,3 +142,29 @@ pub proof fn join_along(line: Line, a: Point, b: Point, c: Point) {
     both.lies_along(line, point)
   }
 }
+
+pub proof fn Segment.joins(self, a: Point, b: Point, c: Point) {
+  require @has(a), @has(b), @has(c)
+  claim can_be_joined(a, b, c)
+
+  if @start == @end { return }
+  (first, second, both) =
+    (Segment { start: a, end: b }, Segment { start: b, end: c }, Segment { start: a, end: c })
+  prove every point: Point {
+    both.passes_below(point) == (first.passes_below(point) != second.passes_below(point))
+  } by {
+    plane.side_by_others(@start, @end, a, b, point)
+    plane.side_by_others(@start, @end, b, c, point)
+    plane.side_by_others(@start, @end, a, c, point)
+  }
+}
+
+// A point of a part of a segment is a point of the whole.
+pub proof fn Segment.includes(self, part: Segment, point: Point) {
+  require @has(part.start), @has(part.end), part.has(point)
+  claim @has(point)
+
+  if @start != @end {
+    plane.side_by_others(@start, @end, part.start, part.end, point)
+  }
+}
