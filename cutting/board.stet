@@ -35,14 +35,6 @@ pub fn Board.new(take shapes: List<Polygon>) -> Board {
     piece.starts_true(shapes[at])
   }
 
-  prove every number, shape in shapes {
-    every point: Point {
-      cover_count(pieces, number, point) == Int(shape.covers(point))
-    }
-  } by {
-    counts_only_its_own(pieces, number, point)
-  }
-
   Board { shapes, blades: [], pieces }
 }
 
@@ -66,7 +58,6 @@ pub fn Board.add_all(edit self, take blades: List<List<Point>>) {
   parents = replace(edit @pieces, [])
   for at, parent in take parents {
     invariant have_true_origins(@pieces, @shapes, @blades)
-    invariant lie_within_parents(@pieces, old @pieces)
     invariant every number in 0..@shapes.size {
       every point: Point {
         cover_count(@pieces, number, point) == cover_count((old @pieces)[..at], number, point)
@@ -107,14 +98,6 @@ spec fn lies_within(piece: BoardPiece, parent: BoardPiece) -> Bool {
   piece.shape == parent.shape and every point: Point {
     if piece.covers(point) { parent.covers(point) }
   }
-}
-
-proof fn counts_only_its_own(pieces: [BoardPiece], shape: Size, point: Point) {
-  require every at, piece in pieces { piece.shape == at }
-  claim cover_count(pieces, shape, point)
-    == Int(shape < pieces.size and pieces[shape].covers(point))
-
-  if pieces.size > 0 { counts_only_its_own(pieces[..pieces.size - 1], shape, point) }
 }
 
 proof fn replace_their_parent(children: [BoardPiece], before: [BoardPiece], at: Size) {

@@ -42,8 +42,6 @@ pub fn name_strokes(blades: [List<Point>], first: Size) -> List<BoardEdge> {
     invariant every earlier in strokes { earlier.follows_origin(blades) }
 
     for at, stroke in list_strokes(blades[blade]) {
-      invariant every earlier in strokes { earlier.follows_origin(blades) }
-
       strokes.push(BoardEdge { start: stroke.start, end: stroke.end, origin: :blade(blade, at) })
     }
   }

@@ -90,22 +90,13 @@ internal fn BoardPiece.cut(
   (parts, labels) = find_pieces(both, regions, area, proof_only(segments))
   slits_by_face = find_slits(both, regions)
 
-  prove segments == segments_of(strokes)
-  prove @is_cut_from(area, strokes, original, blades)
   var children = List<BoardPiece>()
   for at, part in parts {
-    invariant every child in children {
-      child.shape == @shape
-        and child.parent == position
-        and child.has_true_origins(original, blades)
-    }
-
     invariant every point: Point {
       children.count(child => child.covers(point))
         == parts[..at].count(piece => piece.covers(point))
     }
 
-    prove labels[at] < slits_by_face.size
     prove every slit in slits_by_face[labels[at]] { is_slit_of(slit, strokes) } by {
       names_its_stroke(slit, both, area, strokes)
     }

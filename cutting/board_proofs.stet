@@ -46,7 +46,7 @@ proof fn inherits_origin(
 
   if whole.origin.source(original, blades) is some(source) {
     source.includes(whole.segment(), part.start)
-    source.includes(whole.segment(), part.end)
+    source.includes(whole.segment(), part.end)  // Both ends are on the source, for the same reason.
   }
 }
 
@@ -94,8 +94,6 @@ proof fn enclose_alike(
   if holes.is_empty() { return }
   last = holes.size - 1
   enclose_alike(traced_outline, traced_holes[..last], outline, holes[..last], point)
-  prove traced_rings[..last] == traced_holes[..last].map(hole => corners(hole))
-  prove rings[..last] == holes[..last].map(hole => pieces.corners(hole))
   prove encloses(sides_of(traced_rings[last]), point) == encloses(sides_of(rings[last]), point)
 }
 

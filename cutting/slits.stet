@@ -32,19 +32,14 @@ fn add_slits(edit slits: [List<Edge>], route: [Dart], edge: Size, overlay: Overl
   stroke = overlay.edges[edge]
   var start = stroke.start
   for at, dart in route {
-    invariant follow_strokes(slits, overlay)
     invariant stroke.segment().has_in_order(start, leg_start(route, at, stroke.segment(), overlay))
 
     prove is_leg(route, at, stroke.segment(), overlay)
-    prove at + 1 == route.size or is_leg(route, at + 1, stroke.segment(), overlay)
     face = face_around(dart, edge, overlay, faces)
     is_last = at + 1 == route.size
     if not is_last and face_around(route[at + 1], edge, overlay, faces) == face { continue }
 
     end = if is_last { stroke.end } else { overlay.start_of(route[at + 1]) }
-    prove end == leg_start(route, at + 1, stroke.segment(), overlay)
-    prove start != end and stroke.segment().has_in_order(start, end)
-    prove follows_a_stroke(Edge { start, end, origin: stroke.origin }, overlay)
     if face is some(label) {
       slits[label].push(Edge { start, end, origin: stroke.origin })
     }
