@@ -79,6 +79,7 @@ fn list_edges(shape: Polygon, strokes: [Segment]) -> List<Edge> {
   claim are_edges_of(result, shape, strokes)
 
   var edges = shape.edges()
+  edges.reserve(strokes.size)
   spec side_count = edges.size
   for at, stroke in strokes {
     invariant are_inputs(edges, side_count, shape, strokes) and edges.size == side_count + at
