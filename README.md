@@ -1,6 +1,6 @@
 # knife
 
-A Stet package for an editor's knife tool. It cuts a polygon with holes along a polyline, the *blade*, which may enter and leave many times, run along edges and cross itself. You get the separate pieces, with exact fractional corners and the origin of each edge, and the blade's stretches inside, outside and on the border.
+A Stet package for an editor's knife tool. It cuts a polygon with holes along a polyline, the *blade*, which may enter and leave many times, run along edges and cross itself. You get the separate pieces, with exact fractional corners and the origin of each edge, and the blade's stretches inside, outside and on the border. To cut several shapes, again and again, use a *board*, which remembers every drag.
 
 Add it to your project with `stet add PATH/TO/knife local/knife`, and then:
 
@@ -57,6 +57,60 @@ A blade that saws back and forth along one line is slower, since each stroke is 
 
 If you only need the stretches, call `divide`, which takes a tangled polyline a batch at a time, and so skips most of its crossings with itself. Dividing a scribble of 100,000 points by a square takes about 1.5 s. Each batch goes over the whole polygon again, so it saves less when that's large.
 
+## Boards
+
+A board's pieces are the areas that all of its blades so far separate together. Here a letter O is slit on the left, and falls in two when it's slit on the right:
+
+```stet
+import local/knife { Board, Point, Polygon }
+
+fn main() {
+  hole = [Point(3, 3), Point(7, 3), Point(7, 7), Point(3, 7)]
+  letter = Polygon([Point(0, 0), Point(10, 0), Point(10, 10), Point(0, 10)], [hole])
+  var board = Board([letter])
+
+  board.add([Point(-1, 5), Point(4, 5)])
+  for slit in board.pieces[0].slits { Console.print("{slit.start} to {slit.end}: {slit.origin}") }
+
+  board.add([Point(11, 5), Point(6, 5)])
+  for piece in board.pieces {
+    Console.print("shape {piece.shape}, parent {piece.parent}, area {piece.polygon().area()}")
+  }
+}
+```
+```text
+(0, 5) to (3, 5): segment 0 of blade 0
+shape 0, parent 0, area 42
+shape 0, parent 0, area 42
+```
+
+| Call | What it gives |
+|-|-|
+| `Board(shapes)` | A board with one whole piece for each polygon. They may touch or overlap, and each is cut on its own. |
+| `board.add(blade)`, `board.add_all(blades)` | One addition, of one blade or several. Any list of points is a blade and takes a number, even an empty one. |
+| `board.shapes`, `board.blades` | What you gave it, numbered from 0. |
+| `board.pieces` | The `BoardPiece`s, shape by shape. Within a shape, their order, rings and corners are as in a single cut. |
+| `piece.shape` | The number of its shape. |
+| `piece.parent` | The position, in `board.pieces` before the latest addition, of the piece that it came from, even if it's unchanged. On a new board, it's the piece's own. |
+| `piece.outline`, `piece.holes`, `piece.slits` | `BoardEdge`s, each with a `start`, an `end` and an `origin`. |
+| `piece.polygon()` | The piece as a polygon, without its slits. |
+
+**Origins** on a board always name your input. A `BoardOrigin` is `:shape(:outline, n)` or `:shape(:hole(h), n)` for edge `n` of the original shape, or `:blade(b, n)` for segment `n` of blade `b`. Where several lie along one line, the shape wins, then the earliest blade, then its earliest segment.
+
+**Slits** are the unfinished cuts: the parts of the blades' segments that lie inside a piece, and not along its edges. Each runs the way its segment does, and is as long as it can be within its piece and origin. A line that's drawn twice is listed once. They come in order of blade, then segment, then distance along it, and add no corners to a piece.
+
+**Speed.** test/page.stet adds 300 drags of 200 points to a page of 2,000 letter Os, of 50 points each. Adding a drag and reading the pieces takes:
+
+| Coordinates | Median | The last drag | Slowest |
+|-|-|-|-|
+| Integers | 1.5 ms | 2 ms | 4 ms |
+| Floats that use all of their digits | 5 ms | 8 ms | 14 ms |
+
+An addition looks at each piece's bounding box, and cuts just the pieces whose boxes it meets, each with its own slits. So it's slower in these cases:
+- **Very many pieces.** If all 300 drags cross the same five letters, and leave some 50,000 pieces, the last takes about 0.05 s, or 0.2 s with floats.
+- **Very many slits in one piece.** If the page is one rectangle, so that they leave tens of thousands of slits in it, the last takes 0.08 s, or 0.5 s with floats.
+- **A scribble of long strokes over many pieces,** since the strokes' crossings are worked out again for each. 300 strokes over 300 thin, slanted strips take 3 s, and 950 over 93,000 pieces take 13 s. Giving all the blades to a new board at once costs about what a single cut does, which is 0.1 s and 2 s for those two.
+
 ## What's proved
 
 These hold for every input, with coordinates of any size. A point counts as inside a polygon or a piece if an odd number of its edges pass below the point.
@@ -72,6 +126,13 @@ These hold for every input, with coordinates of any size. A point counts as insi
 - Each has some length, unless the blade has none.
 - Each is wholly where it says. One on the border runs along the polygon's edges all the way. One that's inside or outside never runs along an edge, and is in that place everywhere except at points where it touches the border.
 
+**Boards,** after any additions
+- Each point of a shape is in just one of that shape's pieces, and no other point is in any of them.
+- Each piece lies within its parent, and has the same shape's number. On a new board, each is its shape just as you gave it, with no slits, and is its own parent.
+- Every ring closes, and every edge lies on the edge of the original shape, or the segment of the blade, that it names.
+- Every slit has some length, lies on the segment that it names, and runs the same way.
+- The shapes and the blades are kept just as you gave them, in order.
+
 **Numbers and measures**
 - `Point(x, y)` and `Polygon(outline, holes)` hold just what you gave them, and `numerator()` and `denominator()` give a fraction's exact value.
 - Adding, subtracting, multiplying and comparing fractions is exact. They're always in lowest terms, so two are `==` exactly when they're the same number.
@@ -79,7 +140,7 @@ These hold for every input, with coordinates of any size. A point counts as insi
 - `area` is exactly what the shoelace formula gives for the outline, less what it gives for each hole.
 - `locate` gives `:border` just for a point on an edge, and otherwise says whether the point is inside.
 
-**No call panics or runs forever,** given enough memory and stack. The one exception is a caller's own mistake, `Fraction(n, 0)`. `stet add` can take a minute, since it proves again that nothing panics. It still mentions 4 loops that "may not terminate", because it counts those without using the claims. `stet prove` proves that all four end.
+**No call panics or runs forever,** given enough memory and stack. The one exception is a caller's own mistake, `Fraction(n, 0)`. `stet add` can take two minutes, since it proves again that nothing panics. It still mentions 4 loops that "may not terminate", because it counts those without using the claims. `stet prove` proves that all four end.
 
 ## What's only tested
 
@@ -89,5 +150,11 @@ These are checked on random and exhaustive cases on small grids, mostly against 
 - **The pieces' `area()`s add up to the original's.** The proof is about the points that they cover, and the shoelace formula only measures those if the rings are valid. The model measures each piece and the original by trapezoids, and test/large.stet adds up the areas of large cuts.
 - A polygon is accepted exactly when it's valid, and what a refusal says is true.
 - Which origin an edge gets where several overlap, where the corners are, and the order of the pieces.
+
+The claims about a board would also hold for one that ignored a blade, or listed no slits. So these are only tested too, with blades that aim at earlier corners and run along earlier edges and slits:
+- **A board's pieces are just the areas that all of its blades separate,** whatever the lines' order and direction, and however they're shared among blades and additions. Each is a valid polygon, and their `area()`s add up to their shape's.
+- **No drag is forgotten.** Every length of blade inside a shape lies along an edge or on exactly one slit, never both. Each slit is in the right piece, in order, and as long as it can be.
+- A shape with nothing separated stays as you gave it, and one shape with one blade has the pieces that `cut` gives.
+- The order of a board's pieces, their corners, and which origin wins.
 
 Converting numbers to and from floats, and printing them, are only tested too. No rule is left to a check at run time.
