@@ -1,8 +1,8 @@
 # Notes
 
 ## Open questions
-The ticket for the board is silent on this. It has the answer that the package gives today.
-- **Is adding no blades at all an addition?** Yes. It takes no number, and each piece becomes its own parent, as after a blade that misses. So an editor can carry its colors over after every call.
+The ticket for the grid is silent on this. It has the answer that the package gives today.
+- **What if rounding leaves no valid polygon?** A sliver can collapse, edges can cross or land on each other, and a hole can close up or leave the outline. The call then refuses, and says what's wrong. Such a copy couldn't be used like any other polygon, since cutting it would break rule 7, and mending it would break rule 13 or change its edges' numbers. So the editor has to try a finer step, or keep the exact piece.
 
 ## Rules that must always hold
 1. The pieces' areas add up exactly to the original's.
@@ -10,10 +10,10 @@ The ticket for the board is silent on this. It has the answer that the package g
 3. Two spots end up in the same piece exactly when the blade didn't separate them. So a blade that separates nothing leaves the polygon whole.
 4. Every edge of a piece lies on the edge of the shape, or the segment of the blade, that it names as its origin.
 5. The blade's stretches, joined in order, give back the whole blade, and each one is wholly where it says: inside, outside or on the border.
-6. Nothing is rounded, however large or fine the coordinates are.
+6. Nothing is rounded, however large or fine the coordinates are, except a copy that's asked for on a grid. Its piece and board stay exact.
 7. Every piece is a valid polygon, which can be cut again.
 8. Fractions are in lowest terms, so `==` on fractions and points compares their values.
-9. No polygon or blade makes a call panic or run forever.
+9. No polygon, blade or step makes a call panic or run forever.
 
 On a board, those hold for each shape and all the blades so far, and so do these:
 
@@ -21,9 +21,16 @@ On a board, those hold for each shape and all the blades so far, and so do these
 11. The same lines separate the same areas, whatever their order and direction, and however they're shared among blades.
 12. After every addition, each shape's pieces add up exactly to it without overlapping, and each lies within its parent.
 
+For a copy of a piece on a grid:
+
+13. Each corner goes to the nearest grid point, found exactly, and from halfway to the greater multiple. So none moves by more than half a step along either axis, and one that's already on the grid doesn't move.
+14. It has the piece's rings in the same order, each with the same number of points, so its edges are numbered as the piece's are.
+15. It's a valid polygon, which can be used like any other. It's refused only if it wouldn't be, or if the step is zero or less.
+
 ## Other rules
 - A blade that crosses itself cuts out the loop, which becomes a piece and leaves a hole in the piece around it.
 - `cut` forgets a slit that separates nothing, even one from the outline to a hole. It's only in the blade's stretches. A board remembers it.
+- Adding no blades at all to a board is an addition. It takes no number, and each piece becomes its own parent, as after a blade that misses.
 - An edge that a blade runs along keeps the shape as its origin.
 - Touching the border at one point isn't a stretch. A stretch has some length, unless the whole blade has none.
 - Three or more of a polygon's edges may pass through one point, if the areas around it are in and out by turns. So a hole shaped like a clover is valid.
@@ -35,3 +42,4 @@ On a board, those hold for each shape and all the blades so far, and so do these
 - Pieces come in order of their leftmost corners, from left to right and then from bottom to top. When there are several, each ring starts at its leftmost corner.
 - The blade's repeated points stay in its stretches. An empty blade has no stretches, and one that never moves has one.
 - A refusal names one fault, which is really there. So the point in `:edges_cross` is one where rings cross, and don't just touch.
+- Rounding can turn a thin piece over. If the copy is still valid, it's given, and its `is_clockwise` says which way it runs now.
