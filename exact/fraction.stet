@@ -159,6 +159,16 @@ pub fn Fraction.mul(self, other: Fraction) -> Fraction {
   Fraction.reduced(@top.mul(other.top), @bottom.mul(other.bottom))
 }
 
+// Returns the nearest whole multiple of the step, or from halfway, the greater one.
+internal fn Fraction.round_to(self, step: Fraction) -> Fraction {
+  proved require step.top.value() > 0
+
+  // This number is top / bottom steps. Add a half to that, and round down.
+  (top, bottom) = (@top.mul(step.bottom), @bottom.mul(step.top))
+  steps = top.add(top).add(bottom).floor_div(bottom.add(bottom))
+  Fraction.reduced(steps.mul(step.top), step.bottom)
+}
+
 // Whether this number is numerator / denominator.
 pub spec fn Fraction.is_ratio(self, numerator: Int, denominator: Int) -> Bool {
   @top.value() * denominator == numerator * @bottom.value()

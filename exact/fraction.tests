@@ -29,6 +29,31 @@ test "a sum that outgrows an Int comes back exactly" {
   expect sum == Fraction(1)
 }
 
+expect Fraction(13, 3).round_to(Fraction(1, 2)) == Fraction(9, 2)
+expect Fraction(5, 2).round_to(Fraction(1)) == Fraction(3)
+expect Fraction(-5, 2).round_to(Fraction(1)) == Fraction(-2)
+expect Fraction(-8, 3).round_to(Fraction(1)) == Fraction(-3)
+expect "{Fraction(Int.max_value()).round_to(Fraction(2))}" == "9223372036854775808"
+
+test "rounding changes just at halfway, however large or fine the numbers are" (
+  count: Int,
+  top: Denominator,
+  bottom: Denominator,
+) {
+  tiny = Fraction(1, Int.max_value()).mul(Fraction(1, Int.max_value()))
+  huge = Fraction(Int.max_value()).mul(Fraction(Int.max_value()))
+  for scale in [tiny, Fraction(1), huge] {
+    step = Fraction(top, bottom).mul(scale)
+    low = step.mul(Fraction(count))
+    (halfway, hair) = (low.add(step.mul(Fraction(1, 2))), step.mul(tiny))
+    for number in [low.sub(hair), low, low.add(hair), halfway.sub(hair)] {
+      expect number.round_to(step) == low
+    }
+
+    for number in [halfway, halfway.add(hair)] { expect number.round_to(step) == low.add(step) }
+  }
+}
+
 expect Fraction.from_float(-2.75) == Fraction(-11, 4)
 expect Fraction.from_float(0.1) == Fraction(3602879701896397, 1 << 55)
 expect Fraction.from_float(F64.infinity()) is none

@@ -151,6 +151,16 @@ pub fn Whole.without_factor(self, factor: Whole) -> Whole {
   Whole.from_big(division.quotient)
 }
 
+// Divides, and rounds down.
+pub fn Whole.floor_div(self, divisor: Whole) -> Whole {
+  proved require divisor.value() > 0
+
+  if @form is :small(a) and divisor.form is :small(b) { return Whole(a.floor_div(b)) }
+
+  division = @to_big().div_rem_floor(divisor.to_big()) else never
+  Whole.from_big(division.quotient)
+}
+
 pub spec fn sign_of(number: Int) -> Int {
   if number < 0 { -1 } else if number > 0 { 1 } else { 0 }
 }

@@ -21,6 +21,9 @@ fn expect_same_as_big(a: Integer, b: Integer) {
   expect x.sign() == a.sign() and (x == y) == (a == b)
   expect compare_products(x, x, x, y) == a.mul(a).compare(a.mul(b))
   if not b.is_zero() { expect x.mul(y).without_factor(y) == x }
+  if b.sign() > 0 and a.div_rem_floor(b) is some(division) {
+    expect x.floor_div(y) == Whole.from_big(division.quotient)
+  }
 }
 
 test "arithmetic agrees with big integers around the limits of an Int" {
