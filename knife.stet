@@ -12,6 +12,7 @@ import ./cutting/board
 import ./cutting/board_edges
 import ./cutting/board_pieces
 import ./cutting/faces { Faces }
+import ./cutting/grid
 import ./cutting/overlay { Overlay }
 import ./cutting/pieces { find_pieces }
 import ./cutting/polygon
@@ -34,6 +35,7 @@ pub type Board = board.Board
 pub type BoardPiece = board_pieces.BoardPiece
 pub type BoardEdge = board_edges.BoardEdge
 pub type BoardOrigin = board_edges.BoardOrigin
+pub type GridRefusal = grid.GridRefusal
 
 pub data Cut { pieces: List<Piece>, stretches: List<Stretch> }
 

@@ -3,6 +3,7 @@
 
 part board_proofs
 
+import ../exact/fraction { Fraction }
 import ../exact/plane { Line, Point, is_before }
 import ../exact/shapes { Segment, border_of, encloses, sides_of }
 import ./board_edges {
@@ -10,6 +11,7 @@ import ./board_edges {
   segments_of,
 }
 import ./faces { Faces }
+import ./grid { GridRefusal, round_polygon }
 import ./nearby { Bounds }
 import ./overlay { Overlay }
 import ./pieces { Piece, find_pieces }
@@ -41,6 +43,11 @@ pub fn BoardPiece.polygon(self) -> Polygon {
     @holes.map(hole => hole.map(edge => edge.start)),
     @is_clockwise,
   )
+}
+
+// Returns the piece on a grid, as `Piece.on_grid` does, without its slits.
+pub fn BoardPiece.on_grid(self, step: Fraction) -> Polygon fails GridRefusal {
+  round_polygon(@polygon(), step)
 }
 
 internal fn BoardPiece.whole(shape: Polygon, number: Size) -> BoardPiece {

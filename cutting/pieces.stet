@@ -1,9 +1,11 @@
 // Turns the faces that are inside the polygon into pieces.
 
+import ../exact/fraction { Fraction }
 import ../exact/plane { Point }
 import ../exact/shapes { Segment, border_of, encloses, sides_of, strokes_of }
 import ./darts { Dart, backward }
 import ./faces { Faces, agree }
+import ./grid { GridRefusal, round_polygon }
 import ./loops { Loop, find_loops, is_closed }
 import ./overlay { Overlay }
 import ./partition { are_inner_loops, darts_below, have_face_at, is_inside }
@@ -33,6 +35,13 @@ pub fn Piece.polygon(self) -> Polygon {
     @holes.map(hole => hole.map(edge => edge.start)),
     @is_clockwise,
   )
+}
+
+// Returns the piece as a polygon, with each coordinate moved to the nearest multiple of the step,
+// or from halfway to the greater one. Its rings and edges are numbered as the piece's are. It fails
+// if the step isn't positive, or if the rounded rings aren't a valid polygon.
+pub fn Piece.on_grid(self, step: Fraction) -> Polygon fails GridRefusal {
+  round_polygon(@polygon(), step)
 }
 
 // Returns the pieces, and the label of each one's face.
