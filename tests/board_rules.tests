@@ -85,7 +85,7 @@ fn expect_within_parents(pieces: [BoardPiece], before: [BoardPiece], inputs: [In
   }
 }
 
-fn checked_add(edit board: Board, take blades: List<List<Point>>) {
+pub fn checked_add(edit board: Board, take blades: List<List<Point>>) {
   before = copy board.pieces
   board.add_all(blades)
   expect board.pieces.map(piece => piece.shape).is_sorted()

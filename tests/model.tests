@@ -47,11 +47,27 @@ fn gaps(take numbers: List<Ratio>) -> List<(Ratio, Ratio)> {
   List.filled_by(max(numbers.size - 1, 0), at => (numbers[at], numbers[at + 1]))
 }
 
+// Walks up through the step's multiples from below the number, for as long as that's no further
+// off.
+fn nearest_multiple(number: Ratio, step: Ratio) -> Ratio {
+  var multiple = Ratio.whole(0)
+  while is_less(number, multiple) { multiple = multiple.sub(step) }
+  while not is_less(number.sub(multiple), multiple.add(step).sub(number)) {
+    multiple = multiple.add(step)
+  }
+
+  multiple
+}
+
 pub data Spot { x: Ratio, y: Ratio }
 
 pub fn Spot.of(point: knife.Point) -> Spot { Spot { x: Ratio.of(point.x), y: Ratio.of(point.y) } }
 
 pub fn Spot.point(self) -> knife.Point { knife.Point { x: @x.fraction(), y: @y.fraction() } }
+
+pub fn Spot.on_grid(self, step: Ratio) -> Spot {
+  Spot { x: nearest_multiple(@x, step), y: nearest_multiple(@y, step) }
+}
 
 fn Spot.sub(self, other: Spot) -> Spot { Spot { x: @x.sub(other.x), y: @y.sub(other.y) } }
 fn cross(a: Spot, b: Spot) -> Ratio { a.x.mul(b.y).sub(a.y.mul(b.x)) }

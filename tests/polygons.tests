@@ -116,7 +116,7 @@ test "a point is inside, outside or on the border" {
 
 // No edges overlap, each ring winds once and one way, the holes are inside the outline and outside
 // each other, and what's left is connected.
-fn is_valid(rings: [List<Point>]) -> Bool {
+pub fn is_valid(rings: [List<Point>]) -> Bool {
   borders = rings.map(ring => model.walls_around(ring))
   walls = borders.flat_map(border => border.filter(wall => wall.start != wall.end))
   for wall in walls {
@@ -168,7 +168,7 @@ fn wall_of(origin: Origin, rings: [List<Point>]) -> Wall {
   walls_of(ring, rings)[edge]
 }
 
-fn is_true_of(problem: InvalidPolygon, rings: [List<Point>]) -> Bool {
+pub fn is_true_of(problem: InvalidPolygon, rings: [List<Point>]) -> Bool {
   borders = rings.map(ring => model.walls_around(ring))
   walls = borders.flat_map(border => copy border)
   match problem {

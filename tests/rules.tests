@@ -106,7 +106,7 @@ fn expect_true_stretches(shape: Polygon, blade: [Point], stretches: [Stretch]) {
   expect remaining.all(rest => rest.start == rest.end)
 }
 
-fn checked_cut(shape: Polygon, blade: [Point]) -> Cut {
+pub fn checked_cut(shape: Polygon, blade: [Point]) -> Cut {
   cut = knife.cut(shape, blade)
   expect_same_area(shape, cut.pieces)
   expect_one_piece_per_room(shape, model.walls_along(blade), cut.pieces.map(Piece.polygon))
