@@ -5,13 +5,14 @@ part board_proofs
 
 import ../exact/fraction { Fraction }
 import ../exact/plane { Line, Point, is_before }
+import ../exact/rounding { is_positive }
 import ../exact/shapes { Segment, border_of, encloses, sides_of }
 import ./board_edges {
   BoardEdge, BoardOrigin, corners, go_around, is_chain, is_ring, lie_on_origins, name_sides,
   segments_of,
 }
 import ./faces { Faces }
-import ./grid { GridRefusal, round_polygon }
+import ./grid { GridRefusal, is_rounded_copy, round_polygon }
 import ./nearby { Bounds }
 import ./overlay { Overlay }
 import ./pieces { Piece, find_pieces }
@@ -47,6 +48,9 @@ pub fn BoardPiece.polygon(self) -> Polygon {
 
 // Returns the piece on a grid, as `Piece.on_grid` does, without its slits.
 pub fn BoardPiece.on_grid(self, step: Fraction) -> Polygon fails GridRefusal {
+  claim (fails :step_not_positive(_)) == not is_positive(step)
+  claim if succeeds { is_rounded_copy(result, @polygon(), step) }
+
   round_polygon(@polygon(), step)
 }
 

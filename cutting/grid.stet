@@ -1,7 +1,7 @@
 // Rounds a copy of a polygon to a grid.
 
 import ../exact/fraction { Fraction }
-import ../exact/rounding { round_ring }
+import ../exact/rounding { is_positive, is_rounded_ring, round_ring }
 import ./polygon { InvalidPolygon, Polygon }
 
 // Why a piece can't be given on a grid.
@@ -17,6 +17,9 @@ pub GridRefusal is Shown {
 }
 
 pub fn round_polygon(shape: Polygon, step: Fraction) -> Polygon fails GridRefusal {
+  claim (fails :step_not_positive(_)) == not is_positive(step)
+  claim if succeeds { is_rounded_copy(result, shape, step) }
+
   if step.compare(Fraction(0)) <= 0 { fail :step_not_positive(step) }
 
   outline = round_ring(shape.outline, step)
@@ -25,4 +28,11 @@ pub fn round_polygon(shape: Polygon, step: Fraction) -> Polygon fails GridRefusa
   // Rounding can collapse a ring, make edges cross or turn the outline over, so the copy can't
   // inherit the original's validity or its direction.
   Polygon(outline, holes) catch problem { fail :invalid_polygon(problem) }
+}
+
+// It has the polygon's rings and points, in order, each moved to its nearest grid point.
+pub spec fn is_rounded_copy(rounded: Polygon, shape: Polygon, step: Fraction) -> Bool {
+  is_rounded_ring(rounded.outline, shape.outline, step)
+    and rounded.holes.size == shape.holes.size
+    and every at, hole in shape.holes { is_rounded_ring(rounded.holes[at], hole, step) }
 }

@@ -2,10 +2,11 @@
 
 import ../exact/fraction { Fraction }
 import ../exact/plane { Point }
+import ../exact/rounding { is_positive }
 import ../exact/shapes { Segment, border_of, encloses, sides_of, strokes_of }
 import ./darts { Dart, backward }
 import ./faces { Faces, agree }
-import ./grid { GridRefusal, round_polygon }
+import ./grid { GridRefusal, is_rounded_copy, round_polygon }
 import ./loops { Loop, find_loops, is_closed }
 import ./overlay { Overlay }
 import ./partition { are_inner_loops, darts_below, have_face_at, is_inside }
@@ -41,6 +42,9 @@ pub fn Piece.polygon(self) -> Polygon {
 // or from halfway to the greater one. Its rings and edges are numbered as the piece's are. It fails
 // if the step isn't positive, or if the rounded rings aren't a valid polygon.
 pub fn Piece.on_grid(self, step: Fraction) -> Polygon fails GridRefusal {
+  claim (fails :step_not_positive(_)) == not is_positive(step)
+  claim if succeeds { is_rounded_copy(result, @polygon(), step) }
+
   round_polygon(@polygon(), step)
 }
 

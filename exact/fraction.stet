@@ -2,6 +2,7 @@
 
 import big { Integer }
 import ./divisors { are_coprime, gcd_divides, parts_are_coprime }
+import ./multiples { Count, is_rounded, rounds_by_count }
 import ./ratio { Ratio }
 import ./whole { Whole, compare_products, sign_of }
 
@@ -162,11 +163,14 @@ pub fn Fraction.mul(self, other: Fraction) -> Fraction {
 // Returns the nearest whole multiple of the step, or from halfway, the greater one.
 internal fn Fraction.round_to(self, step: Fraction) -> Fraction {
   proved require step.top.value() > 0
+  claim is_rounded(result.value(), @value(), step.value())
 
   // This number is top / bottom steps. Add a half to that, and round down.
   (top, bottom) = (@top.mul(step.bottom), @bottom.mul(step.top))
   steps = top.add(top).add(bottom).floor_div(bottom.add(bottom))
-  Fraction.reduced(steps.mul(step.top), step.bottom)
+  rounded = Fraction.reduced(steps.mul(step.top), step.bottom)
+  proof rounds_by_count(rounded.value(), @value(), step.value(), Count { value: steps.value() })
+  rounded
 }
 
 // Whether this number is numerator / denominator.

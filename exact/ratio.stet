@@ -19,6 +19,8 @@ pub spec fn Ratio.mul(self, other: Ratio) -> Ratio {
 
 pub spec fn Ratio.is_same(self, other: Ratio) -> Bool { @top * other.bottom == other.top * @bottom }
 
+pub spec fn Ratio.is_less(self, other: Ratio) -> Bool { @top * other.bottom < other.top * @bottom }
+
 pub proof fn same_is_transitive(a: Ratio, b: Ratio, c: Ratio) {
   require a.is_same(b), b.is_same(c)
   claim a.is_same(c)

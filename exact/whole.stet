@@ -154,6 +154,7 @@ pub fn Whole.without_factor(self, factor: Whole) -> Whole {
 // Divides, and rounds down.
 pub fn Whole.floor_div(self, divisor: Whole) -> Whole {
   proved require divisor.value() > 0
+  claim 0 <= @value() - result.value() * divisor.value() < divisor.value()
 
   if @form is :small(a) and divisor.form is :small(b) { return Whole(a.floor_div(b)) }
 
