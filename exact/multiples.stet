@@ -32,10 +32,6 @@ pub proof fn rounds_by_count(rounded: Ratio, number: Ratio, step: Ratio, count: 
 
   claim is_rounded(rounded, number, step)
 
-  prove is_steps(rounded, count, step)
-  prove 2 * rounded.sub(number).top * step.bottom
-    == 2 * (count.value * bottom - top) * rounded.bottom
-  mul_monotonic(2 * (count.value * bottom - top), bottom, rounded.bottom)
   mul_monotonic(1 - bottom, 2 * (count.value * bottom - top), rounded.bottom)
 }
 

@@ -27,7 +27,5 @@ pub proof fn multiples_stay(rounded: Fraction, number: Fraction, step: Fraction)
   claim rounded == number
 
   rounds_to_nearest(rounded.value(), number.value(), step.value(), number.value())
-  prove number.value().sub(number.value()).top == 0
-  prove rounded.value().sub(number.value()).top == 0
   rounded.equals_by_value(number)
 }
