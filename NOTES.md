@@ -2,7 +2,7 @@
 
 ## Open questions
 The ticket for the grid is silent on this. It has the answer that the package gives today.
-- **What if rounding leaves no valid polygon?** A sliver can collapse, edges can cross or land on each other, and a hole can close up or leave the outline. The call then refuses, and says what's wrong. Such a copy couldn't be used like any other polygon, since cutting it would break rule 7, and mending it would break rule 13 or change its edges' numbers. So the editor has to try a finer step, or keep the exact piece.
+- **What if rounding leaves no valid polygon?** A sliver can collapse, edges can cross or land on each other, and a hole can close up or leave the outline. The call then refuses, and says what's wrong. Such a copy couldn't be used like any other polygon, since cutting it would break rule 7, and mending it would break rule 13 or change its edges' numbers. So the editor has to try a finer step, or keep the exact piece. It isn't rare: in whole units, 1 to 5% of the pieces on a much-cut page of letters are refused.
 
 ## Rules that must always hold
 1. The pieces' areas add up exactly to the original's.

@@ -1,6 +1,6 @@
 # knife
 
-A Stet package for an editor's knife tool. It cuts a polygon with holes along a polyline, the *blade*, which may enter and leave many times, run along edges and cross itself. You get the separate pieces, with exact fractional corners and the origin of each edge, and the blade's stretches inside, outside and on the border. To cut several shapes, again and again, use a *board*, which remembers every drag.
+A Stet package for an editor's knife tool. It cuts a polygon with holes along a polyline, the *blade*, which may enter and leave many times, run along edges and cross itself. You get the separate pieces, with exact fractional corners and the origin of each edge, and the blade's stretches inside, outside and on the border. To cut several shapes, again and again, use a *board*, which remembers every drag. To save a piece in whole units, ask for it *on a grid*.
 
 Add it to your project with `stet add PATH/TO/knife local/knife`, and then:
 
@@ -40,6 +40,7 @@ demo/main.stet makes a winding cut through a plate with holes, and draws it: `st
 | `knife.divide(polygon, blade)` | Just the stretches, to split a polyline by a polygon. |
 | `piece.outline`, `piece.holes` | Rings of edges, each with a `start`, an `end` and an `origin`. |
 | `piece.polygon()` | The piece as a polygon, to cut again. Its edges are numbered as the piece's are. |
+| `piece.on_grid(step)` | That polygon with its corners rounded to a grid. It fails with a `GridRefusal` that says what's wrong. |
 | `polygon.area()`, `polygon.edges()` | The exact area, and all the edges. |
 | `polygon.locate(point)` | `:inside`, `:outside` or `:border`. A hole is outside. |
 
@@ -87,13 +88,14 @@ shape 0, parent 0, area 42
 | Call | What it gives |
 |-|-|
 | `Board(shapes)` | A board with one whole piece for each polygon. They may touch or overlap, and each is cut on its own. |
-| `board.add(blade)`, `board.add_all(blades)` | One addition, of one blade or several. Any list of points is a blade and takes a number, even an empty one. |
+| `board.add(blade)`, `board.add_all(blades)` | One addition, of one blade or several. Any list of points is a blade and takes a number, even an empty one. Adding no blades is an addition too. |
 | `board.shapes`, `board.blades` | What you gave it, numbered from 0. |
 | `board.pieces` | The `BoardPiece`s, shape by shape. Within a shape, their order, rings and corners are as in a single cut. |
 | `piece.shape` | The number of its shape. |
 | `piece.parent` | The position, in `board.pieces` before the latest addition, of the piece that it came from, even if it's unchanged. On a new board, it's the piece's own. |
 | `piece.outline`, `piece.holes`, `piece.slits` | `BoardEdge`s, each with a `start`, an `end` and an `origin`. |
 | `piece.polygon()` | The piece as a polygon, without its slits. |
+| `piece.on_grid(step)` | That polygon with its corners rounded to a grid, as for a single cut's piece. |
 
 **Origins** on a board always name your input. A `BoardOrigin` is `:shape(:outline, n)` or `:shape(:hole(h), n)` for edge `n` of the original shape, or `:blade(b, n)` for segment `n` of blade `b`. Where several lie along one line, the shape wins, then the earliest blade, then its earliest segment.
 
@@ -110,6 +112,44 @@ An addition looks at each piece's bounding box, and cuts just the pieces whose b
 - **Very many pieces.** If all 300 drags cross the same five letters, and leave some 50,000 pieces, the last takes about 0.05 s, or 0.2 s with floats.
 - **Very many slits in one piece.** If the page is one rectangle, so that they leave tens of thousands of slits in it, the last takes 0.08 s, or 0.5 s with floats.
 - **A scribble of long strokes over many pieces,** since the strokes' crossings are worked out again for each. 300 strokes over 300 thin, slanted strips take 3 s, and 950 over 93,000 pieces take 13 s. Giving all the blades to a new board at once costs about what a single cut does, which is 0.1 s and 2 s for those two.
+
+## A piece on a grid
+
+`piece.on_grid(step)` gives a copy of a piece, from a single cut or a board, with each corner moved to the nearest grid point. The step is any positive fraction, and the grid's points are those whose coordinates are both whole multiples of it.
+
+```stet
+import local/knife { Fraction, Point, Polygon }
+
+fn main() {
+  square = Polygon([Point(0, 0), Point(9, 0), Point(9, 9), Point(0, 9)])
+  piece = knife.cut(square, [Point(-1, 1), Point(11, 5)]).pieces[0]
+
+  for step in [Fraction(1), Fraction(1, 2), Fraction(10), Fraction(0)] {
+    rounded = piece.on_grid(step) catch refusal {
+      Console.print("{refusal}")
+      continue
+    }
+
+    Console.print("{rounded.outline}, area {rounded.area()}")
+  }
+}
+```
+```text
+[(0, 0), (9, 0), (9, 4), (0, 1)], area 45/2
+[(0, 0), (9, 0), (9, 9/2), (0, 3/2)], area 27
+the piece isn't a valid polygon on this grid: the outline has fewer than three corners
+a grid's step has to be greater than zero, and 0 isn't
+```
+
+A coordinate that's exactly halfway goes to the greater multiple, so with step 1, 5/2 becomes 3 and -5/2 becomes -2. The copy has the piece's rings in the same order, each with the same number of points, so you can look up its edges' origins in the piece. Neighboring corners that land on one grid point both stay, and slits are left out.
+
+Only the copy is rounded, and the piece and its board stay exact. Each piece is rounded on its own, so the copies needn't fit together or keep their areas, and a thin one may run the other way.
+
+The copy is a valid polygon, which you can cut or put on a board like any other. A `GridRefusal` is one of these:
+- `:step_not_positive(step)`, if the step is zero or less.
+- `:invalid_polygon(problem)`, if `Polygon` would refuse the rounded rings, with the `InvalidPolygon` that says why. That can happen wherever rings touch, or a piece or a hole is thinner than about a step: a sliver collapses, or edges cross or land on each other. Try a finer step, or keep the exact piece. With step 1, it happens to under 1% of the pieces on test/page.stet's page with integers, and 5% of those with floats.
+
+**Speed.** It costs about what making a `Polygon` does. A piece with 20,000 points takes under 0.1 s, and one with a million takes about 3 s.
 
 ## What's proved
 
@@ -133,6 +173,11 @@ These hold for every input, with coordinates of any size. A point counts as insi
 - Every slit has some length, lies on the segment that it names, and runs the same way.
 - The shapes and the blades are kept just as you gave them, in order.
 
+**A piece on a grid,** from a single cut or a board
+- The copy has the piece's rings in the same order, each with the same number of points.
+- Each coordinate becomes the nearest whole multiple of the step, or from halfway, the greater one. So none moves by more than half a step, and one that's already on the grid doesn't move.
+- It's refused with `:step_not_positive` exactly when the step is zero or less.
+
 **Numbers and measures**
 - `Point(x, y)` and `Polygon(outline, holes)` hold just what you gave them, and `numerator()` and `denominator()` give a fraction's exact value.
 - Adding, subtracting, multiplying and comparing fractions is exact. They're always in lowest terms, so two are `==` exactly when they're the same number.
@@ -140,7 +185,7 @@ These hold for every input, with coordinates of any size. A point counts as insi
 - `area` is exactly what the shoelace formula gives for the outline, less what it gives for each hole.
 - `locate` gives `:border` just for a point on an edge, and otherwise says whether the point is inside.
 
-**No call panics or runs forever,** given enough memory and stack. The one exception is a caller's own mistake, `Fraction(n, 0)`. `stet add` can take two minutes, since it proves again that nothing panics. It still mentions 4 loops that "may not terminate", because it counts those without using the claims. `stet prove` proves that all four end.
+**No call panics or runs forever,** given enough memory and stack. The one exception is a caller's own mistake, `Fraction(n, 0)`. `stet add` can take two or three minutes, since it proves again that nothing panics. It still mentions 4 loops that "may not terminate", because it counts those without using the claims. `stet prove` proves that all four end.
 
 ## What's only tested
 
@@ -157,4 +202,6 @@ The claims about a board would also hold for one that ignored a blade, or listed
 - A shape with nothing separated stays as you gave it, and one shape with one blade has the pieces that `cut` gives.
 - The order of a board's pieces, their corners, and which origin wins.
 
-Converting numbers to and from floats, and printing them, are only tested too. No rule is left to a check at run time.
+The claims about a grid would also hold for a call that refused every piece as invalid. That a copy is a valid polygon is checked on every call, by `Polygon`'s own check. That **a piece is refused just when its rounded rings aren't valid**, that the reason is true, and that a copy can be cut like any other polygon, are only tested.
+
+Converting numbers to and from floats, and printing them, are only tested too.
