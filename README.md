@@ -153,16 +153,19 @@ The copy is a valid polygon, which you can cut or put on a board like any other.
 
 ## What's proved
 
-These hold for every input, with coordinates of any size. A point counts as inside a polygon or a piece if an odd number of its edges pass below the point.
+These hold for every input, with coordinates of any size. They don't show that anything gets cut: they'd also hold if a blade were ignored, a slit left out or a piece wrongly refused on a grid. That those don't happen is [only tested](#whats-only-tested).
+
+A point counts as inside a polygon or a piece if an odd number of its edges pass below the point. Except in `locate`, a point on an edge counts with the area just below it, or for a vertical edge, just to its right.
 
 **Pieces**
-- Each point of the polygon is in just one piece, and no other point is in any. So no area is lost or added, and no two pieces overlap. A point on an edge counts with the area just below it, or for a vertical edge, just to its right.
+- Each point of the polygon is in just one piece, and no other point is in any. So no area is lost or added, and no two pieces overlap.
 - Every ring closes.
 - Every edge lies on the edge of the shape, or the segment of the blade, that it names as its origin.
 - If there's only one piece, it's the polygon as you gave it, with the same points and the same numbers for its edges.
 
 **Stretches**
-- They give back the blade. They lead from its first point to its last, through all of its points in order. Each begins where the one before it ended, and has a different place. Those joints are the only points that are added, and they lie on the blade, in order.
+- Joined in order, they give back the blade, with all of its points. The only points that are added are those where two stretches meet, which lie on the blade, in order.
+- Each begins where the one before it ended, and has a different `place`.
 - Each has some length, unless the blade has none.
 - Each is wholly where it says. One on the border runs along the polygon's edges all the way. One that's inside or outside never runs along an edge, and is in that place everywhere except at points where it touches the border.
 
@@ -174,9 +177,9 @@ These hold for every input, with coordinates of any size. A point counts as insi
 - The shapes and the blades are kept just as you gave them, in order.
 
 **A piece on a grid,** from a single cut or a board
-- The copy has the piece's rings in the same order, each with the same number of points.
-- Each coordinate becomes the nearest whole multiple of the step, or from halfway, the greater one. So none moves by more than half a step, and one that's already on the grid doesn't move.
-- It's refused with `:step_not_positive` exactly when the step is zero or less.
+- If a copy is given, it has the piece's rings in the same order, each with the same number of points.
+- Each coordinate in the copy has gone to the nearest whole multiple of the step, or from halfway, the greater one. So none moves by more than half a step, and one that's already on the grid doesn't move.
+- The call fails with `:step_not_positive` exactly when the step is zero or less.
 
 **Numbers and measures**
 - `Point(x, y)` and `Polygon(outline, holes)` hold just what you gave them, and `numerator()` and `denominator()` give a fraction's exact value.
@@ -185,23 +188,27 @@ These hold for every input, with coordinates of any size. A point counts as insi
 - `area` is exactly what the shoelace formula gives for the outline, less what it gives for each hole.
 - `locate` gives `:border` just for a point on an edge, and otherwise says whether the point is inside.
 
-**No call panics or runs forever,** given enough memory and stack. The one exception is a caller's own mistake, `Fraction(n, 0)`. `stet add` can take two or three minutes, since it proves again that nothing panics. It still mentions 4 loops that "may not terminate", because it counts those without using the claims. `stet prove` proves that all four end.
+**No call panics or runs forever,** given enough memory and stack. The one exception is a caller's own mistake, `Fraction(n, 0)`. Nothing is proved about how long a call takes.
+
+`stet add` can take two or three minutes, since it proves again that nothing panics. You can ignore its note that 4 loops "may not terminate": `stet prove` proves that all four end.
 
 ## What's only tested
 
 These are checked on random and exhaustive cases on small grids, mostly against a separate, plain model (tests/). The cases include second cuts through the first one's fractional corners and along its edges.
-- **The pieces are just the areas that the blade separates.** The claims about pieces would also hold for a cut that wrongly left the polygon whole.
+- **The pieces are just the areas that the blade separates.**
 - **Each piece is a valid polygon:** its outline is the outer ring, and its rings run the right way.
 - **The pieces' `area()`s add up to the original's.** The proof is about the points that they cover, and the shoelace formula only measures those if the rings are valid. The model measures each piece and the original by trapezoids, and test/large.stet adds up the areas of large cuts.
 - A polygon is accepted exactly when it's valid, and what a refusal says is true.
 - Which origin an edge gets where several overlap, where the corners are, and the order of the pieces.
 
-The claims about a board would also hold for one that ignored a blade, or listed no slits. So these are only tested too, with blades that aim at earlier corners and run along earlier edges and slits:
+For a board, these are tested with blades that aim at earlier corners and run along earlier edges and slits:
 - **A board's pieces are just the areas that all of its blades separate,** whatever the lines' order and direction, and however they're shared among blades and additions. Each is a valid polygon, and their `area()`s add up to their shape's.
 - **No drag is forgotten.** Every length of blade inside a shape lies along an edge or on exactly one slit, never both. Each slit is in the right piece, in order, and as long as it can be.
 - A shape with nothing separated stays as you gave it, and one shape with one blade has the pieces that `cut` gives.
 - The order of a board's pieces, their corners, and which origin wins.
 
-The claims about a grid would also hold for a call that refused every piece as invalid. That a copy is a valid polygon is checked on every call, by `Polygon`'s own check. That **a piece is refused just when its rounded rings aren't valid**, that the reason is true, and that a copy can be cut like any other polygon, are only tested.
+On a grid, every call checks that its copy is a valid polygon, as `Polygon` does. These are only tested:
+- **A piece is refused as invalid just when its rounded rings are,** and the reason is true.
+- A copy can be cut like any other polygon.
 
 Converting numbers to and from floats, and printing them, are only tested too.
