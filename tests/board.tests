@@ -156,3 +156,15 @@ test "a piece comes before one that fills a hole at its leftmost corner, whichev
   shape = Polygon(each(box(0, 0, 10, 10), box(0, 0, 10, 10).reversed()))
   expect areas(after(shape, [[(0, 0), (4, 2), (2, 4)], [(2, 4), (0, 0)]])) == "[94, 6]"
 }
+
+test "the order of the blades decides their origins, wherever they lie" {
+  var board = Board([Polygon(box(0, 0, 8, 8)), Polygon(box(10, 0, 18, 8))])
+  board.add_all([path([(14, -1), (14, 9)]), path([(4, 9), (4, 2)]), path([(4, -1), (4, 6)])])
+  expect areas(board) == "[32, 32, 32, 32]"
+  expect described(board.pieces[0].outline)[1..4] == [
+    "(4, 0) segment 0 of blade 2",
+    "(4, 2) segment 0 of blade 1",
+    "(4, 8) edge 2 of the outline",
+  ]
+  expect described(board.pieces[2].outline)[1] == "(14, 0) segment 0 of blade 0"
+}
