@@ -3,7 +3,7 @@
 import ../exact/plane { Point }
 import ./board_edges { name_strokes }
 import ./board_pieces { BoardPiece }
-import ./nearby { split_into_runs, strokes_in }
+import ./nearby { StrokeTree }
 import ./polygon { Polygon }
 
 pub type Board {
@@ -53,7 +53,7 @@ pub fn Board.add_all(edit self, take blades: List<List<Point>>) {
 
   first = @blades.size
   @blades.append(blades)
-  runs = split_into_runs(name_strokes(@blades, first))
+  tree = StrokeTree(name_strokes(@blades, first))
 
   parents = replace(edit @pieces, [])
   for at, parent in take parents {
@@ -66,7 +66,7 @@ pub fn Board.add_all(edit self, take blades: List<List<Point>>) {
 
     spec shape = @shapes[parent.shape]
     proof parent.stays_true(shape, old @blades, @blades)
-    strokes = strokes_in(parent.bounds, runs)
+    strokes = tree.strokes_in(parent.bounds)
     children = parent.cut(at, strokes, proof_only(shape), proof_only(@blades))
     proof replace_their_parent(children, old @pieces, at)
     @pieces.append(children)

@@ -11,9 +11,9 @@ import ./board_edges {
   BoardEdge, BoardOrigin, corners, go_around, is_chain, is_ring, lie_on_origins, name_sides,
   segments_of,
 }
+import ./bounds { Bounds }
 import ./faces { Faces }
 import ./grid { GridRefusal, is_rounded_copy, round_polygon }
-import ./nearby { Bounds }
 import ./overlay { Overlay }
 import ./pieces { Piece, find_pieces }
 import ./polygon { Edge, Polygon }

@@ -1,107 +1,104 @@
 // Finds the strokes that come near a piece, so that a drag only cuts the pieces in its way.
 
-import ../exact/fraction { Fraction }
-import ../exact/plane { Line, Point }
 import ./board_edges { BoardEdge }
+import ./bounds { Bounds, Span }
 
-// Each drag looks at every piece's bounds, and large fractions are slow to compare.
-data Coordinate { exact: Fraction, rounded: F64? }
-
-fn Coordinate.of(take exact: Fraction) -> Coordinate {
-  Coordinate { rounded: exact.to_float(), exact }
+// An addition's strokes, halved again and again by place. So their order makes no difference to a
+// search.
+pub type StrokeTree {
+  pub readonly strokes: List<BoardEdge>,
+  spans: List<Span>,      // One for each stroke.
+  order: List<Size>,      // The strokes' numbers, with each bundle's side by side.
+  bundles: List<Bundle>,  // The halves of bundle n, if it has any, are 2n + 1 and 2n + 2.
 }
+  claim @spans.size == @strokes.size and are_below(@order, @strokes.size)
+  claim every bundle in @bundles { bundle.first < bundle.end <= @order.size }
 
-// Rounding may make two numbers equal, but never swaps them, so the answer is exact.
-fn Coordinate.is_at_most(self, other: Coordinate) -> Bool {
-  if @rounded is some(a) and other.rounded is some(b) and a != b { return a < b }
-  @exact.compare(other.exact) <= 0
-}
+// The strokes in one range of the tree's order.
+data Bundle { first: Size, end: Size, bounds: Bounds }
 
-// An upright rectangle, which includes its sides.
-pub type Bounds { left: Coordinate, bottom: Coordinate, right: Coordinate, top: Coordinate }
+// Bundles are halved until they have about this many strokes.
+const leaf_size = 8
 
-pub Bounds is Equal
+pub fn StrokeTree.new(take strokes: List<BoardEdge>) -> StrokeTree {
+  claim result.strokes == old strokes
 
-pub fn Bounds.around(edges: [BoardEdge]) -> Bounds {
-  proved require edges.size > 0
+  spans = strokes.map(Span.of)
+  var order = List.filled_by(spans.size, number => Size(number)), bundles = List<Bundle>()
+  if order.size > 0 { bundles.push(Bundle.of(order, 0, order.size, spans)) }
 
-  var low = copy edges[0].start, high = copy edges[0].start
-  for edge in edges {
-    widen(edit low, edit high, edge.start)
-    widen(edit low, edit high, edge.end)
+  for at in 0..order.size {
+    invariant are_below(order, spans.size)
+    invariant every bundle in bundles { bundle.first < bundle.end <= order.size }
+
+    if at >= bundles.size or bundles[at].end - bundles[at].first <= leaf_size { break }
+
+    (first, end) = (bundles[at].first, bundles[at].end)
+    middle = first + (end - first) / 2
+    bundles[at].sort(edit order[first..end], spans)
+    bundles.push(Bundle.of(order, first, middle, spans))
+    bundles.push(Bundle.of(order, middle, end, spans))
   }
 
-  Bounds {
-    left: Coordinate.of(low.x),
-    bottom: Coordinate.of(low.y),
-    right: Coordinate.of(high.x),
-    top: Coordinate.of(high.y),
+  StrokeTree { strokes, spans, order, bundles }
+}
+
+fn Bundle.of(order: [Size], first: Size, end: Size, spans: [Span]) -> Bundle {
+  proved require first < end <= order.size and are_below(order, spans.size)
+
+  var bounds = Bounds.at(spans[order[first]].left)
+  for number in order[first..end] {
+    bounds.include(spans[number].left)
+    bounds.include(spans[number].right)
+  }
+
+  Bundle { first, end, bounds }
+}
+
+// Sorts its strokes' numbers along its longer side.
+fn Bundle.sort(self, edit numbers: [Size], spans: [Span]) {
+  proved require are_below(numbers, spans.size)
+  claim are_below(numbers, spans.size)
+
+  if @bounds.height().compare(@bounds.width()) > 0 {
+    numbers.sort_with((a, b) => spans[a].left.y.is_below(spans[b].left.y))
+  } else {
+    numbers.sort_with((a, b) => spans[a].left.x.is_below(spans[b].left.x))
   }
 }
 
-fn widen(edit low: Point, edit high: Point, point: Point) {
-  if point.x.compare(low.x) < 0 { low.x = point.x }
-  if point.y.compare(low.y) < 0 { low.y = point.y }
-  if point.x.compare(high.x) > 0 { high.x = point.x }
-  if point.y.compare(high.y) > 0 { high.y = point.y }
-}
+// Returns the strokes that meet the bounds, in the order in which they were given.
+pub fn StrokeTree.strokes_in(self, bounds: Bounds) -> List<BoardEdge> {
+  claim every stroke in result { @strokes.has(stroke) }
 
-fn Bounds.meets(self, other: Bounds) -> Bool {
-  @left.is_at_most(other.right)
-    and other.left.is_at_most(@right)
-    and @bottom.is_at_most(other.top)
-    and other.bottom.is_at_most(@top)
-}
+  var numbers = List<Size>(), pending: List<Size> = [0]
+  while pending.pop() is some(at) {
+    invariant are_below(numbers, @strokes.size)
+    decreases pending.sum(each => family_size(each, @bundles.size))
 
-fn Bounds.meets_line(self, line: Line) -> Bool {
-  corners = [(@left, @bottom), (@right, @bottom), (@right, @top), (@left, @top)]
-  sides = corners.map(((x, y)) => line.side(Point { x: x.exact, y: y.exact }))
-  sides.any(side => side >= 0) and sides.any(side => side <= 0)
-}
-
-data Stroke { edge: BoardEdge, bounds: Bounds, line: Line }
-
-fn Stroke.of(edge: BoardEdge) -> Stroke {
-  Stroke { edge, bounds: Bounds.around([edge]), line: Line.through(edge.start, edge.end) }
-}
-
-// A long, slanted stroke misses most of what's in its own bounds, so its line is tested too.
-fn Stroke.meets(self, bounds: Bounds) -> Bool { bounds.meets(@bounds) and bounds.meets_line(@line) }
-
-// Strokes that follow one another, and so are usually close together.
-pub type Run { strokes: List<Stroke>, bounds: Bounds }
-
-// There are about as many runs as each has strokes, which makes a search shortest.
-pub fn split_into_runs(strokes: [BoardEdge]) -> List<Run> {
-  claim every blades: List<List<Point>> {
-    if every stroke in strokes { stroke.follows_origin(blades) } { follow_origins(result, blades) }
-  }
-
-  strokes.chunks(strokes.size.isqrt() + 1)
-    .map(edges => Run { strokes: edges.map(Stroke.of), bounds: Bounds.around(edges) })
-}
-
-// Returns the strokes that meet the bounds, in order.
-pub fn strokes_in(bounds: Bounds, runs: [Run]) -> List<BoardEdge> {
-  claim every blades: List<List<Point>> {
-    if follow_origins(runs, blades) {
-      every stroke in result { stroke.follows_origin(blades) }
+    bundle = @bundles.get(at) else continue
+    if not bounds.meets(bundle.bounds) { continue }
+    if 2 * at + 2 < @bundles.size {
+      pending.extend([2 * at + 1, 2 * at + 2])
+    } else {
+      numbers.append(
+        @order[bundle.first..bundle.end].filter(each => bounds.meets_span(@spans[each]))
+      )
     }
   }
 
-  var near = List<BoardEdge>()
-  for run in runs {
-    if not bounds.meets(run.bounds) { continue }
-    for stroke in run.strokes {
-      if stroke.meets(bounds) { near.push(stroke.edge) }
-    }
-  }
-
-  near
+  numbers.sorted().map(number => copy @strokes[number])
 }
 
-pub spec fn follow_origins(runs: [Run], blades: [List<Point>]) -> Bool {
-  every run in runs {
-    every stroke in run.strokes { stroke.edge.follows_origin(blades) }
-  }
+spec fn are_below(numbers: [Size], limit: Int) -> Bool {
+  every number in numbers { number < limit }
+}
+
+// Counts a bundle, its halves, their halves and so on.
+spec fn family_size(at: Int, bundle_count: Int) -> Int {
+  claim result >= 1
+  decreases max(bundle_count - at, 0)
+
+  if at < 0 or 2 * at + 2 >= bundle_count { return 1 }
+  1 + family_size(2 * at + 1, bundle_count) + family_size(2 * at + 2, bundle_count)
 }

@@ -1,3 +1,7 @@
+import random
+import ../exact/fraction { Fraction }
+import ../exact/plane { Point }
+
 // So far out that rounding can't tell the grid's points apart, and so far that no float holds them.
 fn offsets() -> List<Fraction> {
   largest = Fraction.from_float(F64.max_value()) else panic("it's finite")
@@ -25,5 +29,18 @@ test "a stroke is near just if it meets the bounds, however its coordinates roun
     origin: :blade(0, 0),
   })
 
-  expect strokes_in(Bounds.around(strokes[..1]), split_into_runs(strokes)) == strokes[..5]
+  expect StrokeTree(strokes).strokes_in(Bounds.around(strokes[..1])) == strokes[..5]
+}
+
+test "a tree finds the strokes that a search of all of them does, in order" (seed: u64) {
+  var rng = random.new(seed)
+  strokes = List.filled_by(rng.between(1, 200), at => {
+    (x, y) = (rng.below(40), rng.below(40))
+    end = Point(x + rng.between(-5, 5), y + rng.between(-5, 5))
+    BoardEdge { start: Point(x, y), end, origin: :blade(at, 0) }
+  })
+
+  bounds = Bounds.around(strokes.first_items(2))
+  expect StrokeTree(strokes).strokes_in(bounds)
+    == strokes.filter(stroke => bounds.meets_span(Span.of(stroke)))
 }

@@ -1,0 +1,149 @@
+// Exact tests on points, segments and rectangles, which try floats first. Each drag makes very many
+// of them, and large fractions are slow.
+
+import ../exact/fraction { Fraction }
+import ../exact/plane { Line, Point }
+import ./board_edges { BoardEdge }
+
+pub type Coordinate { pub readonly exact: Fraction, rounded: F64? }
+
+pub Coordinate is Equal
+
+fn Coordinate.of(take exact: Fraction) -> Coordinate {
+  Coordinate { rounded: exact.to_float(), exact }
+}
+
+// Rounding may make two numbers equal, but never swaps them, so the answer is exact.
+pub fn Coordinate.is_below(self, other: Coordinate) -> Bool {
+  if @rounded is some(a) and other.rounded is some(b) and a != b { return a < b }
+  @exact.compare(other.exact) < 0
+}
+
+pub data Spot { x: Coordinate, y: Coordinate }
+
+fn Spot.of(point: Point) -> Spot {
+  Spot { x: Coordinate.of(point.x), y: Coordinate.of(point.y) }
+}
+
+// A segment, turned to run from left to right.
+pub type Span { pub readonly left: Spot, pub readonly right: Spot }
+
+pub fn Span.of(edge: BoardEdge) -> Span {
+  (start, end) = (Spot.of(edge.start), Spot.of(edge.end))
+  if edge.segment().runs_rightward() {
+    Span { left: start, right: end }
+  } else {
+    Span { left: end, right: start }
+  }
+}
+
+// An upright rectangle, which includes its sides.
+pub type Bounds { left: Coordinate, bottom: Coordinate, right: Coordinate, top: Coordinate }
+
+pub Bounds is Equal
+
+pub fn Bounds.around(edges: [BoardEdge]) -> Bounds {
+  proved require edges.size > 0
+
+  var low = copy edges[0].start, high = copy edges[0].start
+  for edge in edges {
+    widen(edit low, edit high, edge.start)
+    widen(edit low, edit high, edge.end)
+  }
+
+  Bounds {
+    left: Coordinate.of(low.x),
+    bottom: Coordinate.of(low.y),
+    right: Coordinate.of(high.x),
+    top: Coordinate.of(high.y),
+  }
+}
+
+fn widen(edit low: Point, edit high: Point, point: Point) {
+  if point.x.compare(low.x) < 0 { low.x = point.x }
+  if point.y.compare(low.y) < 0 { low.y = point.y }
+  if point.x.compare(high.x) > 0 { high.x = point.x }
+  if point.y.compare(high.y) > 0 { high.y = point.y }
+}
+
+pub fn Bounds.at(spot: Spot) -> Bounds {
+  Bounds { left: spot.x, bottom: spot.y, right: spot.x, top: spot.y }
+}
+
+pub fn Bounds.include(edit self, spot: Spot) {
+  if spot.x.is_below(@left) { @left = spot.x }
+  if spot.y.is_below(@bottom) { @bottom = spot.y }
+  if @right.is_below(spot.x) { @right = spot.x }
+  if @top.is_below(spot.y) { @top = spot.y }
+}
+
+pub fn Bounds.width(self) -> Fraction { @right.exact.sub(@left.exact) }
+pub fn Bounds.height(self) -> Fraction { @top.exact.sub(@bottom.exact) }
+
+pub fn Bounds.meets(self, other: Bounds) -> Bool {
+  not (other.right.is_below(@left)
+    or @right.is_below(other.left)
+    or other.top.is_below(@bottom)
+    or @top.is_below(other.bottom))
+}
+
+// A long, slanted span misses most of what's in its own bounds, so its line is tested too.
+pub fn Bounds.meets_span(self, span: Span) -> Bool { @overlaps(span) and @side_of(span) == 0 }
+
+// Whether it meets the span's own bounds.
+fn Bounds.overlaps(self, span: Span) -> Bool {
+  (left, right) = (span.left, span.right)
+  not (right.x.is_below(@left)
+    or @right.is_below(left.x)
+    or (left.y.is_below(@bottom) and right.y.is_below(@bottom))
+    or (@top.is_below(left.y) and @top.is_below(right.y)))
+}
+
+// Returns 1 if it's wholly above the span's line, -1 if it's wholly below, and otherwise 0.
+fn Bounds.side_of(self, span: Span) -> Int {
+  falls = span.right.y.is_below(span.left.y)
+  if span.side(if falls { @left } else { @right }, @bottom) > 0 { return 1 }
+  if span.side(if falls { @right } else { @left }, @top) < 0 { -1 } else { 0 }
+}
+
+// Returns 1 if the point is above the span's line, -1 if it's below, and 0 if it's on it.
+fn Span.side(self, x: Coordinate, y: Coordinate) -> Int {
+  (left, right) = (@left, @right)
+  if estimate_side(self, x, y) is some(side) { return side }
+  Line.through(
+    Point { x: left.x.exact, y: left.y.exact },
+    Point { x: right.x.exact, y: right.y.exact },
+  ).side(Point { x: x.exact, y: y.exact })
+}
+
+// Returns none if rounding could have changed the answer.
+fn estimate_side(span: Span, x: Coordinate, y: Coordinate) -> Int? {
+  ahead = (try gap(span.left.x, span.right.x)).mul(try gap(span.left.y, y))
+  behind = (try gap(span.left.y, span.right.y)).mul(try gap(span.left.x, x))
+  cross = ahead.value - behind.value
+  is_sure = cross.is_finite() and cross.abs() > ahead.error + behind.error
+  if not is_sure { return none }
+  if cross > 0.0 { 1 } else { -1 }
+}
+
+// A float, and how far it may be from the exact number.
+data Estimate { value: F64, error: F64 }
+
+// Rounding costs a gap at most 2.3e-16 of its ends' sizes. The rest of this covers the roundings
+// that follow.
+const relative_error = 1e-15
+
+// This covers numbers and products that are too small for a float to hold all of their digits.
+const least_error = 1e-150
+
+fn gap(start: Coordinate, end: Coordinate) -> Estimate? {
+  (a, b) = (try start.rounded, try end.rounded)
+  Estimate { value: b - a, error: (a.abs() + b.abs()) * relative_error + least_error }
+}
+
+fn Estimate.mul(self, other: Estimate) -> Estimate {
+  Estimate {
+    value: @value * other.value,
+    error: @value.abs() * other.error + other.value.abs() * @error + @error * other.error,
+  }
+}
