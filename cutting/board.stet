@@ -66,7 +66,7 @@ pub fn Board.add_all(edit self, take blades: List<List<Point>>) {
 
     spec shape = @shapes[parent.shape]
     proof parent.stays_true(shape, old @blades, @blades)
-    strokes = tree.strokes_in(parent.bounds)
+    strokes = tree.strokes_in(parent.bounds, parent.outline, parent.holes)
     children = parent.cut(at, strokes, proof_only(shape), proof_only(@blades))
     proof replace_their_parent(children, old @pieces, at)
     @pieces.append(children)

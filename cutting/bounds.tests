@@ -31,8 +31,7 @@ test "a point's side is exact, however near the line it is, and at any scale" (s
       y: offset.add(y).add(up).mul(y_scale),
     })
 
-    span = Span { left: Spot.of(points[0]), right: Spot.of(points[1]) }
-    spot = Spot.of(points[2])
-    expect span.side(spot.x, spot.y) == Line.through(points[0], points[1]).side(points[2])
+    (start, end, spot) = (Spot.of(points[0]), Spot.of(points[1]), Spot.of(points[2]))
+    expect side(start, end, spot.x, spot.y) == Line.through(points[0], points[1]).side(points[2])
   }
 }

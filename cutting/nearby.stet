@@ -1,7 +1,9 @@
-// Finds the strokes that come near a piece, so that a drag only cuts the pieces in its way.
+// Finds the strokes that reach a piece, so that a drag only cuts the pieces in its way, and each
+// with just its own share of the drag.
 
 import ./board_edges { BoardEdge }
-import ./bounds { Bounds, Span }
+import ./bounds { Bounds, Coordinate, Hull, Span, Spot }
+import ./vantage { Vantage }
 
 // An addition's strokes, halved again and again by place. So their order makes no difference to a
 // search.
@@ -15,7 +17,7 @@ pub type StrokeTree {
   claim every bundle in @bundles { bundle.first < bundle.end <= @order.size }
 
 // The strokes in one range of the tree's order.
-data Bundle { first: Size, end: Size, bounds: Bounds }
+data Bundle { first: Size, end: Size, hull: Hull }
 
 // Bundles are halved until they have about this many strokes.
 const leaf_size = 8
@@ -46,52 +48,148 @@ pub fn StrokeTree.new(take strokes: List<BoardEdge>) -> StrokeTree {
 fn Bundle.of(order: [Size], first: Size, end: Size, spans: [Span]) -> Bundle {
   proved require first < end <= order.size and are_below(order, spans.size)
 
-  var bounds = Bounds.at(spans[order[first]].left)
+  var lefts = Bounds.at(spans[order[first]].left), rights = Bounds.at(spans[order[first]].right)
   for number in order[first..end] {
-    bounds.include(spans[number].left)
-    bounds.include(spans[number].right)
+    lefts.include(spans[number].left)
+    rights.include(spans[number].right)
   }
 
-  Bundle { first, end, bounds }
+  Bundle { first, end, hull: Hull(lefts, rights) }
 }
 
-// Sorts its strokes' numbers along its longer side.
+// Sorts its strokes' numbers by the coordinate in which they differ most. So long strokes only stay
+// together if both of their ends are close.
 fn Bundle.sort(self, edit numbers: [Size], spans: [Span]) {
   proved require are_below(numbers, spans.size)
   claim are_below(numbers, spans.size)
 
-  if @bounds.height().compare(@bounds.width()) > 0 {
-    numbers.sort_with((a, b) => spans[a].left.y.is_below(spans[b].left.y))
-  } else {
-    numbers.sort_with((a, b) => spans[a].left.x.is_below(spans[b].left.x))
+  (lefts, rights) = (@hull.lefts, @hull.rights)
+  ranges = [lefts.width(), lefts.height(), rights.width(), rights.height()]
+  var widest = 0
+  for at, range in ranges {
+    if range.compare(ranges[widest]) > 0 { widest = at }
+  }
+
+  numbers.sort_with((a, b) => coordinate(spans[a], widest).is_below(coordinate(spans[b], widest)))
+}
+
+fn coordinate(span: Span, number: Int) -> read Coordinate {
+  match number {
+    0 => span.left.x
+    1 => span.left.y
+    2 => span.right.x
+    else => span.right.y
   }
 }
 
-// Returns the strokes that meet the bounds, in the order in which they were given.
-pub fn StrokeTree.strokes_in(self, bounds: Bounds) -> List<BoardEdge> {
+// Returns the strokes that are in a piece or touch it, in the order in which they were given.
+pub fn StrokeTree.strokes_in(
+  self,
+  bounds: Bounds,
+  outline: [BoardEdge],
+  holes: [List<BoardEdge>],
+) -> List<BoardEdge> {
   claim every stroke in result { @strokes.has(stroke) }
 
-  var numbers = List<Size>(), pending: List<Size> = [0]
-  while pending.pop() is some(at) {
-    invariant are_below(numbers, @strokes.size)
-    decreases pending.sum(each => family_size(each, @bundles.size))
+  top = @narrow(0, bounds) else return []
+  var border = outline.map(Span.of)
+  for hole in holes { border.append(hole.map(Span.of)) }
 
-    bundle = @bundles.get(at) else continue
-    if not bounds.meets(bundle.bounds) { continue }
-    if 2 * at + 2 < @bundles.size {
-      pending.extend([2 * at + 1, 2 * at + 2])
+  vantage = Vantage(@spot_in(top), @bundles[top].hull, border)
+  var numbers = List<Size>(), pending: List<Visit> = [Visit { bundle: top, vantage }]
+  while pending.pop() is some(visit) {
+    invariant are_below(numbers, @strokes.size)
+    invariant every each in pending { each.bundle < @bundles.size and each.vantage.is_of(border) }
+    decreases work_left(pending, @bundles.size)
+
+    if visit.vantage.is_clear() or @is_leaf(visit.bundle) {
+      numbers.append(@members_in(visit, bounds, border))
     } else {
-      numbers.append(
-        @order[bundle.first..bundle.end].filter(each => bounds.meets_span(@spans[each]))
-      )
+      if @enter(2 * visit.bundle + 1, visit.vantage, bounds, border) is some(first) {
+        pending.push(first)
+      }
+
+      if @enter(2 * visit.bundle + 2, visit.vantage, bounds, border) is some(second) {
+        pending.push(second)
+      }
     }
   }
 
   numbers.sorted().map(number => copy @strokes[number])
 }
 
+// A bundle that's still to be searched, and the piece as it's seen from that bundle's hull.
+data Visit { bundle: Size, vantage: Vantage }
+
+fn StrokeTree.enter(self, half: Size, from: Vantage, bounds: Bounds, border: [Span]) -> Visit? {
+  proved require from.is_of(border)
+  claim if result is some(visit) {
+    @is_no_larger(visit.bundle, half) and visit.vantage.is_of(border)
+  }
+
+  bundle = try @narrow(half, bounds)
+  Visit { bundle, vantage: from.moved(@spot_in(bundle), @bundles[bundle].hull, border) }
+}
+
+// Returns the numbers of the bundle's strokes that reach the piece.
+fn StrokeTree.members_in(self, visit: Visit, bounds: Bounds, border: [Span]) -> List<Size> {
+  proved require visit.bundle < @bundles.size and visit.vantage.is_of(border)
+  claim are_below(result, @strokes.size)
+
+  (bundle, vantage) = (@bundles[visit.bundle], visit.vantage)
+  members = @order[bundle.first..bundle.end]
+  if vantage.is_clear() {
+    return if vantage.is_inside { copy members } else { [] }
+  }
+
+  members.filter(
+    number => bounds.meets_span(@spans[number]) and vantage.is_reached_by(@spans[number], border)
+  )
+}
+
+// Goes down from a bundle for as long as just one half meets the bounds. Returns none if nothing
+// does. This is all that most pieces need, and it doesn't look at their edges.
+fn StrokeTree.narrow(self, from: Size, bounds: Bounds) -> Size? {
+  claim if result is some(at) { @is_no_larger(at, from) }
+
+  if from >= @bundles.size or not @bundles[from].hull.meets(bounds) { return none }
+
+  var at: Size = from
+  while not @is_leaf(at) {
+    invariant @is_no_larger(at, from)
+    decreases @bundles.size - at
+
+    (first, second) = (2 * at + 1, 2 * at + 2)
+    match (@bundles[first].hull.meets(bounds), @bundles[second].hull.meets(bounds)) {
+      (true, true) => break
+      (true, false) => at = first
+      (false, true) => at = second
+      (false, false) => return none
+    }
+  }
+
+  at
+}
+
+fn StrokeTree.is_leaf(self, at: Size) -> Bool { 2 * at + 2 >= @bundles.size }
+
+// Returns a point in the bundle's hull.
+fn StrokeTree.spot_in(self, at: Size) -> read Spot {
+  proved require at < @bundles.size
+
+  @spans[@order[@bundles[at].first]].left
+}
+
 spec fn are_below(numbers: [Size], limit: Int) -> Bool {
   every number in numbers { number < limit }
+}
+
+spec fn StrokeTree.is_no_larger(self, at: Int, other: Int) -> Bool {
+  at < @bundles.size and family_size(at, @bundles.size) <= family_size(other, @bundles.size)
+}
+
+spec fn work_left(pending: [Visit], bundle_count: Int) -> Int {
+  pending.sum(visit => family_size(visit.bundle, bundle_count))
 }
 
 // Counts a bundle, its halves, their halves and so on.

@@ -90,7 +90,10 @@ pub fn Fraction.denominator(self) -> Integer {
 }
 
 // Returns the nearest float, for drawing, or none if the number is too large for one.
-pub fn Fraction.to_float(self) -> F64? { @numerator().divide_to_float(@denominator()) }
+pub fn Fraction.to_float(self) -> F64? {
+  if @top.as_float() is some(top) and @bottom.as_float() is some(bottom) { return top / bottom }
+  @numerator().divide_to_float(@denominator())
+}
 
 // Returns -1, 0 or 1, as this number is less than, equal to or greater than the other.
 pub fn Fraction.compare(self, other: Fraction) -> Int {

@@ -67,6 +67,13 @@ test "every finite float comes back as it was" (number: F64) {
   }
 }
 
+test "a fraction goes to its nearest float, on both sides of 2^53" (top: i8, bottom: i8) {
+  for (a, b) in [(0, 200), (1 << 53, 200), (-(1 << 53), 1 << 53), (0, 1 << 53)] {
+    number = Fraction(a + top, b + bottom)
+    expect number.to_float() == number.numerator().divide_to_float(number.denominator())
+  }
+}
+
 test "the smallest and largest floats are exact, and a larger number isn't a float" {
   expect Fraction.from_float(F64.from_bits(1))?.to_float() == F64.from_bits(1)
   largest = Fraction.from_float(F64.max_value()) else panic("it's finite")

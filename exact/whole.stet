@@ -55,6 +55,11 @@ pub fn Whole.to_big(self) -> Integer {
   }
 }
 
+// Returns the number as a float, if it's in the range where floats hold every integer.
+pub fn Whole.as_float(self) -> F64? {
+  if @form is :small(number) and -(1 << 53) <= number <= 1 << 53 { F64(number) } else { none }
+}
+
 pub fn Whole.add(self, other: Whole) -> Whole {
   claim result.value() == @value() + other.value()
 

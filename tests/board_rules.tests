@@ -202,6 +202,25 @@ test "one blade gives the single cut's pieces, even a segment at a time" (seed: 
   }
 }
 
+test "a long, winding blade gives the single cut's pieces, in additions of any size" (seed: u64) {
+  var rng = random.new(seed)
+  var x = 3, y = 3
+  blade = List.filled_by(100, _ => {
+    (x, y) = ((x + rng.between(-2, 2)).clamp(-1, 8), (y + rng.between(-2, 2)).clamp(-1, 8))
+    Point(x, y)
+  })
+
+  (shape, size) = (random_shape(edit rng, 7), rng.between(10, 60))
+  var board = Board([shape])
+  for first in 0..blade.size by size {
+    board.add(copy blade[first..].first_items(size + 1))
+    board.add_all(List.filled(size - 1, List<Point>()))  // The next blade's number is its start's.
+  }
+
+  expect board.pieces.map(piece => rings_of(piece).map(ring => ring.map(as_cut)))
+    == knife.cut(shape, blade).pieces.map(piece => [piece.outline] + piece.holes)
+}
+
 // Leaves out the corners where only the origin changes.
 fn turns(ring: [BoardEdge]) -> List<Point> {
   var corners = List<Point>()
