@@ -93,6 +93,19 @@ test "holes may not split the polygon" {
   expect Polygon(box(0, 0, 8, 8), [path([(0, 4), (4, 3), (8, 4), (4, 5)])]) fails :disconnected
 }
 
+test "a hole that crosses itself just where it leaves its place hasn't split anything" {
+  expect refusal(box(0, 0, 6, 6), [path([(4, 1), (4, -1), (6, -1), (2, 1)])])
+    == "the polygon's edges cross at (4, 0)"
+  expect refusal(box(0, 0, 12, 12), [box(1, 1, 11, 6), path([(6, 7), (6, 5), (8, 5), (4, 7)])])
+    == "the polygon's edges cross at (6, 6)"
+  expect Polygon(box(0, 0, 6, 6), [path([(0, 3), (3, 2), (6, 3), (3, 4)])]) fails :disconnected
+}
+
+test "a clover isn't blamed when another hole splits the polygon" {
+  clover = path([(2, 4), (6, 4), (6, 6), (2, 2), (4, 2), (4, 6)])
+  expect Polygon(box(0, 0, 9, 9), [clover, path([(0, 7), (9, 7), (4, 8)])]) fails :disconnected
+}
+
 test "a scribble with millions of crossings is refused at once" {
   var rng = random.new(1)
   scribble = List.filled_by(5_000, _ => Point(rng.below(1_000_000), rng.below(1_000_000)))
