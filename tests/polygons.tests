@@ -193,14 +193,20 @@ pub fn is_true_of(problem: InvalidPolygon, rings: [List<Point>]) -> Bool {
     }
     :edges_cross(point) => model.cross_at(borders, Spot.of(point))
     :misplaced_hole(hole) => model.cells_between(walls).any(cell => {
-      is_in = borders.map(border => model.encloses(border, cell.center))
-      is_in[hole + 1] and is_in[1..].count(each => each) > Int(is_in[0])
+      model.encloses(borders[hole + 1], cell.center) and has_stray_hole(cell.center, borders)
     })
     :disconnected => {
-      inside = model.cells_between(walls).filter(cell => model.encloses(walls, cell.center))
+      cells = model.cells_between(walls)
+      inside = cells.filter(cell => model.encloses(walls, cell.center))
       model.rooms(inside, walls).any(room => room != 0)
+        and not cells.any(cell => has_stray_hole(cell.center, borders))
     }
   }
+}
+
+// Whether the spot is in two holes, or in a hole and outside the outline.
+fn has_stray_hole(spot: Spot, borders: [List<Wall>]) -> Bool {
+  borders[1..].count(hole => model.encloses(hole, spot)) > Int(model.encloses(borders[0], spot))
 }
 
 test "whatever a refusal says about random rings is true" (seed: u64) {
@@ -208,5 +214,34 @@ test "whatever a refusal says about random rings is true" (seed: u64) {
   for _ in 0..30 {
     rings = random_rings(edit rng)
     _ = Polygon(rings[0], copy rings[1..]) catch problem { expect is_true_of(problem, rings) }
+  }
+}
+
+// Each stroke from a point to its mirror image passes through the center.
+fn random_knot(edit rng: Rng, center: Point) -> List<Point> {
+  List
+    .filled_by(rng.between(2, 3), _ => (rng.between(-2, 2), rng.between(-2, 2)))
+    .flat_map(((x, y)) => path([(x, y), (-x, -y)]))
+    .map(step => Point { x: center.x.add(step.x), y: center.y.add(step.y) })
+}
+
+test "whatever a refusal says is true, where holes cross themselves on other rings" (seed: u64) {
+  var rng = random.new(seed)
+  for _ in 0..10 {
+    var rings: List<List<Point>> = [box(0, 0, 12, 12)]
+    if rng.chance(0.5) { rings.push(box(3, 3, 9, 9)) }
+    for _ in 0..rng.between(1, 2) {
+      rings.insert(
+        rng.between(1, rings.size),
+        random_knot(edit rng, Point(3 * rng.below(5), 3 * rng.below(5))),
+      )
+    }
+
+    _ = Polygon(rings[0], copy rings[1..]) catch problem {
+      expect is_true_of(problem, rings) and not is_valid(rings)
+      continue
+    }
+
+    expect is_valid(rings)
   }
 }
