@@ -41,5 +41,5 @@ For a copy of a piece on a grid:
 - When there are several pieces, none of their rings passes a point twice. A border that touches itself becomes an outline and a hole, or two holes, that touch.
 - Pieces come in order of their leftmost corners, from left to right and then from bottom to top. When there are several, each ring starts at its leftmost corner.
 - The blade's repeated points stay in its stretches. An empty blade has no stretches, and one that never moves has one.
-- A refusal names one fault, which is really there. So the point in `:edges_cross` is one where rings cross, and don't just touch.
+- A refusal names one fault, which is really there. So the point in `:edges_cross` is one where rings cross, and don't just touch. `:disconnected` is only given when every hole is within the outline, and clear of the other holes' insides.
 - Rounding can turn a thin piece over. If the copy is still valid, it's given, and its `is_clockwise` says which way it runs now.

@@ -60,9 +60,14 @@ pub fn Polygon.new(take outline: List<Point>, take holes: List<List<Point>> = []
   check_size(:outline, outline)
   for hole, points in holes { check_size(:hole(hole), points) }
 
-  edges = all_edges(outline, holes)
-  is_clockwise = check_layout(edges)
-  Polygon { outline, holes, is_clockwise }
+  layout = check_layout(all_edges(outline, holes))
+  if not layout.is_connected {
+    check_alone(outline)
+    for hole in holes { check_alone(hole) }
+    fail :disconnected
+  }
+
+  Polygon { outline, holes, is_clockwise: layout.is_clockwise }
 }
 
 // This is for a piece, whose rings are valid because of how they were traced.

@@ -35,10 +35,11 @@ fn check_size(ring: Ring, points: [Point]) fails InvalidPolygon {
   if corners < 3 { fail :too_few_corners(ring) }
 }
 
+data Layout { is_clockwise: Bool, is_connected: Bool }
+
 // Going up from below the polygon, each edge has to lead alternately into it and out of it. That's
 // checked during the sweep, so a scribble is refused before all of its crossings have been found.
-// Returns whether the outline runs clockwise.
-fn check_layout(edges: [Edge]) -> Bool fails InvalidPolygon {
+fn check_layout(edges: [Edge]) -> Layout fails InvalidPolygon {
   proved require are_numbered(edges)
   proved require any edge in edges {
     edge.origin is :shape(:outline, _) and edge.start != edge.end
@@ -67,14 +68,25 @@ fn check_layout(edges: [Edge]) -> Bool fails InvalidPolygon {
   // That each twist leads to a crossing is only tested, so the refusal doesn't depend on it.
   if twist is some(point) { fail :edges_cross(point) }
 
-  check_connected(Faces.of(sweep.arrangement), is_inside_above)
   prove every at, edge in edges {
     if edge.origin is :shape(:outline, _) and edge.start != edge.end { windings.has(:outline) }
   } by {
     sweep.history.covers(at, sweep.arrangement.tracks[at].right)
   }
 
-  windings[:outline]
+  Layout {
+    is_clockwise: windings[:outline],
+    is_connected: is_connected(Faces.of(sweep.arrangement), is_inside_above),
+  }
+}
+
+// A ring may cross itself just where it crosses another, as when a bow-tie hole is half outside the
+// outline. The areas around that point are still in and out by turns, so the stray half passes for
+// a separate part. It only shows when the ring is checked alone.
+fn check_alone(ring: [Point]) fails InvalidPolygon {
+  proved require any at in 0..ring.size { has_length(ring, at) }
+
+  _ = check_layout(all_edges(ring, []))
 }
 
 // Checks the links that leave the latest vertex. `windings` says whether each ring runs clockwise.
@@ -149,13 +161,15 @@ fn exit_from(point: Point, edge: Size, edges: [Edge]) -> Size {
   at
 }
 
-fn check_connected(faces: Faces, is_inside_above: [Bool]) fails InvalidPolygon {
+fn is_connected(faces: Faces, is_inside_above: [Bool]) -> Bool {
   proved require 2 * is_inside_above.size <= faces.labels.size
 
   for link, is_above in is_inside_above {
     inner_side = if is_above { Dart.rightward(link) } else { Dart.leftward(link) }
-    if faces.left_of(inner_side) != faces.left_of(Dart.rightward(0)) { fail :disconnected }
+    if faces.left_of(inner_side) != faces.left_of(Dart.rightward(0)) { return false }
   }
+
+  true
 }
 
 spec fn has_length(ring: [Point], at: Int) -> Bool {
