@@ -1,7 +1,8 @@
 // Checks that dividing a tangled track takes about as long by a detailed border as by a plain one.
 
-import knife { Point, Polygon, Stretch }
-import ./figures { check, circle, scribble }
+import knife { Fraction, Point, Polygon, Stretch }
+import random
+import ./figures { box, check, circle, scribble, square }
 
 // The aim is twice as long. This leaves room for a busy machine.
 const slack = 4
@@ -30,6 +31,73 @@ fn check_at_rest(size: Int) {
   check(sizes == [(:inside, size + 1), (:outside, 2)], "it leaves on its last stroke")
 }
 
+// Each has about 10,000 corners, and stays more than 1 from the line from (0, 0) to (300, 300).
+type Border = disc | moat | gear | comb | sieve
+
+fn Border.polygon(self) -> Polygon {
+  match self {
+    :disc => Polygon(circle(1000.0, 10_000))
+    :moat => Polygon(square(2000), [circle(1000.0, 10_000)])
+    :gear => {
+      (inner, outer) = (circle(500.0, 10_000), circle(1000.0, 10_000))
+      Polygon(List.filled_by(10_000, at => if at % 2 == 0 { inner[at] } else { outer[at] }))
+    }
+    :comb => {
+      // Its teeth are long and slanted, so most of their boxes hold the whole track.
+      teeth = List.filled_by(10_001, at => {
+        (x, shift) = (at % 2 * 200_000 - 100_000, 20 * (at / 2) - 50_005)
+        Point(x, x + shift)
+      })
+
+      Polygon(teeth + [Point(-200_000, 0), Point(-200_000, -200_000)])
+    }
+    :sieve => {
+      var holes = List.filled_by(2500, at => {
+        (x, y) = (at % 50 * 40 - 990, at / 50 * 40 - 1010)
+        box(x, y, x + 5, y + 5)
+      })
+
+      var rng = random.new(1)
+      rng.shuffle(edit holes)
+      Polygon(square(2000), holes)
+    }
+  }
+}
+
+type Track = at_rest | with_trips | commuting
+
+fn Track.points(self) -> List<Point> {
+  var points = scribble(5000)
+  for at, edit point in points {
+    is_away = match self {
+      :at_rest => false
+      :with_trips => at % 100 >= 80
+      :commuting => at % 2 == 1
+    }
+
+    if is_away { point = moved(point, 300, 300) }
+  }
+
+  points
+}
+
+fn moved(point: Point, right: Int, up: Int) -> Point {
+  Point { x: point.x.add(Fraction(right)), y: point.y.add(Fraction(up)) }
+}
+
 fn main() {
+  for border in Border.all {
+    shape = border.polygon()
+    for track in Track.all {
+      points = track.points()
+      stretches = compare("{border.name}, {track.name}", shape, points)
+      place = shape.locate(points[0])
+      check(stretches == [Stretch { place, points, first_segment: 0 }], "it stays in one place")
+    }
+  }
+
+  astride = scribble(5000).map(point => moved(point, 1000, 0))
+  _ = compare("at rest on the border", Border.disc.polygon(), astride)
+
   for size in [5000, 20_000] { check_at_rest(size) }
 }
