@@ -2,7 +2,7 @@
 // of them, and large fractions are slow.
 
 import ../exact/fraction { Fraction }
-import ../exact/plane { Line, Point }
+import ../exact/plane { Line, Point, Rectangle }
 import ./board_edges { BoardEdge }
 
 pub type Coordinate { pub readonly exact: Fraction, rounded: F64? }
@@ -62,7 +62,7 @@ fn Span.side_of(self, other: Span) -> Int {
   if first == side(@left, @right, other.right.x, other.right.y) { first } else { 0 }
 }
 
-// An upright rectangle, which includes its sides.
+// A Rectangle that's quicker to test. Nothing is proved of it, since it relies on floats.
 pub type Bounds { left: Coordinate, bottom: Coordinate, right: Coordinate, top: Coordinate }
 
 pub Bounds is Equal
@@ -70,25 +70,14 @@ pub Bounds is Equal
 pub fn Bounds.around(edges: [BoardEdge]) -> Bounds {
   proved require edges.size > 0
 
-  var low = copy edges[0].start, high = copy edges[0].start
+  var exact = Rectangle.at(edges[0].start)
   for edge in edges {
-    widen(edit low, edit high, edge.start)
-    widen(edit low, edit high, edge.end)
+    exact.include(edge.start)
+    exact.include(edge.end)
   }
 
-  Bounds {
-    left: Coordinate.of(low.x),
-    bottom: Coordinate.of(low.y),
-    right: Coordinate.of(high.x),
-    top: Coordinate.of(high.y),
-  }
-}
-
-fn widen(edit low: Point, edit high: Point, point: Point) {
-  if point.x.compare(low.x) < 0 { low.x = point.x }
-  if point.y.compare(low.y) < 0 { low.y = point.y }
-  if point.x.compare(high.x) > 0 { high.x = point.x }
-  if point.y.compare(high.y) > 0 { high.y = point.y }
+  (low, high) = (Spot.of(exact.low), Spot.of(exact.high))
+  Bounds { left: low.x, bottom: low.y, right: high.x, top: high.y }
 }
 
 pub fn Bounds.at(spot: Spot) -> Bounds {

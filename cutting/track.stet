@@ -1,6 +1,6 @@
 // The form in which the sweep follows a segment.
 
-import ../exact/plane { Line, Point, precedes }
+import ../exact/plane { Line, Point, are_aside, is_before, precedes }
 import ../exact/shapes { Segment }
 
 // A segment, turned to run from left to right.
@@ -19,6 +19,35 @@ pub fn Track.of(segment: Segment) -> Track {
   }
 
   Track { line: Line.through(left, right), left, right }
+}
+
+// Whether they have a point in common.
+pub fn Track.meets(self, other: Track) -> Bool {
+  claim result != @misses(other)
+
+  not (is_before(@right, other.left)
+    or is_before(other.right, @left)
+    or @line.side(other.left) * @line.side(other.right) > 0
+    or other.line.side(@left) * other.line.side(@right) > 0)
+}
+
+// One ends before the other begins, or is wholly on one side of the other's line.
+pub spec fn Track.misses(self, other: Track) -> Bool {
+  opaque
+
+  precedes(@right, other.left)
+    or precedes(other.right, @left)
+    or @is_beside(other.line)
+    or other.is_beside(@line)
+}
+
+pub spec fn Track.is_beside(self, line: Line) -> Bool {
+  line.side_of(@left) != 0 and line.side_of(@left) == line.side_of(@right)
+}
+
+pub proof fn Track.misses_if_aside(self, other: Track) {
+  claim @misses(other) == other.misses(self)
+  claim if are_aside(@left, @right, other.left, other.right) { @misses(other) }
 }
 
 pub spec fn Track.joins(self, a: Point, b: Point) -> Bool {

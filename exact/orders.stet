@@ -97,7 +97,7 @@ proof fn sign_of_blend(lower: Line, upper: Line, p: Int, q: Int, x: Int, y: Int)
 }
 
 // How the sign of a quantity that rises, stays level or falls may go from one value to another.
-spec fn drifts(trend: Int, earlier: Int, later: Int) -> Bool {
+pub spec fn drifts(trend: Int, earlier: Int, later: Int) -> Bool {
   if trend == 0 { return earlier == later }
   if trend > 0 { earlier < 0 or later > 0 } else { earlier > 0 or later < 0 }
 }
@@ -113,6 +113,24 @@ proof fn clearance_drifts(lower: Line, upper: Line, earlier: Point, later: Point
   met = meeting(lower, upper)
   excess_drifts(earlier.x, later.x, met.x, met.scale)
   excess_drifts(earlier.y, later.y, met.y, met.scale)
+}
+
+// Going along either of two lines, the other one only gains on it, or only loses.
+pub proof fn gap_drifts(first: Line, second: Line, earlier: Point, later: Point) {
+  require first.runs_rightward(), second.runs_rightward()
+  claim if precedes(earlier, later)
+      and (first.side_of(earlier) == 0 or second.side_of(earlier) == 0)
+      and (first.side_of(later) == 0 or second.side_of(later) == 0) {
+    drifts(
+      first.turn_to(second),
+      first.side_of(earlier) - second.side_of(earlier),
+      first.side_of(later) - second.side_of(later),
+    )
+  }
+
+  clearance_from_sides(first, second, earlier)
+  clearance_from_sides(first, second, later)
+  if precedes(earlier, later) { clearance_drifts(first, second, earlier, later) }
 }
 
 proof fn excess_drifts(earlier: Fraction, later: Fraction, limit: Int, scale: Int) {

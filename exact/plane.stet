@@ -1,7 +1,7 @@
 // Points and lines. Throughout the package, words such as "above" and "counterclockwise" take y to
 // point up.
 
-part orders, sides
+part orders, rectangles, sides
 
 import ./fraction { Fraction }
 import ./whole { Whole, compare_products, sign_of }

@@ -1,0 +1,272 @@
+// Finds the sides of a polygon that each stroke touches. Unlike a sweep, it never looks at where
+// the strokes meet each other.
+
+import ../exact/fraction { Fraction }
+import ../exact/plane { Rectangle }
+import ./track { Track }
+
+// Any of these sides may touch any of these strokes.
+data Suspects { sides: List<Size>, strokes: List<Size> }
+
+// With no more than this many on one side, it's quickest to try every pair.
+const few = 4
+
+// Returns the numbers of each stroke's sides, in order.
+pub fn find_contacts(sides: [Track], strokes: [Track]) -> List<List<Size>> {
+  claim result.size == strokes.size
+    and every at, near in result { lists_contacts(near, sides, strokes[at]) }
+
+  var found = List.filled(strokes.size, List<Size>())
+  var pending: List<Suspects> = [
+    Suspects {
+      sides: List.filled_by(sides.size, side => Size(side)),
+      strokes: List.filled_by(strokes.size, stroke => Size(stroke)),
+    },
+  ]
+
+  while pending.pop() is some(suspects) {
+    invariant found.size == strokes.size and every near in found { are_in(near, sides) }
+    invariant every each in pending { each.are_in(sides, strokes) }
+    invariant every stroke, track in strokes {
+      every side, other in sides {
+        other.misses(track)
+          or found[stroke].has(side)
+          or pending.any(each => each.have(side, stroke))
+      }
+    }
+
+    decreases pending.sum(each => each.weight())
+
+    if min(suspects.sides.size, suspects.strokes.size) <= few {
+      try_all(edit found, suspects, sides, strokes)
+    } else {
+      (first, second) = suspects.split(sides, strokes)
+      pending.push(first)
+      pending.push(second)
+    }
+  }
+
+  found.map(near => in_order(near))
+}
+
+fn in_order(numbers: [Size]) -> List<Size> {
+  claim ascend(result) and every number: Size { result.has(number) == numbers.has(number) }
+
+  var ordered = numbers.sorted()
+  ordered.dedup()
+  ordered
+}
+
+fn try_all(edit found: [List<Size>], suspects: Suspects, sides: [Track], strokes: [Track]) {
+  proved require found.size == strokes.size and suspects.are_in(sides, strokes)
+  proved require every near in found { are_in(near, sides) }
+  claim every near in found { are_in(near, sides) }
+  claim every stroke, track in strokes {
+    every side, other in sides {
+      if (old found)[stroke].has(side)
+          or (suspects.have(side, stroke) and not other.misses(track)) {
+        found[stroke].has(side)
+      }
+    }
+  }
+
+  for at, stroke in suspects.strokes {
+    invariant every near in found { are_in(near, sides) }
+    invariant every number, track in strokes {
+      every side, other in sides {
+        if (old found)[number].has(side)
+            or (suspects.strokes[..at].has(number)
+              and suspects.sides.has(side)
+              and not other.misses(track)) {
+          found[number].has(side)
+        }
+      }
+    }
+
+    found[stroke].append(suspects.sides.filter(side => sides[side].meets(strokes[stroke])))
+  }
+}
+
+// Halving short segments shrinks their bounds, and halving long ones may not. So it tries both
+// lists, and takes whichever way leaves fewer pairs.
+fn Suspects.split(self, sides: [Track], strokes: [Track]) -> (Suspects, Suspects) {
+  proved require @are_in(sides, strokes) and min(@sides.size, @strokes.size) >= 2
+  claim result.0.are_in(sides, strokes) and result.1.are_in(sides, strokes)
+  claim result.0.weight() + result.1.weight() < @weight()
+  claim every stroke, track in strokes {
+    every side, other in sides {
+      if @have(side, stroke) and not other.misses(track) {
+        result.0.have(side, stroke) or result.1.have(side, stroke)
+      }
+    }
+  }
+
+  (low_sides, high_sides) = halves(@sides, sides)
+  (low_strokes, high_strokes) = halves(@strokes, strokes)
+  by_sides = (
+    Suspects.among(low_sides, @strokes, sides, strokes),
+    Suspects.among(high_sides, @strokes, sides, strokes),
+  )
+  by_strokes = (
+    Suspects.among(@sides, low_strokes, sides, strokes),
+    Suspects.among(@sides, high_strokes, sides, strokes),
+  )
+
+  if by_sides.0.pairs() + by_sides.1.pairs() <= by_strokes.0.pairs() + by_strokes.1.pairs() {
+    by_sides
+  } else {
+    by_strokes
+  }
+}
+
+// Leaves out the sides and the strokes that plainly miss all of the others.
+fn Suspects.among(
+  some_sides: [Size],
+  some_strokes: [Size],
+  sides: [Track],
+  strokes: [Track],
+) -> Suspects {
+  proved require are_in(some_sides, sides) and are_in(some_strokes, strokes)
+  claim result.are_in(sides, strokes)
+  claim result.sides.size <= some_sides.size and result.strokes.size <= some_strokes.size
+  claim every stroke in some_strokes {
+    every side in some_sides {
+      sides[side].misses(strokes[stroke]) or result.have(side, stroke)
+    }
+  }
+
+  near_sides = keep_near(some_sides, sides, some_strokes, strokes)
+  Suspects { strokes: keep_near(some_strokes, strokes, near_sides, sides), sides: near_sides }
+}
+
+fn Suspects.pairs(self) -> i128 { i128(@sides.size) * @strokes.size }
+
+fn keep_near(
+  numbers: [Size],
+  tracks: [Track],
+  others: [Size],
+  other_tracks: [Track],
+) -> List<Size> {
+  proved require are_in(numbers, tracks) and are_in(others, other_tracks)
+  claim are_in(result, tracks) and result.size <= numbers.size
+  claim every number in numbers {
+    every other in others {
+      result.has(number) or tracks[number].misses(other_tracks[other])
+    }
+  }
+
+  if others.is_empty() { return [] }
+  ends = Ends.of(others, other_tracks)
+  numbers.filter(number => not ends.rule_out(tracks[number]))
+}
+
+// Splits the tracks by the coordinate in which they differ most.
+fn halves(numbers: [Size], tracks: [Track]) -> (List<Size>, List<Size>) {
+  proved require numbers.size >= 2 and are_in(numbers, tracks)
+  claim are_in(result.0, tracks) and are_in(result.1, tracks)
+  claim result.0.size == numbers.size / 2 and result.0.size + result.1.size == numbers.size
+  claim every number in numbers { result.0.has(number) or result.1.has(number) }
+
+  Ends { lefts, rights, .. } = Ends.of(numbers, tracks)
+  ranges = [
+    lefts.high.x.sub(lefts.low.x),
+    lefts.high.y.sub(lefts.low.y),
+    rights.high.x.sub(rights.low.x),
+    rights.high.y.sub(rights.low.y),
+  ]
+  var widest = 0
+  for at, range in ranges {
+    if range.compare(ranges[widest]) > 0 { widest = at }
+  }
+
+  var low = copy numbers
+  low.sort_with((a, b) => coordinate(tracks[a], widest).compare(coordinate(tracks[b], widest)) < 0)
+  high = low.split_off(numbers.size / 2)
+  (low, high)
+}
+
+fn coordinate(track: Track, number: Int) -> read Fraction {
+  match number {
+    0 => track.left.x
+    1 => track.left.y
+    2 => track.right.x
+    else => track.right.y
+  }
+}
+
+// The bounds of some tracks' left ends, of their right ends, and of both.
+data Ends { lefts: Rectangle, rights: Rectangle, both: Rectangle }
+
+fn Ends.of(numbers: [Size], tracks: [Track]) -> Ends {
+  proved require numbers.size > 0 and are_in(numbers, tracks)
+  claim every number in numbers { result.hold(tracks[number]) }
+
+  first = tracks[numbers[0]]
+  var lefts = Rectangle.at(first.left), rights = Rectangle.at(first.right)
+  for at, number in numbers {
+    invariant every done in numbers[..at] {
+      lefts.has(tracks[done].left) and rights.has(tracks[done].right)
+    }
+
+    lefts.include(tracks[number].left)
+    rights.include(tracks[number].right)
+  }
+
+  Ends { both: lefts.join(rights), lefts, rights }
+}
+
+// A long, slanted track may pass between the ends of others like it, so each end is tested alone.
+fn Ends.rule_out(self, track: Track) -> Bool {
+  claim every other: Track {
+    if result and @hold(other) { track.misses(other) }
+  } by {
+    track.misses_if_aside(other)
+    other.misses_if_aside(track)
+  }
+
+  if @both.excludes(track.left, track.right) { return true }
+
+  side = @lefts.side(track.line)
+  side != 0 and @rights.side(track.line) == side
+}
+
+spec fn Ends.hold(self, track: Track) -> Bool {
+  @lefts.has(track.left)
+    and @rights.has(track.right)
+    and @both.has(track.left)
+    and @both.has(track.right)
+}
+
+// The numbers are in order, and include every side that doesn't miss the stroke.
+pub spec fn lists_contacts(near: [Size], sides: [Track], stroke: Track) -> Bool {
+  ascend(near)
+    and are_in(near, sides)
+    and every at, side in sides { near.has(at) or side.misses(stroke) }
+}
+
+pub spec fn ascend(numbers: [Size]) -> Bool {
+  every later in 0..numbers.size {
+    every earlier in 0..later { numbers[earlier] < numbers[later] }
+  }
+}
+
+spec fn are_in(numbers: [Size], tracks: [Track]) -> Bool {
+  every number in numbers { number < tracks.size }
+}
+
+spec fn Suspects.are_in(self, sides: [Track], strokes: [Track]) -> Bool {
+  are_in(@sides, sides) and are_in(@strokes, strokes)
+}
+
+spec fn Suspects.have(self, side: Int, stroke: Int) -> Bool {
+  @sides.has(side) and @strokes.has(stroke)
+}
+
+// This is at least the number of lists of suspects that it can lead to, counting itself.
+spec fn Suspects.weight(self) -> Int {
+  opaque
+
+  claim result >= 1
+
+  max(2 * @sides.size * @strokes.size - 1, 1)
+}
