@@ -7,7 +7,6 @@ pub module
 must not panic
 must terminate
 
-import ./cutting/batches { lay_batch }
 import ./cutting/board
 import ./cutting/board_edges
 import ./cutting/board_pieces
@@ -16,7 +15,9 @@ import ./cutting/grid
 import ./cutting/overlay { Overlay }
 import ./cutting/pieces { find_pieces }
 import ./cutting/polygon
+import ./cutting/routes { find_legs }
 import ./cutting/stretches { are_in_place, find_stretches, joins_into }
+import ./cutting/tracing { trace_legs }
 import ./exact/fraction
 import ./exact/plane
 import ./exact/shapes { list_strokes, strokes_of }
@@ -54,7 +55,7 @@ pub fn cut(shape: Polygon, blade: [Point]) -> Cut {
   both = Overlay(shape, list_strokes(blade))
   Cut {
     pieces: find_pieces(both, Faces.of(both.arrangement), shape, proof_only(strokes_of(blade))).0,
-    stretches: find_stretches(both, shape, blade),
+    stretches: find_stretches(find_legs(both), shape, blade),
   }
 }
 
@@ -63,5 +64,14 @@ pub fn divide(shape: Polygon, blade: [Point]) -> List<Stretch> {
   claim joins_into(result, blade) and are_in_place(result, shape, blade)
 
   if blade.is_empty() { return [] }
-  find_stretches(lay_batch(shape, blade, first: 0, wanted: blade.size), shape, blade)
+
+  // An overlay finds every place where the strokes meet each other, which stretches don't need. But
+  // unless there are many of those, it's the surer way, since no shape of border slows it down.
+  strokes = list_strokes(blade)
+  course = match Overlay.unless_tangled(shape, strokes) {
+    some(both) => find_legs(both)
+    none => trace_legs(shape, blade)
+  }
+
+  find_stretches(course, shape, blade)
 }

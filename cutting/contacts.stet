@@ -104,12 +104,12 @@ fn Suspects.split(self, sides: [Track], strokes: [Track]) -> (Suspects, Suspects
   (low_sides, high_sides) = halves(@sides, sides)
   (low_strokes, high_strokes) = halves(@strokes, strokes)
   by_sides = (
-    Suspects.among(low_sides, @strokes, sides, strokes),
-    Suspects.among(high_sides, @strokes, sides, strokes),
+    Suspects { strokes: keep_near(@strokes, strokes, low_sides, sides), sides: low_sides },
+    Suspects { strokes: keep_near(@strokes, strokes, high_sides, sides), sides: high_sides },
   )
   by_strokes = (
-    Suspects.among(@sides, low_strokes, sides, strokes),
-    Suspects.among(@sides, high_strokes, sides, strokes),
+    Suspects { sides: keep_near(@sides, sides, low_strokes, strokes), strokes: low_strokes },
+    Suspects { sides: keep_near(@sides, sides, high_strokes, strokes), strokes: high_strokes },
   )
 
   if by_sides.0.pairs() + by_sides.1.pairs() <= by_strokes.0.pairs() + by_strokes.1.pairs() {
@@ -117,26 +117,6 @@ fn Suspects.split(self, sides: [Track], strokes: [Track]) -> (Suspects, Suspects
   } else {
     by_strokes
   }
-}
-
-// Leaves out the sides and the strokes that plainly miss all of the others.
-fn Suspects.among(
-  some_sides: [Size],
-  some_strokes: [Size],
-  sides: [Track],
-  strokes: [Track],
-) -> Suspects {
-  proved require are_in(some_sides, sides) and are_in(some_strokes, strokes)
-  claim result.are_in(sides, strokes)
-  claim result.sides.size <= some_sides.size and result.strokes.size <= some_strokes.size
-  claim every stroke in some_strokes {
-    every side in some_sides {
-      sides[side].misses(strokes[stroke]) or result.have(side, stroke)
-    }
-  }
-
-  near_sides = keep_near(some_sides, sides, some_strokes, strokes)
-  Suspects { strokes: keep_near(some_strokes, strokes, near_sides, sides), sides: near_sides }
 }
 
 fn Suspects.pairs(self) -> i128 { i128(@sides.size) * @strokes.size }

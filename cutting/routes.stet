@@ -4,8 +4,9 @@ import ../exact/plane { Point, precedes }
 import ../exact/shapes { Segment }
 import ./arrangement { Link }
 import ./darts { Dart, backward }
+import ./legs { Leg, add_leg, are_legs, is_part, keeps_place, lead_to }
 import ./overlay { Overlay }
-import ./polygon { Place, is_in_place }
+import ./polygon { is_in_place }
 
 // Returns each segment's darts, in the order that the blade passes them.
 pub fn find_routes(overlay: Overlay) -> List<List<Dart>> {
@@ -29,6 +30,43 @@ pub fn find_routes(overlay: Overlay) -> List<List<Dart>> {
   }
 
   routes
+}
+
+// Returns each segment's legs.
+pub fn find_legs(overlay: Overlay) -> List<List<Leg>> {
+  claim result.size == overlay.edges.size - overlay.side_count
+  claim every at, each in result {
+    are_legs(each, overlay.edges[overlay.side_count + at].segment(), overlay.border)
+  }
+
+  routes = find_routes(overlay)
+  List.filled_by(routes.size, at => legs_along(routes[at], overlay.side_count + at, overlay))
+}
+
+fn legs_along(route: [Dart], edge: Size, overlay: Overlay) -> List<Leg> {
+  spec stroke = overlay.edges[edge].segment()
+
+  proved require edge < overlay.edges.size and is_route(route, stroke, overlay)
+  claim are_legs(result, stroke, overlay.border)
+
+  var found = List<Leg>()
+  found.reserve(1)  // Most strokes have just one.
+  for at, dart in route {
+    invariant lead_to(found, leg_start(route, at, stroke, overlay), stroke, overlay.border)
+
+    prove is_leg(route, at, stroke, overlay)
+    spec end = leg_start(route, at + 1, stroke, overlay)
+    add_leg(
+      edit found,
+      overlay.place_of(dart),
+      overlay.start_of(dart),
+      proof_only(end),
+      proof_only(stroke),
+      overlay.border,
+    )
+  }
+
+  found
 }
 
 fn rightward_routes(overlay: Overlay) -> List<List<Dart>> {
@@ -85,27 +123,7 @@ pub spec fn is_route(route: [Dart], stroke: Segment, overlay: Overlay) -> Bool {
 pub spec fn is_leg(route: [Dart], at: Int, stroke: Segment, overlay: Overlay) -> Bool {
   (start, end) = (leg_start(route, at, stroke, overlay), leg_start(route, at + 1, stroke, overlay))
   overlay.arrangement.has(route[at])
-    and start != end
-    and stroke.has_in_order(start, end)
-    and keeps_place(overlay.place_at(route[at].link()), start, end, stroke, overlay.border)
-}
-
-// The stroke is in this place all the way between two of its points.
-pub spec fn keeps_place(
-  place: Place,
-  start: Point,
-  end: Point,
-  stroke: Segment,
-  border: [Segment],
-) -> Bool {
-  opaque
-
-  claim if start == end { result }
-
-  part = Segment { start, end }
-  every point: Point {
-    if stroke.has(point) and part.spans(point) { is_in_place(point, stroke, place, border) }
-  }
+    and is_part(overlay.place_at(route[at].link()), start, end, stroke, overlay.border)
 }
 
 pub spec fn leg_start(route: [Dart], at: Int, stroke: Segment, overlay: Overlay) -> Point {

@@ -1,150 +1,100 @@
 // Divides a blade into the stretches that are inside a polygon, outside it and on its border.
 
 import ../exact/plane { Point }
-import ../exact/shapes { Segment }
-import ./batches { is_batch, lay_batch, wanted_after }
-import ./darts { Dart }
-import ./overlay { Overlay }
+import ../exact/shapes { Segment, strokes_of }
+import ./legs { Leg, are_legs, is_course, is_part, joint, keeps_place }
 import ./polygon { Place, Polygon, place_in }
-import ./routes { find_routes, is_leg, is_route, keeps_place, leg_start }
 
 // A part of the blade that stays in one place. The edge from its point n to the next lies on the
 // blade's segment first_segment + n.
 pub data Stretch { place: Place, points: List<Point>, first_segment: Size }
 
-// The overlay has the blade's first segments, or all of them. Any others are laid in batches.
-pub fn find_stretches(overlay: Overlay, shape: Polygon, blade: [Point]) -> List<Stretch> {
-  proved require blade.is_empty() or is_batch(overlay, shape, blade, 0)
+// Joins the legs of each of the blade's segments.
+pub fn find_stretches(course: [List<Leg>], shape: Polygon, blade: [Point]) -> List<Stretch> {
+  proved require is_course(course, strokes_of(blade), shape.border())
   claim joins_into(result, blade) and are_in_place(result, shape, blade)
 
   if blade.is_empty() { return [] }
 
-  routes = find_routes(overlay)
-  prove every segment, route in routes { is_route(route, stroke_at(blade, segment), overlay) }
-  prove if never_moves(blade) {
-    every route in routes { route.is_empty() }
-  }
+  prove every segment, legs in course { are_legs(legs, stroke_at(blade, segment), shape.border()) }
+  prove never_moves(blade) == every legs in course { legs.is_empty() }
 
-  first_place = match routes.first_where(route => not route.is_empty()) {
-    some(route) => overlay.place_of(route[0])
+  first_place = match course.first_where(legs => not legs.is_empty()) {
+    some(legs) => legs[0].place
     none => shape.locate(blade[0])  // The blade never moves.
   }
 
   var stretches: List<Stretch> = [
     Stretch { place: first_place, points: [blade[0]], first_segment: 0 },
   ]
-  follow_routes(edit stretches, routes, 0, blade, overlay)
-
-  var done = routes.size, wanted = wanted_after(overlay)
-  for segment in 0..blade.size - 1 {
-    invariant if never_moves(blade) {
-      is_only_in(stretches, first_place)
-    } else {
+  for segment, legs in course {
+    // So far, the stretches join into the part of the blade that comes before this segment.
+    invariant lead_up_to(stretches, blade, segment, shape.border())
+    invariant if any earlier in course[..segment] { not earlier.is_empty() } {
       have_length(stretches)
+    } else {
+      is_only_in(stretches, first_place)
     }
 
-    invariant segment <= done and lead_up_to(stretches, blade, done, shape.border())
-
-    if segment < done { continue }
-
-    batch = lay_batch(shape, blade, done, wanted)
-    follow_routes(edit stretches, find_routes(batch), done, blade, batch)
-    done += batch.stroke_count()
-    wanted = wanted_after(batch)
+    follow_legs(edit stretches, legs, segment, blade, proof_only(shape.border()))
   }
 
   stretches
 }
 
-// Follows a batch of the blade's segments, from `first` on.
-fn follow_routes(
-  edit stretches: List<Stretch>,
-  routes: [List<Dart>],
-  first: Size,
-  blade: [Point],
-  overlay: Overlay,
-) {
-  proved require first + routes.size < blade.size
-  proved require every at, route in routes {
-    is_route(route, stroke_at(blade, first + at), overlay)
-  }
-
-  proved require lead_up_to(stretches, blade, first, overlay.border)
-  proved require have_length(stretches)
-    or if routes.first_where(route => not route.is_empty()) is some(route) {
-      is_only_in(stretches, overlay.place_at(route[0].link()))
-    }
-
-  claim lead_up_to(stretches, blade, first + routes.size, overlay.border)
-  claim have_grown(stretches, old stretches, routes)
-
-  for at, route in routes {
-    // So far, the stretches join into the part of the blade that comes before this segment.
-    invariant lead_up_to(stretches, blade, first + at, overlay.border)
-    invariant have_grown(stretches, old stretches, routes[..at])
-
-    follow_route(edit stretches, route, first + at, blade, overlay)
-  }
-}
-
 // Follows one of the blade's segments, and begins a new stretch wherever the place changes.
-fn follow_route(
+fn follow_legs(
   edit stretches: List<Stretch>,
-  route: [Dart],
+  legs: [Leg],
   segment: Size,
   blade: [Point],
-  overlay: Overlay,
+  border: ProofOnly<List<Segment>>,
 ) {
   spec stroke = stroke_at(blade, segment)
 
-  proved require segment + 1 < blade.size and is_route(route, stroke, overlay)
-  proved require reaches(stretches, blade, segment) and tip_of(stretches) == blade[segment]
-  proved require every stretch in stretches { is_placed(stretch, overlay.border, blade) }
-  proved require have_length(stretches)
-    or route.is_empty()
-    or is_only_in(stretches, overlay.place_at(route[0].link()))
-  claim if have_length(old stretches) or not route.is_empty() { have_length(stretches) }
-  claim every stretch in stretches { is_placed(stretch, overlay.border, blade) }
-  claim if route.is_empty() {
+  proved require segment + 1 < blade.size and are_legs(legs, stroke, border)
+  proved require lead_up_to(stretches, blade, segment, border)
+  proved require have_length(stretches) or legs.is_empty() or is_only_in(stretches, legs[0].place)
+  claim if have_length(old stretches) or not legs.is_empty() { have_length(stretches) }
+  claim every stretch in stretches { is_placed(stretch, border, blade) }
+  claim if legs.is_empty() {
     stretches.size == old stretches.size and stretches[0].place == (old stretches)[0].place
   }
 
   claim reaches(stretches, blade, segment + 1) and tip_of(stretches) == blade[segment + 1]
 
-  for at, dart in route {
+  for at, leg in legs {
     invariant reaches(stretches, blade, segment)
-    invariant route.is_empty() or have_length(stretches[..stretches.size - 1])
+    invariant legs.is_empty() or have_length(stretches[..stretches.size - 1])
     invariant has_length(stretches[stretches.size - 1].points)
       or if at == 0 {
         identical(stretches, old stretches)
       } else {
-        tip_of(stretches) != leg_start(route, at, stroke, overlay)
+        tip_of(stretches) != joint(legs, at, stroke.end)
       }
 
     invariant stretches[stretches.size - 1].points.size == 1 or tip_of(stretches) == blade[segment]
     invariant tip_of(stretches) is some(tip)
-      and stroke.has_in_order(tip, leg_start(route, at, stroke, overlay))
+      and stroke.has_in_order(tip, joint(legs, at, stroke.end))
       and keeps_place(
         stretches[stretches.size - 1].place,
         tip,
-        leg_start(route, at, stroke, overlay),
+        joint(legs, at, stroke.end),
         stroke,
-        overlay.border,
+        border,
       )
 
-    prove is_leg(route, at, stroke, overlay)
-    place = overlay.place_of(dart)
-    if place == stretches[stretches.size - 1].place { continue }
+    prove is_part(leg.place, leg.start, joint(legs, at + 1, stroke.end), stroke, border)
+    if leg.place == stretches[stretches.size - 1].place { continue }
 
-    joint = if at == 0 { blade[segment] } else { overlay.start_of(dart) }
     if at > 0 {
-      stretches[stretches.size - 1].extend(joint, proof_only(blade), overlay.border)
+      stretches[stretches.size - 1].extend(leg.start, proof_only(blade), border)
     }
 
-    stretches.push(Stretch { place, points: [joint], first_segment: segment })
+    stretches.push(Stretch { place: leg.place, points: [leg.start], first_segment: segment })
   }
 
-  stretches[stretches.size - 1].extend(blade[segment + 1], proof_only(blade), overlay.border)
+  stretches[stretches.size - 1].extend(blade[segment + 1], proof_only(blade), border)
 }
 
 fn Stretch.extend(
@@ -195,15 +145,6 @@ spec fn lead_up_to(stretches: [Stretch], blade: [Point], segment: Int, border: [
   reaches(stretches, blade, segment)
     and tip_of(stretches) == blade[segment]
     and every stretch in stretches { is_placed(stretch, border, blade) }
-}
-
-// Until the blade moves, no stretch is added. From then on, each has some length.
-spec fn have_grown(stretches: [Stretch], before: [Stretch], routes: [List<Dart>]) -> Bool {
-  if have_length(before) or any route in routes { not route.is_empty() } {
-    have_length(stretches)
-  } else {
-    stretches.size == before.size and stretches.first()?.place == before.first()?.place
-  }
 }
 
 spec fn have_length(stretches: [Stretch]) -> Bool {

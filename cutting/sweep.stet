@@ -27,18 +27,30 @@ pub fn arrange(segments: [Segment]) -> (Arrangement, ProofOnly<History>) {
   }
 }
 
-// Gives up after this many steps. Each vertex takes one, and so does each segment in each link.
-pub fn arrange_within(segments: [Segment], steps: Size) -> (Arrangement, ProofOnly<History>)? {
+// The segments from `first_stroke` on are strokes. It gives up once they have met each other more
+// often than there are strokes.
+pub fn arrange_unless_tangled(
+  segments: [Segment],
+  first_stroke: Size,
+) -> (Arrangement, ProofOnly<History>)? {
+  proved require first_stroke <= segments.size
   claim if result is some((graph, history)) { arranges(graph, history, segments) }
 
-  var sweep = Sweep(segments), left: Size = steps
+  var sweep = Sweep(segments), allowed: Size = segments.size - first_stroke
   loop {
-    decreases left
+    decreases sweep.remaining()
 
     first = sweep.arrangement.links.size
     if not sweep.advance() { return (take sweep.arrangement, sweep.history) }
-    left = try Size.of(left - 1)
-    for link in sweep.arrangement.links[first..] { left = try Size.of(left - link.segments.size) }
+
+    // One stroke may leave a vertex for free, as it does where it crosses a side.
+    var spare = allowed + 1
+    for link in sweep.arrangement.links[first..] {
+      spare -= link.segments.count(segment => segment >= first_stroke)
+      if spare < 0 { return none }
+    }
+
+    allowed = min(allowed, spare)
   }
 }
 

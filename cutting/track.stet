@@ -21,6 +21,14 @@ pub fn Track.of(segment: Segment) -> Track {
   Track { line: Line.through(left, right), left, right }
 }
 
+pub fn Track.segment(self) -> Segment { Segment { start: @left, end: @right } }
+
+pub fn Track.passes_below(self, point: Point) -> Bool {
+  claim result == @is_under(point)
+
+  is_before(@left, point) and not is_before(@right, point) and @line.side(point) > 0
+}
+
 // Whether they have a point in common.
 pub fn Track.meets(self, other: Track) -> Bool {
   claim result != @misses(other)
@@ -60,6 +68,14 @@ pub spec fn Track.has(self, point: Point) -> Bool {
 
 pub spec fn Track.spans(self, point: Point) -> Bool {
   precedes(@left, point) != precedes(@right, point)
+}
+
+pub spec fn Track.is_under(self, point: Point) -> Bool {
+  @spans(point) and @line.side_of(point) > 0
+}
+
+pub spec fn Track.lies_on(self, line: Line) -> Bool {
+  line.side_of(@left) == 0 and line.side_of(@right) == 0
 }
 
 pub spec fn Track.begins_at(self, point: Point) -> Bool { @left == point and @right != point }

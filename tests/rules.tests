@@ -251,12 +251,12 @@ test "huge and tiny coordinates give the same cut, to scale" (seed: u64) {
   })
 }
 
-test "a long, tangled polyline has the same stretches in batches as all at once" (seed: u64) {
+test "a long, tangled polyline has the same stretches stroke by stroke as all at once" (seed: u64) {
   var rng = random.new(seed)
   grid = rng.between(2, 7)
   shape = random_shape(edit rng, grid)
 
-  // It may rest for longer than a batch, even at its start.
+  // It may rest for a long time, even at its start.
   blade = random_path(edit rng, rng.between(30, 80), grid + 1)
     .flat_map(point => List.filled(if rng.chance(0.2) { rng.between(2, 40) } else { 1 }, point))
   stretches = knife.divide(shape, blade)
