@@ -200,6 +200,10 @@ fn Ends.rule_out(self, track: Track) -> Bool {
   claim every other: Track {
     if result and @hold(other) { track.misses(other) }
   } by {
+    if @hold(other) {
+      @both.keeps_aside(track.left, track.right, other.left, other.right)
+    }
+
     track.misses_if_aside(other)
     other.misses_if_aside(track)
   }

@@ -54,3 +54,54 @@ pub proof fn tally_alike(
 
   if limit > 0 { tally_alike(a, b, limit - 1, a_passes, b_passes) }
 }
+
+// The first list has the items at these positions.
+pub spec fn are_picked<T: Exact>(picked: [T], items: [T], positions: [Size]) -> Bool {
+  picked.size == positions.size and every at, position in positions {
+    position < items.size and identical(picked[at], items[position])
+  }
+}
+
+// The items that pass a test can be counted through any list that picks each of them once.
+pub proof fn count_through<T: Exact>(
+  picked: [T],
+  items: [T],
+  positions: [Size],
+  passes: fn(T) -> Bool,
+) {
+  require are_picked(picked, items, positions)
+  require every at, item in items { not passes(item) or positions.count_of(at) == 1 }
+  claim picked.count(passes) == items.count(passes)
+
+  counts_positions(picked, items, positions, passes)
+  count_by_value(positions, items.size, at => items.get(at) is some(item) and passes(item))
+  tallies_items(positions, items, items.size, passes)
+}
+
+proof fn counts_positions<T: Exact>(
+  picked: [T],
+  items: [T],
+  positions: [Size],
+  passes: fn(T) -> Bool,
+) {
+  require are_picked(picked, items, positions)
+  claim picked.count(passes) == positions.count(at => items.get(at) is some(item) and passes(item))
+
+  if picked.size > 0 {
+    counts_positions(picked[..picked.size - 1], items, positions[..picked.size - 1], passes)
+  }
+}
+
+proof fn tallies_items<T: Exact>(
+  positions: [Size],
+  items: [T],
+  limit: Size,
+  passes: fn(T) -> Bool,
+) {
+  require limit <= items.size,
+    every at, item in items { not passes(item) or positions.count_of(at) == 1 }
+  claim tally(positions, limit, at => items.get(at) is some(item) and passes(item))
+    == items[..limit].count(passes)
+
+  if limit > 0 { tallies_items(positions, items, limit - 1, passes) }
+}

@@ -1,6 +1,6 @@
 // The parts of one stroke that each stay in one place.
 
-import ../exact/plane { Point }
+import ../exact/plane { Point, side_of }
 import ../exact/shapes { Segment }
 import ./polygon { Place, is_in_place }
 
@@ -26,6 +26,18 @@ pub fn add_leg(
 pub fn backward(legs: [Leg], stroke: Segment, border: ProofOnly<List<Segment>>) -> List<Leg> {
   proved require are_legs(legs, stroke, border)
   claim are_legs(result, Segment { start: stroke.end, end: stroke.start }, border)
+
+  prove every at, leg in legs {
+    is_part(
+      leg.place,
+      joint(legs, at + 1, stroke.end),
+      leg.start,
+      Segment { start: stroke.end, end: stroke.start },
+      border,
+    )
+  } by {
+    turns_around(leg.place, leg.start, joint(legs, at + 1, stroke.end), stroke, border)
+  }
 
   List.filled_by(legs.size, at => Leg {
     start: if at == 0 { stroke.end } else { legs[legs.size - at].start },
@@ -86,5 +98,23 @@ pub spec fn keeps_place(
   part = Segment { start, end }
   every point: Point {
     if stroke.has(point) and part.spans(point) { is_in_place(point, stroke, place, border) }
+  }
+}
+
+proof fn turns_around(place: Place, start: Point, end: Point, stroke: Segment, border: [Segment]) {
+  spec turned = Segment { start: stroke.end, end: stroke.start }
+
+  require is_part(place, start, end, stroke, border)
+
+  claim is_part(place, end, start, turned, border)
+
+  prove every point: Point {
+    side_of(stroke.end, stroke.start, point) == -side_of(stroke.start, stroke.end, point)
+  } by {
+    stroke.turns_around(point)
+  }
+
+  prove every point: Point {
+    is_in_place(point, turned, place, border) == is_in_place(point, stroke, place, border)
   }
 }

@@ -107,7 +107,7 @@ fn Overlay.of(
 
   spec border = shape.border()
   prove every point: Point { border.count(side => side.spans(point)) % 2 == 0 } by {
-    shapes.spans_evenly(shape.outline, shape.holes, point)
+    shapes.cross_evenly(shape.outline, shape.holes, corner => plane.precedes(corner, point))
   }
 
   proof shades_the_inside(history, border, is_inside_on_left)

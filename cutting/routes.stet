@@ -59,7 +59,7 @@ fn legs_along(route: [Dart], edge: Size, overlay: Overlay) -> List<Leg> {
     add_leg(
       edit found,
       overlay.place_of(dart),
-      overlay.start_of(dart),
+      if at == 0 { overlay.edges[edge].start } else { overlay.start_of(dart) },
       proof_only(end),
       proof_only(stroke),
       overlay.border,

@@ -13,7 +13,7 @@ import ./arrangement { Arrangement, Link, meet_at }
 import ./history { History, Visit }
 import ./landmarks { landmarks_ahead }
 import ./sorting { is_sorted, sorted }
-import ./track { Track, is_ahead }
+import ./track { Track, is_ahead, list_tracks }
 
 // Segments that have no length are left out.
 pub fn arrange(segments: [Segment]) -> (Arrangement, ProofOnly<History>) {
@@ -75,7 +75,7 @@ pub type Sweep {
 pub fn Sweep.new(segments: [Segment]) -> Sweep {
   claim result.arrangement.is_of(segments) and result.arrangement.links.is_empty()
 
-  agenda = Agenda(segments.map(Track.of))
+  agenda = Agenda(list_tracks(segments))
   arrangement = Arrangement.empty(agenda.tracks)
   Sweep { history: proof_only(History.start(arrangement)), arrangement, agenda }
 }

@@ -5,23 +5,27 @@
 
 part tracing_proofs
 
-import ../exact/plane { Line, Point, is_before, precedes }
+import ../exact/plane { Line, Point, are_beside, is_before, precedes }
 import ../exact/shapes { Segment, encloses, list_strokes, runs_along, strokes_of, touches }
 import ./contacts { find_contacts, lists_contacts }
-import ./legs { Leg, add_leg, are_legs, backward, is_course, lead_to }
+import ./counting { are_picked }
+import ./legs { Leg, add_leg, are_legs, backward, is_course, is_part, lead_to }
 import ./polygon { Place, Polygon, is_in_place }
 import ./sorting { sorted }
-import ./track { Track }
+import ./track { Track, follow, list_tracks }
 
 pub fn trace_legs(shape: Polygon, blade: [Point]) -> List<List<Leg>> {
+  claim is_course(result, strokes_of(blade), shape.border())
+
+  if blade.is_empty() { return [] }
+
   spec border = shape.border()
-
-  proved require blade.size > 0
-  claim is_course(result, strokes_of(blade), border)
-
-  sides = shape.edges().map(edge => Track.of(edge.segment()))
+  sides = list_tracks(shape.edges().map(edge => edge.segment()))
   strokes = list_strokes(blade)
-  tracks = strokes.map(Track.of)
+  tracks = list_tracks(strokes)
+
+  prove follow(sides, border)
+  proof count_alike(sides, border, blade[0])
 
   var course = List<List<Leg>>()
   var is_inside = sides.count(side => side.passes_below(blade[0])) % 2 == 1
@@ -29,11 +33,19 @@ pub fn trace_legs(shape: Polygon, blade: [Point]) -> List<List<Leg>> {
     invariant is_inside == encloses(border, blade[at])
     invariant is_course(course, strokes[..at], border)
 
-    near = numbers.map(number => copy sides[number])
+    near = pick(sides, numbers)
+    proof near_is_enough(near, numbers, sides, shape, tracks[at])
     course.push(trace_stroke(strokes[at], tracks[at], near, edit is_inside, proof_only(border)))
   }
 
   course
+}
+
+fn pick(tracks: [Track], numbers: [Size]) -> List<Track> {
+  proved require every number in numbers { number < tracks.size }
+  claim are_picked(result, tracks, numbers)
+
+  numbers.map(number => copy tracks[number])
 }
 
 // `is_inside` goes from the stroke's start to its end.
@@ -97,8 +109,11 @@ fn meetings_in_order(
     if meeting_of(side, track.line) is some(meeting) { meetings.push(meeting) }
   }
 
-  order = sorted(List.filled_by(meetings.size, at => Size(at)), meetings, :leftmost_last)
-  order.reversed().map(at => copy meetings[at])
+  order = sorted(List.filled_by(meetings.size, at => Size(at)), meetings, :leftmost_last).reversed()
+  ordered = pick(meetings, order)
+  prove explain(meetings, base, border, track)
+  proof order_is_irrelevant(ordered, order, meetings, base, border, track)
+  ordered
 }
 
 // Returns the side if it runs along the line, or the point where it crosses, as a track with no
@@ -108,6 +123,12 @@ fn meeting_of(side: Track, line: Line) -> Track? {
   claim if result is some(meeting) { meeting.lies_on(line) }
   claim every point: Point {
     if line.side_of(point) == 0 { agrees_at(result, side, line, point) }
+  } by {
+    behind_by_sides(side, line, point)
+    if result is some(meeting) and side.left != side.right {
+      plane.gap_drifts(side.line, line, meeting.left, point)
+      plane.gap_drifts(side.line, line, point, meeting.left)
+    }
   }
 
   if side.left == side.right { return none }
@@ -116,6 +137,7 @@ fn meeting_of(side: Track, line: Line) -> Track? {
   if left == 0 and right == 0 { return side }
   if (left < 0) == (right < 0) { return none }
 
+  proof plane.gap_drifts(side.line, line, side.left, side.right)
   crossing = side.line.crossing(line)
   Track.of(Segment { start: crossing, end: crossing })
 }
@@ -136,14 +158,17 @@ fn walk(
     invariant track.has(here) and lead_to(legs, here, track.segment(), border)
     invariant have_passed(meetings[..at], here, is_inside, base, track)
 
+    proof stays_off_border(meetings, at, here, meeting.left, is_inside, base, border, track)
     go(edit legs, edit here, meeting.left, open_place(is_inside), track, border)
     if meeting.left == meeting.right {
       is_inside = not is_inside
     } else {
+      proof stays_on_border(meetings, at, here, base, border, track)
       go(edit legs, edit here, meeting.right, :border, track, border)
     }
   }
 
+  proof stays_off_border(meetings, meetings.size, here, track.right, is_inside, base, border, track)
   go(edit legs, edit here, track.right, open_place(is_inside), track, border)
   legs
 }
@@ -169,6 +194,7 @@ fn go(
   end = if is_before(goal, track.right) { goal } else { track.right }
   if not is_before(here, end) { return }
 
+  proof is_a_part(place, here, end, goal, track, border)
   add_leg(edit legs, place, here, proof_only(end), proof_only(track.segment()), border)
   here = end
 }

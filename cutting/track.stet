@@ -1,6 +1,6 @@
 // The form in which the sweep follows a segment.
 
-import ../exact/plane { Line, Point, are_aside, is_before, precedes }
+import ../exact/plane { Line, Point, are_aside, are_beside, is_before, precedes }
 import ../exact/shapes { Segment }
 
 // A segment, turned to run from left to right.
@@ -19,6 +19,26 @@ pub fn Track.of(segment: Segment) -> Track {
   }
 
   Track { line: Line.through(left, right), left, right }
+}
+
+// A proof can't rely on `map` here, since it doesn't know that a call which allocates returns.
+pub fn list_tracks(segments: [Segment]) -> List<Track> {
+  claim follow(result, segments)
+
+  var tracks = List<Track>()
+  tracks.reserve(segments.size)
+  for at, segment in segments {
+    invariant follow(tracks, segments[..at])
+
+    tracks.push(Track.of(segment))
+  }
+
+  tracks
+}
+
+pub spec fn follow(tracks: [Track], segments: [Segment]) -> Bool {
+  tracks.size == segments.size
+    and every at, segment in segments { tracks[at].joins(segment.start, segment.end) }
 }
 
 pub fn Track.segment(self) -> Segment { Segment { start: @left, end: @right } }
@@ -45,17 +65,17 @@ pub spec fn Track.misses(self, other: Track) -> Bool {
 
   precedes(@right, other.left)
     or precedes(other.right, @left)
-    or @is_beside(other.line)
-    or other.is_beside(@line)
-}
-
-pub spec fn Track.is_beside(self, line: Line) -> Bool {
-  line.side_of(@left) != 0 and line.side_of(@left) == line.side_of(@right)
+    or are_beside(@left, @right, other.line)
+    or are_beside(other.left, other.right, @line)
 }
 
 pub proof fn Track.misses_if_aside(self, other: Track) {
   claim @misses(other) == other.misses(self)
   claim if are_aside(@left, @right, other.left, other.right) { @misses(other) }
+
+  if are_aside(@left, @right, other.left, other.right) {
+    plane.miss_if_aside(@line, @left, @right, other.line, other.left, other.right)
+  }
 }
 
 pub spec fn Track.joins(self, a: Point, b: Point) -> Bool {

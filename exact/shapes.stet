@@ -79,27 +79,27 @@ pub spec fn border_of(outline: [Point], holes: [List<Point>]) -> [Segment] {
   border_of(outline, holes[..holes.size - 1]) + sides_of(last)
 }
 
-// A vertical line crosses closed rings an even number of times.
-pub proof fn spans_evenly(outline: [Point], holes: [List<Point>], point: Point) {
-  claim border_of(outline, holes).count(side => side.spans(point)) % 2 == 0
+// Closed rings leave any area as often as they enter it.
+pub proof fn cross_evenly(outline: [Point], holes: [List<Point>], has: fn(Point) -> Bool) {
+  claim border_of(outline, holes).count(side => has(side.start) != has(side.end)) % 2 == 0
 
   if holes.last() is some(last) {
-    spans_evenly(outline, holes[..holes.size - 1], point)
-    spans_so_far(last, last.size, point)
+    cross_evenly(outline, holes[..holes.size - 1], has)
+    cross_so_far(last, last.size, has)
   } else {
-    spans_so_far(outline, outline.size, point)
+    cross_so_far(outline, outline.size, has)
   }
 }
 
-proof fn spans_so_far(ring: [Point], count: Int, point: Point) {
+proof fn cross_so_far(ring: [Point], count: Int, has: fn(Point) -> Bool) {
   spec sides = sides_of(ring)
 
   require 0 <= count <= ring.size
 
-  claim sides[..count].count(side => side.spans(point)) % 2
-    == Int(count > 0 and precedes(ring[0], point) != precedes(sides[count - 1].end, point))
+  claim sides[..count].count(side => has(side.start) != has(side.end)) % 2
+    == Int(count > 0 and has(ring[0]) != has(sides[count - 1].end))
 
-  if count > 0 { spans_so_far(ring, count - 1, point) }
+  if count > 0 { cross_so_far(ring, count - 1, has) }
 }
 
 // What's true of a part of a line, in terms of that line.
@@ -167,4 +167,11 @@ pub proof fn Segment.includes(self, part: Segment, point: Point) {
   if @start != @end {
     plane.side_by_others(@start, @end, part.start, part.end, point)
   }
+}
+
+// A line that runs the other way has its sides swapped.
+pub proof fn Segment.turns_around(self, point: Point) {
+  claim side_of(@end, @start, point) == -side_of(@start, @end, point)
+
+  if @start != @end { plane.side_by_others(@start, @end, @end, @start, point) }
 }
