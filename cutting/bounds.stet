@@ -5,7 +5,7 @@ import ../exact/fraction { Fraction }
 import ../exact/plane { Line, Point, Rectangle }
 import ./board_edges { BoardEdge }
 
-pub type Coordinate { pub readonly exact: Fraction, rounded: F64? }
+pub type Coordinate { exact: Fraction, rounded: F64? }
 
 pub Coordinate is Equal
 
@@ -91,8 +91,12 @@ pub fn Bounds.include(edit self, spot: Spot) {
   if @top.is_below(spot.y) { @top = spot.y }
 }
 
-pub fn Bounds.width(self) -> Fraction { @right.exact.sub(@left.exact) }
-pub fn Bounds.height(self) -> Fraction { @top.exact.sub(@bottom.exact) }
+pub fn Bounds.exact(self) -> Rectangle {
+  Rectangle {
+    low: Point { x: @left.exact, y: @bottom.exact },
+    high: Point { x: @right.exact, y: @top.exact },
+  }
+}
 
 fn Bounds.meets(self, other: Bounds) -> Bool {
   not (other.right.is_below(@left)

@@ -2,7 +2,7 @@
 // the strokes meet each other.
 
 import ../exact/fraction { Fraction }
-import ../exact/plane { Rectangle }
+import ../exact/plane { EndCoordinate, Rectangle, widest_coordinate }
 import ./track { Track }
 
 // Any of these sides may touch any of these strokes.
@@ -148,29 +148,20 @@ fn halves(numbers: [Size], tracks: [Track]) -> (List<Size>, List<Size>) {
   claim every number in numbers { result.0.has(number) or result.1.has(number) }
 
   Ends { lefts, rights, .. } = Ends.of(numbers, tracks)
-  ranges = [
-    lefts.high.x.sub(lefts.low.x),
-    lefts.high.y.sub(lefts.low.y),
-    rights.high.x.sub(rights.low.x),
-    rights.high.y.sub(rights.low.y),
-  ]
-  var widest = 0
-  for at, range in ranges {
-    if range.compare(ranges[widest]) > 0 { widest = at }
-  }
-
-  var low = copy numbers
-  low.sort_with((a, b) => coordinate(tracks[a], widest).compare(coordinate(tracks[b], widest)) < 0)
+  widest = widest_coordinate(lefts, rights)
+  var keyed = numbers.map(number => (copy coordinate(tracks[number], widest), number))
+  keyed.sort_with((a, b) => a.0.compare(b.0) < 0)
+  var low = keyed.map(((_, number)) => number)
   high = low.split_off(numbers.size / 2)
   (low, high)
 }
 
-fn coordinate(track: Track, number: Int) -> read Fraction {
-  match number {
-    0 => track.left.x
-    1 => track.left.y
-    2 => track.right.x
-    else => track.right.y
+fn coordinate(track: Track, which: EndCoordinate) -> read Fraction {
+  match which {
+    :left_x => track.left.x
+    :left_y => track.left.y
+    :right_x => track.right.x
+    :right_y => track.right.y
   }
 }
 

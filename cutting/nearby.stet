@@ -1,6 +1,7 @@
 // Finds the strokes that reach a piece, so that a drag only cuts the pieces in its way, and each
 // with just its own share of the drag.
 
+import ../exact/plane { EndCoordinate, widest_coordinate }
 import ./board_edges { BoardEdge }
 import ./bounds { Bounds, Coordinate, Hull, Span, Spot }
 import ./vantage { Vantage }
@@ -57,28 +58,23 @@ fn Bundle.of(order: [Size], first: Size, end: Size, spans: [Span]) -> Bundle {
   Bundle { first, end, hull: Hull(lefts, rights) }
 }
 
-// Sorts its strokes' numbers by the coordinate in which they differ most. So long strokes only stay
-// together if both of their ends are close.
+// Sorts its strokes' numbers by the coordinate in which they differ most.
 fn Bundle.sort(self, edit numbers: [Size], spans: [Span]) {
   proved require are_below(numbers, spans.size)
   claim are_below(numbers, spans.size)
 
-  (lefts, rights) = (@hull.lefts, @hull.rights)
-  ranges = [lefts.width(), lefts.height(), rights.width(), rights.height()]
-  var widest = 0
-  for at, range in ranges {
-    if range.compare(ranges[widest]) > 0 { widest = at }
-  }
-
-  numbers.sort_with((a, b) => coordinate(spans[a], widest).is_below(coordinate(spans[b], widest)))
+  widest = widest_coordinate(@hull.lefts.exact(), @hull.rights.exact())
+  var keyed = numbers.map(number => (copy coordinate(spans[number], widest), number))
+  keyed.sort_with((a, b) => a.0.is_below(b.0))
+  for at, (_, number) in keyed { numbers[at] = number }
 }
 
-fn coordinate(span: Span, number: Int) -> read Coordinate {
-  match number {
-    0 => span.left.x
-    1 => span.left.y
-    2 => span.right.x
-    else => span.right.y
+fn coordinate(span: Span, which: EndCoordinate) -> read Coordinate {
+  match which {
+    :left_x => span.left.x
+    :left_y => span.left.y
+    :right_x => span.right.x
+    :right_y => span.right.y
   }
 }
 
