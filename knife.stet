@@ -59,6 +59,11 @@ pub fn cut(shape: Polygon, blade: [Point]) -> Cut {
   }
 }
 
+// A polyline that meets itself more often than this is tangled. The spare ones are for a short one,
+// which is quicker to finish than to start again.
+const meetings_per_stroke = 2
+const spare_meetings = 128
+
 // Divides a polyline into its stretches inside the polygon, outside it and on its border, in order.
 pub fn divide(shape: Polygon, blade: [Point]) -> List<Stretch> {
   claim joins_into(result, blade) and are_in_place(result, shape, blade)
@@ -66,9 +71,9 @@ pub fn divide(shape: Polygon, blade: [Point]) -> List<Stretch> {
   if blade.is_empty() { return [] }
 
   // An overlay finds every place where the strokes meet each other, which stretches don't need. But
-  // unless there are many of those, it's the surer way, since no shape of border slows it down.
-  strokes = list_strokes(blade)
-  course = match Overlay.unless_tangled(shape, strokes) {
+  // unless there are many of those, it's the surer way, since no form of border slows it down.
+  meetings = meetings_per_stroke * blade.size + spare_meetings
+  course = match Overlay.within(shape, list_strokes(blade), meetings) {
     some(both) => find_legs(both)
     none => trace_legs(shape, blade)
   }

@@ -11,7 +11,7 @@ import ./darts { Dart }
 import ./faces { floor_of }
 import ./history { History, is_grounded, is_shading, toggles }
 import ./polygon { Edge, Origin, Place, Polygon, is_in_place, segments_of, source_of }
-import ./sweep { arrange, arrange_unless_tangled, arranges, use_count }
+import ./sweep { arrange, arrange_within, arranges, use_count }
 import ./track { Track }
 
 pub type Overlay {
@@ -65,13 +65,13 @@ pub fn Overlay.new(shape: Polygon, strokes: [Segment]) -> Overlay {
   Overlay.of(edges, arrangement, history, proof_only(shape), strokes)
 }
 
-// Returns none if the strokes meet each other more often than there are strokes.
-pub fn Overlay.unless_tangled(shape: Polygon, strokes: [Segment]) -> Overlay? {
+// Returns none if the strokes meet each other more than this many times.
+pub fn Overlay.within(shape: Polygon, strokes: [Segment], meetings: Size) -> Overlay? {
   claim if result is some(overlay) { overlay.is_of(shape, strokes) }
 
   edges = list_edges(shape, strokes)
   (arrangement, history) =
-    try arrange_unless_tangled(edges.map(edge => edge.segment()), edges.size - strokes.size)
+    try arrange_within(edges.map(edge => edge.segment()), edges.size - strokes.size, meetings)
   Overlay.of(edges, arrangement, history, proof_only(shape), strokes)
 }
 

@@ -27,30 +27,31 @@ pub fn arrange(segments: [Segment]) -> (Arrangement, ProofOnly<History>) {
   }
 }
 
-// The segments from `first_stroke` on are strokes. It gives up once they have met each other more
-// often than there are strokes.
-pub fn arrange_unless_tangled(
+// The segments from `first_stroke` on are strokes. It gives up if they meet each other more than
+// this many times.
+pub fn arrange_within(
   segments: [Segment],
   first_stroke: Size,
+  meetings: Size,
 ) -> (Arrangement, ProofOnly<History>)? {
-  proved require first_stroke <= segments.size
   claim if result is some((graph, history)) { arranges(graph, history, segments) }
 
-  var sweep = Sweep(segments), allowed: Size = segments.size - first_stroke
+  var sweep = Sweep(segments), left: Size = meetings
   loop {
     decreases sweep.remaining()
 
     first = sweep.arrangement.links.size
     if not sweep.advance() { return (take sweep.arrangement, sweep.history) }
 
-    // One stroke may leave a vertex for free, as it does where it crosses a side.
-    var spare = allowed + 1
+    // The first stroke that leaves a vertex hasn't met another.
+    var is_first = true
     for link in sweep.arrangement.links[first..] {
-      spare -= link.segments.count(segment => segment >= first_stroke)
-      if spare < 0 { return none }
+      for segment in link.segments {
+        if segment < first_stroke { continue }
+        if not is_first { left = try Size.of(left - 1) }
+        is_first = false
+      }
     }
-
-    allowed = min(allowed, spare)
   }
 }
 
