@@ -52,6 +52,10 @@ pub fn Line.through(start: Point, end: Point) -> Line {
 pub fn Line.side(self, point: Point) -> Int {
   claim result == @side_of(point)
 
+  if point.x.bottom == Whole(1) and point.y.bottom == Whole(1) {
+    return @a.mul(point.x.top).add(@b.mul(point.y.top)).add(@c).sign()
+  }
+
   p = scaled(point)
   @a.mul(p.x).add(@b.mul(p.y)).add(@c.mul(p.scale)).sign()
 }
