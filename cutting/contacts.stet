@@ -87,8 +87,7 @@ fn try_all(edit found: [List<Size>], suspects: Suspects, sides: [Track], strokes
   }
 }
 
-// Halving short segments shrinks their bounds, and halving long ones may not. So it tries both
-// lists, and takes whichever way leaves fewer pairs.
+// Halves the longer list, and pairs each half with what's near it in the other.
 fn Suspects.split(self, sides: [Track], strokes: [Track]) -> (Suspects, Suspects) {
   proved require @are_in(sides, strokes) and min(@sides.size, @strokes.size) >= 2
   claim result.0.are_in(sides, strokes) and result.1.are_in(sides, strokes)
@@ -101,25 +100,20 @@ fn Suspects.split(self, sides: [Track], strokes: [Track]) -> (Suspects, Suspects
     }
   }
 
-  (low_sides, high_sides) = halves(@sides, sides)
-  (low_strokes, high_strokes) = halves(@strokes, strokes)
-  by_sides = (
-    Suspects { strokes: keep_near(@strokes, strokes, low_sides, sides), sides: low_sides },
-    Suspects { strokes: keep_near(@strokes, strokes, high_sides, sides), sides: high_sides },
-  )
-  by_strokes = (
-    Suspects { sides: keep_near(@sides, sides, low_strokes, strokes), strokes: low_strokes },
-    Suspects { sides: keep_near(@sides, sides, high_strokes, strokes), strokes: high_strokes },
-  )
-
-  if by_sides.0.pairs() + by_sides.1.pairs() <= by_strokes.0.pairs() + by_strokes.1.pairs() {
-    by_sides
+  if @sides.size >= @strokes.size {
+    (low, high) = halves(@sides, sides)
+    (
+      Suspects { strokes: keep_near(@strokes, strokes, low, sides), sides: low },
+      Suspects { strokes: keep_near(@strokes, strokes, high, sides), sides: high },
+    )
   } else {
-    by_strokes
+    (low, high) = halves(@strokes, strokes)
+    (
+      Suspects { sides: keep_near(@sides, sides, low, strokes), strokes: low },
+      Suspects { sides: keep_near(@sides, sides, high, strokes), strokes: high },
+    )
   }
 }
-
-fn Suspects.pairs(self) -> i128 { i128(@sides.size) * @strokes.size }
 
 fn keep_near(
   numbers: [Size],

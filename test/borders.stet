@@ -85,6 +85,23 @@ fn moved(point: Point, right: Int, up: Int) -> Point {
   Point { x: point.x.add(Fraction(right)), y: point.y.add(Fraction(up)) }
 }
 
+fn on_spiral(corner: Int, offset: Int) -> Point {
+  radius = 1000 + 25 * corner + offset
+  match corner % 4 {
+    0 => Point(radius, 0)
+    1 => Point(0, radius)
+    2 => Point(-radius, 0)
+    else => Point(0, -radius)
+  }
+}
+
+// The sides and the strokes are all long, and each one's box holds most of the others.
+fn check_spiral() {
+  walls = [0, 60].map(offset => List.filled_by(5000, corner => on_spiral(corner, offset)))
+  corridor = List.filled_by(5000, corner => on_spiral(corner, 30))
+  _ = compare("down a spiral", Polygon(walls[0] + walls[1].reversed()), scribble(5000) + corridor)
+}
+
 fn main() {
   for border in Border.all {
     shape = border.polygon()
@@ -99,5 +116,6 @@ fn main() {
   astride = scribble(5000).map(point => moved(point, 1000, 0))
   _ = compare("at rest on the border", Border.disc.polygon(), astride)
 
+  check_spiral()
   for size in [5000, 20_000] { check_at_rest(size) }
 }
