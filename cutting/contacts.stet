@@ -25,7 +25,6 @@ pub fn find_contacts(sides: [Track], strokes: [Track]) -> List<List<Size>> {
   ]
 
   while pending.pop() is some(suspects) {
-    invariant found.size == strokes.size and every near in found { are_in(near, sides) }
     invariant every each in pending { each.are_in(sides, strokes) }
     invariant every stroke, track in strokes {
       every side, other in sides {
@@ -168,11 +167,7 @@ fn Ends.of(numbers: [Size], tracks: [Track]) -> Ends {
 
   first = tracks[numbers[0]]
   var lefts = Rectangle.at(first.left), rights = Rectangle.at(first.right)
-  for at, number in numbers {
-    invariant every done in numbers[..at] {
-      lefts.has(tracks[done].left) and rights.has(tracks[done].right)
-    }
-
+  for number in numbers {
     lefts.include(tracks[number].left)
     rights.include(tracks[number].right)
   }

@@ -75,7 +75,6 @@ pub proof fn count_through<T: Exact>(
 
   counts_positions(picked, items, positions, passes)
   count_by_value(positions, items.size, at => items.get(at) is some(item) and passes(item))
-  tallies_items(positions, items, items.size, passes)
 }
 
 proof fn counts_positions<T: Exact>(
@@ -90,18 +89,4 @@ proof fn counts_positions<T: Exact>(
   if picked.size > 0 {
     counts_positions(picked[..picked.size - 1], items, positions[..picked.size - 1], passes)
   }
-}
-
-proof fn tallies_items<T: Exact>(
-  positions: [Size],
-  items: [T],
-  limit: Size,
-  passes: fn(T) -> Bool,
-) {
-  require limit <= items.size,
-    every at, item in items { not passes(item) or positions.count_of(at) == 1 }
-  claim tally(positions, limit, at => items.get(at) is some(item) and passes(item))
-    == items[..limit].count(passes)
-
-  if limit > 0 { tallies_items(positions, items, limit - 1, passes) }
 }

@@ -32,7 +32,6 @@ pub fn StrokeTree.new(take strokes: List<BoardEdge>) -> StrokeTree {
 
   for at in 0..order.size {
     invariant are_below(order, spans.size)
-    invariant every bundle in bundles { bundle.first < bundle.end <= order.size }
 
     if at >= bundles.size or bundles[at].end - bundles[at].first <= leaf_size { break }
 
@@ -152,7 +151,6 @@ fn StrokeTree.narrow(self, from: Size, bounds: Bounds) -> Size? {
 
   var at: Size = from
   while not @is_leaf(at) {
-    invariant @is_no_larger(at, from)
     decreases @bundles.size - at
 
     (first, second) = (2 * at + 1, 2 * at + 2)

@@ -155,6 +155,7 @@ fn walk(
 
   var legs = List<Leg>(), here = copy track.left, is_inside = base
   for at, meeting in meetings {
+    // The legs have got to `here`, and `is_inside` has turned over at each crossing so far.
     invariant track.has(here) and lead_to(legs, here, track.segment(), border)
     invariant have_passed(meetings[..at], here, is_inside, base, track)
 
@@ -163,7 +164,6 @@ fn walk(
     if meeting.left == meeting.right {
       is_inside = not is_inside
     } else {
-      proof stays_on_border(meetings, at, here, base, border, track)
       go(edit legs, edit here, meeting.right, :border, track, border)
     }
   }

@@ -226,7 +226,7 @@ proof fn near_is_enough(
   } by {
     near_counts_alike(near, numbers, sides, track, point)
     counts_along(sides, shape, track.line, point)
-    counts_along(sides, shape, track.line, track.left)
+    counts_along(sides, shape, track.line, track.left)  // The point is compared with this one.
     run_along_alike(sides, shape.border(), track, point)
   }
 }
@@ -262,7 +262,6 @@ proof fn near_counts_alike(
     numbers,
     side => is_behind(side, line, point) != is_behind(side, line, track.left),
   )
-  counting.count_through(near, sides, numbers, side => side.spans(point) and side.lies_on(line))
   count_changes(near, line, point, track.left)
   count_changes(sides, line, point, track.left)
 }
@@ -279,7 +278,6 @@ proof fn run_along_alike(sides: [Track], border: [Segment], track: Track, point:
   } by {
     sides[at].matches(side, point)
     plane.side_by_ends(track.line, track.left, track.right, side.start)
-    plane.side_by_ends(track.line, track.left, track.right, side.end)
   }
 }
 
@@ -300,7 +298,6 @@ proof fn order_is_irrelevant(
     span(ordered, point) == span(meetings, point)
       and crossings_before(ordered, point) == crossings_before(meetings, point)
   } by {
-    counting.count_through(ordered, meetings, order, meeting => meeting.spans(point))
     counting.count_through(ordered, meetings, order, meeting => is_crossing_before(meeting, point))
   }
 }
@@ -334,36 +331,12 @@ proof fn stays_off_border(
       not precedes(meeting.left, point) and not precedes(meeting.right, point)
     }
 
-    prove meetings == meetings[..at] + meetings[at..]
     prove crossings_before(meetings[at..], point) == 0
     count_same(
       meetings[..at],
       meeting => is_crossing_before(meeting, point),
       meeting => meeting.left == meeting.right,
     )
-    prove not span(meetings, point)
-    prove explain_at(meetings, base, border, track, point)
-  }
-}
-
-proof fn stays_on_border(
-  meetings: [Track],
-  at: Size,
-  here: Point,
-  base: Bool,
-  border: [Segment],
-  track: Track,
-) {
-  require explain(meetings, base, border, track), at < meetings.size
-  require here == track.right or not precedes(here, meetings[at].left)
-  claim stays_in(:border, here, meetings[at].right, track, border)
-
-  prove every point: Point {
-    if track.has(point) and precedes(here, point) and not precedes(meetings[at].right, point) {
-      is_in_place(point, track.segment(), :border, border)
-    }
-  } by {
-    prove meetings[at].spans(point) and explain_at(meetings, base, border, track, point)
   }
 }
 

@@ -27,11 +27,7 @@ pub fn list_tracks(segments: [Segment]) -> List<Track> {
 
   var tracks = List<Track>()
   tracks.reserve(segments.size)
-  for at, segment in segments {
-    invariant follow(tracks, segments[..at])
-
-    tracks.push(Track.of(segment))
-  }
+  for segment in segments { tracks.push(Track.of(segment)) }
 
   tracks
 }

@@ -200,7 +200,6 @@ proof fn rises_with(line: Line, earlier: Point, later: Point) {
   claim if precedes(earlier, later) { sign_of(gap(earlier.y, later.y)) == -sign_of(line.a.value()) }
 
   offset_by_step(line, earlier, later)
-  prove sign_of(step(earlier, later).1) == sign_of(gap(earlier.y, later.y))
 }
 
 // Where two lines cross isn't both below one point and above a higher one.
@@ -216,7 +215,6 @@ proof fn cross_at_one_height(first: Line, second: Line, lower: Point, upper: Poi
   excess_drifts(lower.y, upper.y, met.y, met.scale)
   height_from_side(first, second, lower)
   height_from_side(second, first, upper)
-  prove excess(upper.y, met.y, met.scale) == -excess(upper.y, -met.y, -met.scale)
 }
 
 proof fn height_from_side(line: Line, other: Line, point: Point) {

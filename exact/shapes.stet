@@ -172,6 +172,4 @@ pub proof fn Segment.includes(self, part: Segment, point: Point) {
 // A line that runs the other way has its sides swapped.
 pub proof fn Segment.turns_around(self, point: Point) {
   claim side_of(@end, @start, point) == -side_of(@start, @end, point)
-
-  if @start != @end { plane.side_by_others(@start, @end, @end, @start, point) }
 }
