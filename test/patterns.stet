@@ -10,7 +10,10 @@ const line_count = 400
 
 // This leaves room for a busy machine. Cutting each piece with all that's in its box costs far
 // more.
-const slack = 8
+const usual_slack = 8
+
+// Where floats can't tell the points apart, each test is exact, and a drag costs some six sweeps.
+const exact_slack = 24
 
 // Each leaves the area within 2 of the origin in one piece.
 type Pattern = strips | diamonds | chevrons | contours | arcs
@@ -44,13 +47,18 @@ fn Drag.blades(self) -> List<List<Point>> {
   }
 }
 
-// Floats can't tell the points apart out there.
 fn far_out(point: Point) -> Point {
   offset = Fraction(1 << 62).mul(Fraction(1 << 10))
   Point { x: point.x.add(offset), y: point.y.sub(offset) }
 }
 
-fn run(name: Str, outline: List<Point>, lines: List<List<Point>>, drag: List<List<Point>>) {
+fn run(
+  name: Str,
+  outline: List<Point>,
+  lines: List<List<Point>>,
+  drag: List<List<Point>>,
+  slack: Int,
+) {
   var board = Board([Polygon(copy outline)]), fresh = copy board
   usual = timed_add(edit fresh, lines + drag)
   board.add_all(copy lines)
@@ -68,13 +76,13 @@ fn main() {
   for pattern in Pattern.all {
     lines = List.filled_by(line_count, number => pattern.line(number))
     for drag in Drag.all {
-      run("{pattern.name}, {drag.name}", square(990), lines, drag.blades())
+      run("{pattern.name}, {drag.name}", square(990), lines, drag.blades(), usual_slack)
     }
   }
 
   lines = List.filled_by(line_count, number => Pattern.diamonds.line(number).map(far_out))
   for drag in Drag.all {
     blades = drag.blades().map(blade => blade.map(far_out))
-    run("diamonds far out, {drag.name}", square(990).map(far_out), lines, blades)
+    run("diamonds far out, {drag.name}", square(990).map(far_out), lines, blades, exact_slack)
   }
 }
