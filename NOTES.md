@@ -1,8 +1,7 @@
 # Notes
 
 ## Open questions
-The ticket for the grid is silent on this. It has the answer that the package gives today.
-- **What if rounding leaves no valid polygon?** A sliver can collapse, edges can cross or land on each other, and a hole can close up or leave the outline. The call then refuses, and says what's wrong. Such a copy couldn't be used like any other polygon, since cutting it would break rule 7, and mending it would break rule 13 or change its edges' numbers. So the editor has to try a finer step, or keep the exact piece. It isn't rare: in whole units, 1 to 5% of the pieces on a much-cut page of letters are refused.
+None.
 
 ## Rules that must always hold
 1. The pieces' areas add up exactly to the original's.
@@ -10,7 +9,7 @@ The ticket for the grid is silent on this. It has the answer that the package gi
 3. Two spots end up in the same piece exactly when the blade didn't separate them. So a blade that separates nothing leaves the polygon whole.
 4. Every edge of a piece lies on the edge of the shape, or the segment of the blade, that it names as its origin.
 5. The blade's stretches, joined in order, give back the whole blade, and each one is wholly where it says: inside, outside or on the border.
-6. Nothing is rounded, however large or fine the coordinates are, except a copy that's asked for on a grid. Its piece and board stay exact.
+6. Nothing is rounded, however large or fine the coordinates are, except a copy that's asked for on a grid. Its piece and board stay exact. So does an area, however long that takes.
 7. Every piece is a valid polygon, which can be cut again.
 8. Fractions are in lowest terms, so `==` on fractions and points compares their values.
 9. No polygon, blade or step makes a call panic or run forever.
@@ -25,7 +24,11 @@ For a copy of a piece on a grid:
 
 13. Each corner goes to the nearest grid point, found exactly, and from halfway to the greater multiple. So none moves by more than half a step along either axis, and one that's already on the grid doesn't move.
 14. It has the piece's rings in the same order, each with the same number of points, so its edges are numbered as the piece's are.
-15. It's a valid polygon, which can be used like any other. It's refused only if it wouldn't be, or if the step is zero or less.
+15. It's a valid polygon, which can be used like any other. It's refused, with the reason, just if it wouldn't be, or if the step is zero or less. That holds even if one pinhole is to blame, or no finer step helps.
+
+For a polygon or a copy that's refused:
+
+16. The refusal names one fault, which is really there. So the point in `:edges_cross` is one where rings cross, and don't just touch. `:disconnected` is only given when every hole is within the outline, and clear of the other holes' insides.
 
 ## Other rules
 - A blade that crosses itself cuts out the loop, which becomes a piece and leaves a hole in the piece around it.
@@ -41,5 +44,8 @@ For a copy of a piece on a grid:
 - When there are several pieces, none of their rings passes a point twice. A border that touches itself becomes an outline and a hole, or two holes, that touch.
 - Pieces come in order of their leftmost corners, from left to right and then from bottom to top. When there are several, each ring starts at its leftmost corner.
 - The blade's repeated points stay in its stretches. An empty blade has no stretches, and one that never moves has one.
-- A refusal names one fault, which is really there. So the point in `:edges_cross` is one where rings cross, and don't just touch. `:disconnected` is only given when every hole is within the outline, and clear of the other holes' insides.
+- A hole that crosses itself just where it leaves the outline, or enters another hole, is refused because edges cross.
 - Rounding can turn a thin piece over. If the copy is still valid, it's given, and its `is_clockwise` says which way it runs now.
+- A drag across thousands of thin pieces, or a small scribble among nested ones, takes under a second.
+- An addition takes at most about twice as long in any order of its blades as when they're sorted by place.
+- Dividing a track that lingers takes at most about twice as long by a border of 10,000 corners as by one of 4.

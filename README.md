@@ -56,7 +56,9 @@ demo/main.stet makes a winding cut through a plate with holes, and draws it: `st
 
 A blade that saws back and forth along one line is slower, since each stroke is split at the end of every other. If each ends a little short of the last, time and memory grow with the square of their number: 1,000 points take about 0.02 s, 4,000 take 0.3 s and 150 MB, and 10,000 take 2.5 s and 1 GB.
 
-If you only need the stretches, call `divide`, which takes a tangled polyline a batch at a time, and so skips most of its crossings with itself. Dividing a scribble of 100,000 points by a square takes about 1.5 s. Each batch goes over the whole polygon again, so it saves less when that's large.
+If you only need the stretches, call `divide`, which skips most of a tangled polyline's crossings with itself. Dividing a scribble of 100,000 integer points by a square takes about 1 s. A detailed border adds little: a tracker at rest takes about 0.35 s for 5,000 float points and 1.5 s for 20,000, whether the polygon has 4 corners or 10,000. Long strokes that cross the border or pass close to much of it take about twice that, and a tangle of 40,000 down a spiral corridor takes 1.3 s.
+
+`area()` is exact, so it can take far longer than the cut. After a cut through a zigzag of 10,000 float points, one piece's area takes 2 s, and with 100,000 it takes minutes.
 
 ## Boards
 
@@ -105,13 +107,25 @@ shape 0, parent 0, area 42
 
 | Coordinates | Median | The last drag | Slowest |
 |-|-|-|-|
-| Integers | 1.5 ms | 2 ms | 4 ms |
-| Floats that use all of their digits | 5 ms | 8 ms | 14 ms |
+| Integers | 1 ms | 1.5 ms | 3 ms |
+| Floats that use all of their digits | 4 ms | 6 ms | 10 ms |
 
-An addition looks at each piece's bounding box, and cuts just the pieces whose boxes it meets, each with its own slits. So it's slower in these cases:
-- **Very many pieces.** If all 300 drags cross the same five letters, and leave some 50,000 pieces, the last takes about 0.05 s, or 0.2 s with floats.
-- **Very many slits in one piece.** If the page is one rectangle, so that they leave tens of thousands of slits in it, the last takes 0.08 s, or 0.5 s with floats.
-- **A scribble of long strokes over many pieces,** since the strokes' crossings are worked out again for each. 300 strokes over 300 thin, slanted strips take 3 s, and 950 over 93,000 pieces take 13 s. Giving all the blades to a new board at once costs about what a single cut does, which is 0.1 s and 2 s for those two.
+An addition cuts just the pieces that it's in or touches, each with its own slits and the strokes that reach it. So it hardly matters if the pieces are thin, slanted or nested, or what order the blades come in:
+
+| Addition | Time |
+|-|-|
+| A wave of 2,000 points across 2,000 slanted strips | 0.06 s |
+| A circle of 2,000 points across 3,600 wedges | 0.3 s |
+| A scribble of 200 points, which makes 6,500 pieces at the center of 1,000 rings | 0.25 s |
+| That scribble inside 300 nested frames, which it doesn't touch | 1 ms |
+| 40,000 short blades on 40,000 tiles, in any order | 0.5 s |
+
+It's still slower in these cases:
+- **A scribble of long strokes over many pieces,** since the crossings of the strokes that reach a piece are worked out again for each. 300 strokes over 300 thin, slanted strips take 1 s, 200 over 50 nested rings take 6 s, and 950 over 94,000 pieces take 12 s. Giving all the blades to a new board at once takes 0.1 s, 0.6 s and 2 s for those three.
+- **Very many pieces.** If all 300 drags cross the same five letters, and leave 25,000 to 75,000 pieces, the last takes about 0.02 s, or 0.3 s with floats.
+- **Very many slits or corners in one piece.** If the page is one rectangle, so that the drags leave tens of thousands of slits in it, the last takes 0.1 s, or 0.6 s with floats. Even a short drag in a piece with 100,000 corners takes 0.35 s.
+- **Many long strokes on one large piece** take longer than `cut` does. 300 across a disc with 50,000 corners take 0.7 s, and 50,000 down a spiral corridor take 2 s.
+- **Coordinates that floats can't handle:** those beyond about 10^150 or all within 10^-150, and points so far out that floats can't tell them apart. The wave across the strips then takes 1 to 2.5 s.
 
 ## A piece on a grid
 
@@ -147,7 +161,7 @@ Only the copy is rounded, and the piece and its board stay exact. Each piece is 
 
 The copy is a valid polygon, which you can cut or put on a board like any other. A `GridRefusal` is one of these:
 - `:step_not_positive(step)`, if the step is zero or less.
-- `:invalid_polygon(problem)`, if `Polygon` would refuse the rounded rings, with the `InvalidPolygon` that says why. That can happen wherever rings touch, or a piece or a hole is thinner than about a step: a sliver collapses, or edges cross or land on each other. Try a finer step, or keep the exact piece. With step 1, it happens to under 1% of the pieces on test/page.stet's page with integers, and 5% of those with floats.
+- `:invalid_polygon(problem)`, if `Polygon` would refuse the rounded rings, with the `InvalidPolygon` that says why. That can happen wherever rings touch, or a piece or a hole is thinner than about a step: a sliver collapses, or edges cross or land on each other. One pinhole is enough. Try a finer step, or keep the exact piece, since no finer step may help where rings touch. With step 1, it happens to under 1% of the pieces on test/page.stet's page with integers, and 5% of those with floats.
 
 **Speed.** It costs about what making a `Polygon` does. A piece with 20,000 points takes under 0.1 s, and one with a million takes about 3 s.
 
@@ -190,7 +204,7 @@ A point counts as inside a polygon or a piece if an odd number of its edges pass
 
 **No call panics or runs forever,** given enough memory and stack. The one exception is a caller's own mistake, `Fraction(n, 0)`. Nothing is proved about how long a call takes.
 
-`stet add` can take two or three minutes, since it proves again that nothing panics. You can ignore its note that 4 loops "may not terminate": `stet prove` proves that all four end.
+`stet add` can take three or four minutes, since it proves again that nothing panics. You can ignore its note that 7 loops "may not terminate": `stet prove` proves that all seven end.
 
 ## What's only tested
 
@@ -198,12 +212,13 @@ These are checked on random and exhaustive cases on small grids, mostly against 
 - **The pieces are just the areas that the blade separates.**
 - **Each piece is a valid polygon:** its outline is the outer ring, and its rings run the right way.
 - **The pieces' `area()`s add up to the original's.** The proof is about the points that they cover, and the shoelace formula only measures those if the rings are valid. The model measures each piece and the original by trapezoids, and test/large.stet adds up the areas of large cuts.
-- A polygon is accepted exactly when it's valid, and what a refusal says is true.
+- A polygon is accepted exactly when it's valid, and what a refusal says is true. It's only refused as split into separate parts if every hole is within the outline, and clear of the others.
 - Which origin an edge gets where several overlap, where the corners are, and the order of the pieces.
 
 For a board, these are tested with blades that aim at earlier corners and run along earlier edges and slits:
 - **A board's pieces are just the areas that all of its blades separate,** whatever the lines' order and direction, and however they're shared among blades and additions. Each is a valid polygon, and their `area()`s add up to their shape's.
 - **No drag is forgotten.** Every length of blade inside a shape lies along an edge or on exactly one slit, never both. Each slit is in the right piece, in order, and as long as it can be.
+- A piece is cut with just the strokes that are in it or touch it. That search tries floats first, and falls back on fractions wherever they could be wrong.
 - A shape with nothing separated stays as you gave it, and one shape with one blade has the pieces that `cut` gives.
 - The order of a board's pieces, their corners, and which origin wins.
 
@@ -211,4 +226,4 @@ On a grid, every call checks that its copy is a valid polygon, as `Polygon` does
 - **A piece is refused as invalid just when its rounded rings are,** and the reason is true.
 - A copy can be cut like any other polygon.
 
-Converting numbers to and from floats, and printing them, are only tested too.
+Converting numbers to and from floats, and printing them, are only tested too. So is speed, by the scripts in test/.
