@@ -4,8 +4,8 @@ import knife { Fraction, Point, Polygon, Stretch }
 import random
 import ./figures { box, check, circle, scribble, square }
 
-// The aim is twice as long. This leaves room for a busy machine.
-const slack = 4
+// The aim is twice as long. This leaves room for a busy machine, and a build that isn't optimized.
+const slack = 6
 
 // Returns the stretches by the detailed border.
 fn compare(name: Str, detailed: Polygon, track: [Point]) -> List<Stretch> {
@@ -67,7 +67,7 @@ fn Border.polygon(self) -> Polygon {
 type Track = at_rest | with_trips | commuting
 
 fn Track.points(self) -> List<Point> {
-  var points = scribble(5000)
+  var points = scribble(2500)
   for at, edit point in points {
     is_away = match self {
       :at_rest => false

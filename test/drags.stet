@@ -4,8 +4,8 @@ import knife { Board, BoardEdge, BoardPiece, Fraction, Point, Polygon }
 import math { tau }
 import ./figures { box, check, circle, exactly, scribble, square, timed_add }
 
-// The aim is a second. This leaves room for a busy machine.
-const time_limit = 3s
+// The aim is a second. This leaves room for a busy machine, and a build that isn't optimized.
+const time_limit = 5s
 
 fn lines_of(piece: BoardPiece) -> List<List<BoardEdge>> {
   [piece.outline, piece.slits] + piece.holes
