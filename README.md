@@ -48,11 +48,13 @@ demo/main.stet makes a winding cut through a plate with holes, and draws it: `st
 
 **Pieces.** If the blade separates nothing, the one piece is the polygon just as you gave it. Otherwise each outline runs the same way as the original's, and each hole runs the other way. Keep the exact corners for the next cut, since rounding them can make a thin piece invalid.
 
-**Origins** are `:shape(:outline, n)`, `:shape(:hole(h), n)` and `:blade(n)`. Edge `n` runs from your point `n` to the next one, counting from 0.
+**Origins** are `:shape(:outline, n)`, `:shape(:hole(h), n)` and `:blade(n)`. Edge `n` runs from your point `n` to the next one, counting from 0. Where several lie along one line, the shape wins, and then the blade's earliest segment.
 
 **Stretches** have a `place`, their `points` and a `first_segment`. The edge from a stretch's point `n` lies on the blade's segment `first_segment + n`.
 
 **Speed.** A cut's time depends on the number of points and crossings, including the blade's with itself. One with 10,000 takes about 0.1 s, and one with 100,000 takes 0.5 to 2 s. It grows faster than that once a single vertical line meets some 100,000 edges: a comb with 400,000 takes about 20 s.
+
+Cutting has no limit, by `cut` or on a board, so limit any blade that you don't trust. A scribble of 4,000 long strokes takes 4 s and 650 MB, even if it misses the polygon.
 
 A blade that saws back and forth along one line is slower, since each stroke is split at the end of every other. If each ends a little short of the last, time and memory grow with the square of their number: 1,000 points take about 0.02 s, 4,000 take 0.3 s and 150 MB, and 10,000 take 2.5 s and 1 GB.
 
