@@ -115,6 +115,19 @@ test "four drags make a window" {
   ]
 }
 
+test "a loop around a slit takes it along, on each of two shapes that are alike" {
+  var board = Board([square(), square()])
+  board.add(path([(4, 5), (6, 5)]))
+  board.add(path([(2, 2), (8, 2), (8, 8), (2, 8), (2, 2)]))
+  expect areas(board) == "[64, 36, 64, 36]" and parents(board) == [0, 0, 1, 1]
+  expect board.pieces.map(piece => piece.shape) == [0, 0, 1, 1]
+  for at in [0, 2] {
+    (outer, inner) = (board.pieces[at], board.pieces[at + 1])
+    expect outer.holes.size == 1 and outer.slits.is_empty()
+    expect slits(inner) == ["(4, 5) (6, 5) segment 0 of blade 0"]
+  }
+}
+
 test "touching a hole doesn't break a slit" {
   shape = square([path([(5, 5), (7, 8), (3, 8)])])
   board = after(shape, [[(2, 5), (8, 5), (8, 5), (8, 2)]])

@@ -1,8 +1,7 @@
-import knife { Edge, Fraction, Piece, Polygon }
-import ./shapes { box, path }
+import knife { Edge, Fraction, Piece, Place, Point, Polygon, Stretch }
+import ./shapes { box, frame, path }
 
 fn square() -> Polygon { Polygon(box(0, 0, 9, 9)) }
-fn frame() -> Polygon { Polygon(box(0, 0, 9, 9), [box(3, 3, 6, 6)]) }
 
 fn pieces(shape: Polygon, blade: [(Int, Int)]) -> List<Piece> {
   knife.cut(shape, path(blade)).pieces
@@ -59,6 +58,19 @@ test "a blade that separates nothing leaves the polygon whole" {
   }
 }
 
+test "a closed blade that separates nothing is one stretch, and leaves the polygon whole" {
+  (ring, place) = each(
+    (box(-1, -1, 10, 10), Place.outside),
+    (box(4, 4, 5, 5), Place.outside),
+    (box(3, 3, 6, 6), Place.border),
+  )
+
+  blade = ring + ring[..1]
+  cut = knife.cut(frame(), blade)
+  expect cut.pieces.map(Piece.polygon) == [frame()]
+  expect cut.stretches == [Stretch { place, points: blade, first_segment: 0 }]
+}
+
 test "a winding blade makes a piece each time that it crosses" {
   blade = [(1, -1), (1, 10), (3, 10), (3, -1), (6, -1), (6, 10)]
   expect summary(square(), blade) == "[(9, 0), (18, 0), (27, 0), (27, 0)]"
@@ -74,6 +86,17 @@ test "a blade from a hole and back into it widens the hole" {
 
 test "a blade that crosses itself cuts out its loop, with any hole that's in it" {
   expect summary(frame(), [(-1, 2), (7, 2), (7, 7), (2, 7), (2, 1)]) == "[(56, 1), (16, 1)]"
+}
+
+test "a figure of eight cuts out two pieces, and leaves two holes that touch" {
+  blade = path([(2, 2), (6, 6), (6, 2), (2, 6), (2, 2)])
+  cut = knife.cut(Polygon(box(0, 0, 8, 8)), blade)
+  [rest, left, right] = cut.pieces.map(Piece.polygon) else panic("there should be three pieces")
+  expect "{[rest, left, right].map(Polygon.area)}" == "[56, 4, 4]"
+  expect rest.holes.size == 2 and rest.holes.all(hole => hole.has(Point(4, 4)))
+  expect left.outline == path([(2, 2), (4, 4), (2, 6)])
+  expect right.outline == path([(4, 4), (6, 2), (6, 6)])
+  expect cut.stretches == [Stretch { place: :inside, points: blade, first_segment: 0 }]
 }
 
 test "a loop that touches the outline leaves a hole that touches it" {

@@ -1,11 +1,10 @@
-import knife { Point, Polygon, Stretch }
+import knife { Place, Point, Polygon, Stretch }
 import random
-import ./shapes { box, path }
+import ./shapes { box, frame, path }
 
 // Divides a blade by a square frame.
 fn divided(blade: [(Int, Int)]) -> List<Text> {
-  frame = Polygon(box(0, 0, 9, 9), [box(3, 3, 6, 6)])
-  knife.divide(frame, path(blade))
+  knife.divide(frame(), path(blade))
     .map(each => "{each.place.name} {each.first_segment} {each.points}")
 }
 
@@ -33,6 +32,18 @@ test "a blade goes back the way that it came" {
     "inside 0 [(1, 0), (1, 1), (1, 0)]",
     "outside 1 [(1, 0), (1, -2)]",
   ]
+}
+
+// The long one is tangled, so `divide` and `cut` find its stretches in different ways.
+test "a polyline goes back and forth along a hole's edge" {
+  (times, inside, outside, border) = each((2, 6, 4, 3), (100, 398, 200, 199))
+  blade = List.filled(times, path([(-1, 3), (10, 3)])).join([])
+  stretches = knife.divide(frame(), blade)
+  expect [Place.inside, :outside, :border].map(place => stretches.count(one => one.place == place))
+    == [inside, outside, border]
+  expect stretches[4]
+    == Stretch { place: :outside, points: path([(9, 3), (10, 3), (9, 3)]), first_segment: 0 }
+  expect knife.cut(frame(), blade).stretches == stretches
 }
 
 test "touching the border at a point doesn't end a stretch" {

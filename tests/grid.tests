@@ -88,6 +88,19 @@ test "a piece that collapses is refused, and a finer step gives it" {
   expect sliver.on_grid(Fraction(2)) == Polygon(box(0, 0, 40, 2))
 }
 
+test "a finer step doesn't always help a piece whose hole touches the cut" {
+  shape = Polygon(box(0, 0, 9, 9), [path([(2, 2), (2, 1), (3, 1)])])
+  piece = knife.cut(shape, path([(-1, 1), (11, 5)])).pieces[0]
+  expect refusal(piece, Fraction(1))
+    == "the piece isn't a valid polygon on this grid: the polygon's edges cross at (2, 5/3)"
+  expect refusal(piece, Fraction(1, 10))
+    == "the piece isn't a valid polygon on this grid: the polygon's edges cross at (2, 59/30)"
+
+  rounded = piece.on_grid(Fraction(1, 2))
+  expect "{rounded.outline}" == "[(0, 0), (9, 0), (9, 9/2), (0, 3/2)]"
+  expect rounded.holes == [path([(2, 1), (2, 2), (3, 1)])] and rounded.area() == Fraction(53, 2)
+}
+
 test "a hole that closes up, lands on the outline or leaves it is refused" {
   step = Fraction(10)
   expect uncut(box(0, 0, 40, 40), [box(19, 19, 21, 21)]).on_grid(step) fails :invalid_polygon(

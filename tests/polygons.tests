@@ -101,6 +101,12 @@ test "a hole that crosses itself just where it leaves its place hasn't split any
   expect Polygon(box(0, 0, 6, 6), [path([(0, 3), (3, 2), (6, 3), (3, 4)])]) fails :disconnected
 }
 
+test "an outline that crosses itself on a hole's corner is refused for that crossing" {
+  outline = path([(0, 0), (12, 0), (12, 12), (8, 12), (4, 8), (6, 6), (8, 8), (4, 12), (0, 12)])
+  expect refusal(outline, [path([(6, 10), (2, 8), (6, 4), (10, 8)])])
+    == "the polygon's edges cross at (6, 10)"
+}
+
 test "a clover isn't blamed when another hole splits the polygon" {
   clover = path([(2, 4), (6, 4), (6, 6), (2, 2), (4, 2), (4, 6)])
   expect Polygon(box(0, 0, 9, 9), [clover, path([(0, 7), (9, 7), (4, 8)])]) fails :disconnected
