@@ -1,5 +1,5 @@
 import knife { Board, BoardEdge, BoardPiece, Fraction, Point, Polygon }
-import ./shapes { box, path }
+import ./helpers/shapes { box, path }
 
 fn square(take holes: List<List<Point>> = []) -> Polygon { Polygon(box(0, 0, 10, 10), holes) }
 

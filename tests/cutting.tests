@@ -1,5 +1,5 @@
 import knife { Edge, Fraction, Piece, Place, Point, Polygon, Stretch }
-import ./shapes { box, frame, path }
+import ./helpers/shapes { box, frame, path }
 
 fn square() -> Polygon { Polygon(box(0, 0, 9, 9)) }
 

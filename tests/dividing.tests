@@ -1,6 +1,6 @@
 import knife { Place, Point, Polygon, Stretch }
 import random
-import ./shapes { box, frame, path }
+import ./helpers/shapes { box, frame, path }
 
 // Divides a blade by a square frame.
 fn divided(blade: [(Int, Int)]) -> List<Text> {

@@ -1,6 +1,6 @@
 import big { Integer }
 import knife { Board, Fraction, Piece, Point, Polygon }
-import ./shapes { box, path }
+import ./helpers/shapes { box, path }
 
 fn halves_of_a_square() -> List<Piece> {
   knife.cut(Polygon(box(0, 0, 9, 9)), path([(-1, 1), (11, 5)])).pieces

@@ -2,10 +2,11 @@
 
 import knife { Board, Fraction, Piece, Point, Polygon }
 import random { Rng }
-import ./board_rules { checked_add }
-import ./model { Ratio, Spot }
-import ./polygons { is_true_of, is_valid }
-import ./rules { checked_cut, random_blade, random_shape }
+import ./helpers/board_checks { checked_add }
+import ./helpers/cut_checks { checked_cut }
+import ./helpers/generators { random_blade, random_shape }
+import ./helpers/model { Ratio, Spot }
+import ./helpers/polygon_checks { is_true_of, is_valid }
 
 fn rings_of(shape: Polygon) -> List<List<Point>> { [shape.outline] + shape.holes }
 

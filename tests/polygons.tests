@@ -1,7 +1,8 @@
-import knife { Fraction, InvalidPolygon, Origin, Point, Polygon, Ring }
+import knife { Fraction, Point, Polygon }
 import random { Rng }
-import ./model { Spot, Wall }
-import ./shapes { box, path, random_path }
+import ./helpers/generators { random_path }
+import ./helpers/polygon_checks { is_true_of, is_valid }
+import ./helpers/shapes { box, path }
 
 fn refusal(outline: List<Point>, holes: List<List<Point>> = []) -> Text {
   _ = Polygon(copy outline, copy holes) catch problem { return "{problem}" }
@@ -133,31 +134,6 @@ test "a point is inside, outside or on the border" {
   }
 }
 
-// No edges overlap, each ring winds once and one way, the holes are inside the outline and outside
-// each other, and what's left is connected.
-pub fn is_valid(rings: [List<Point>]) -> Bool {
-  borders = rings.map(ring => model.walls_around(ring))
-  walls = borders.flat_map(border => border.filter(wall => wall.start != wall.end))
-  for wall in walls {
-    if wall.samples(walls).any(spot => walls.count(other => other.has(spot)) > 1) { return false }
-  }
-
-  cells = model.cells_between(walls)
-  for border in borders {
-    windings =
-      Set.of(cells.map(cell => model.winding(border, cell.center)).filter(turns => turns != 0))
-    if windings.keys() is not ([1] | [-1]) { return false }
-  }
-
-  for cell in cells {
-    holes = borders[1..].count(hole => model.encloses(hole, cell.center))
-    if holes > Int(model.encloses(borders[0], cell.center)) { return false }
-  }
-
-  inside = cells.filter(cell => model.encloses(walls, cell.center))
-  model.rooms(inside, walls).all(room => room == 0)
-}
-
 // Returns an outline and its holes, which are seldom valid.
 fn random_rings(edit rng: Rng) -> List<List<Point>> {
   grid = rng.between(2, 6)
@@ -176,43 +152,6 @@ test "random rings are accepted exactly when the model says that they're valid" 
     rings = random_rings(edit rng)
     expect (refusal(rings[0], copy rings[1..]) == "accepted") == is_valid(rings)
   }
-}
-
-fn walls_of(ring: Ring, rings: [List<Point>]) -> List<Wall> {
-  model.walls_around(rings[if ring is :hole(hole) { hole + 1 } else { 0 }])
-}
-
-fn wall_of(origin: Origin, rings: [List<Point>]) -> Wall {
-  :shape(ring, edge) = origin else panic("a polygon has no blade")
-  walls_of(ring, rings)[edge]
-}
-
-pub fn is_true_of(problem: InvalidPolygon, rings: [List<Point>]) -> Bool {
-  borders = rings.map(ring => model.walls_around(ring))
-  walls = borders.flat_map(border => copy border)
-  match problem {
-    :too_few_corners(ring) => walls_of(ring, rings).count(wall => wall.start != wall.end) < 3
-    :edges_overlap(first, second) => {
-      (a, b) = (wall_of(first, rings), wall_of(second, rings))
-      on_both = [a.start, a.end, b.start, b.end].filter(spot => a.has(spot) and b.has(spot))
-      first != second and Set.of(on_both).size > 1
-    }
-    :edges_cross(point) => model.cross_at(borders, Spot.of(point))
-    :misplaced_hole(hole) => model.cells_between(walls).any(cell => {
-      model.encloses(borders[hole + 1], cell.center) and has_stray_hole(cell.center, borders)
-    })
-    :disconnected => {
-      cells = model.cells_between(walls)
-      inside = cells.filter(cell => model.encloses(walls, cell.center))
-      model.rooms(inside, walls).any(room => room != 0)
-        and not cells.any(cell => has_stray_hole(cell.center, borders))
-    }
-  }
-}
-
-// Whether the spot is in two holes, or in a hole and outside the outline.
-fn has_stray_hole(spot: Spot, borders: [List<Wall>]) -> Bool {
-  borders[1..].count(hole => model.encloses(hole, spot)) > Int(model.encloses(borders[0], spot))
 }
 
 test "whatever a refusal says about random rings is true" (seed: u64) {

@@ -1,7 +1,6 @@
 // Shorthand for writing shapes in tests.
 
 import knife { Point, Polygon }
-import random { Rng }
 
 pub fn path(pairs: [(Int, Int)]) -> List<Point> { pairs.map(((x, y)) => Point(x, y)) }
 
@@ -11,8 +10,3 @@ pub fn box(left: Int, bottom: Int, right: Int, top: Int) -> List<Point> {
 }
 
 pub fn frame() -> Polygon { Polygon(box(0, 0, 9, 9), [box(3, 3, 6, 6)]) }
-
-// On a small grid, points and lines often coincide.
-pub fn random_path(edit rng: Rng, size: Int, grid: Int) -> List<Point> {
-  List.filled_by(size, _ => Point(rng.between(0, grid), rng.between(0, grid)))
-}

@@ -82,6 +82,10 @@ pub fn walls_along(points: [knife.Point]) -> List<Wall> {
 
 pub fn walls_around(ring: [knife.Point]) -> List<Wall> { walls_along(ring + ring.first_items(1)) }
 
+pub fn border_of(shape: knife.Polygon) -> List<Wall> {
+  walls_around(shape.outline) + shape.holes.flat_map(hole => walls_around(hole))
+}
+
 fn Wall.direction(self) -> Spot { @end.sub(@start) }
 
 // Returns the spot that's this share of the way along.
