@@ -1,7 +1,7 @@
 # Notes
 
 ## Open questions
-None.
+- **Should holes that touch each other have a fixed order in a piece?** No rule gives one, and today a stroke that separates nothing can swap them. Give the square (0,0) (9,0) (9,9) (0,9) the holes (3,3) (4,5) (5,3) and (4,1) (5,3) (5,2), and add the blades (8,-1) (8,10) and (4,4) (4,3) to a board of it. Added in turn, they leave the holes in that order, and added at once, in the other. The holes themselves are the same. Fixing an order would change some of `cut`'s answers too, so it's left to the owner.
 
 ## Rules that must always hold
 On a board, the rules for a cut hold after every addition, for each shape and all the blades so far.

@@ -2,10 +2,12 @@
 
 import knife { Board, BoardEdge, Edge, Fraction, Point, Polygon }
 import random { Rng }
-import ./helpers/board_checks { checked_add, expect_same_at_once, lines_of, rings_of }
+import ./helpers/board_checks {
+  checked_add, expect_same_at_once, lines_of, rings_of, settled_rings_of, turns,
+}
 import ./helpers/generators { distorted, random_blade, random_shape, toward }
-import ./helpers/model { Spot, Wall }
-import ./helpers/shapes { path }
+import ./helpers/model
+import ./helpers/shapes { box, path }
 
 // Each stroke runs along an edge or a slit, or aims at its end. It may fall short, stop there
 // exactly or go past.
@@ -61,6 +63,14 @@ test "the rules hold for blades through the middle of a clover-shaped hole" {
   checked_add(edit board, [path([(-9, -3), (9, 3)])])
 }
 
+// In turn, these two holes keep their order. At once, the second blade swaps them.
+test "the rules hold for a stroke that ends on one of two holes that touch" {
+  holes = [path([(3, 3), (4, 5), (5, 3)]), path([(4, 1), (5, 3), (5, 2)])]
+  var board = Board([Polygon(box(0, 0, 9, 9), holes)])
+  checked_add(edit board, [path([(8, -1), (8, 10)])])
+  checked_add(edit board, [path([(4, 4), (4, 3)])])
+}
+
 test "many blades give the same pieces in turn as at once" (seed: u64) {
   var rng = random.new(seed)
   expect_same_at_once(random_board(edit rng, rng.below(25)))
@@ -111,17 +121,6 @@ test "a long, winding blade gives the single cut's pieces, in additions of any s
     == knife.cut(shape, blade).pieces.map(piece => [piece.outline] + piece.holes)
 }
 
-// Leaves out the corners where only the origin changes.
-fn turns(ring: [BoardEdge]) -> List<Point> {
-  var corners = List<Point>()
-  for at, edge in ring {
-    shortcut = Wall { start: Spot.of(edge.start), end: Spot.of(ring[(at + 1) % ring.size].end) }
-    if not shortcut.has(Spot.of(edge.end)) { corners.push(edge.end) }
-  }
-
-  corners
-}
-
 test "the same lines separate the same areas, in any order, direction and blades" (seed: u64) {
   var rng = random.new(seed)
   board = random_board(edit rng, 8)
@@ -136,8 +135,8 @@ test "the same lines separate the same areas, in any order, direction and blades
     shuffled.add(if rng.chance(0.5) { half.reversed() } else { half })
   }
 
-  expect shuffled.pieces.map(piece => rings_of(piece).map(ring => turns(ring)))
-    == board.pieces.map(piece => rings_of(piece).map(ring => turns(ring)))
+  expect shuffled.pieces.map(piece => settled_rings_of(piece).map(ring => turns(ring)))
+    == board.pieces.map(piece => settled_rings_of(piece).map(ring => turns(ring)))
 }
 
 test "huge and tiny coordinates give the same board, to scale" (seed: u64) {
