@@ -1,16 +1,15 @@
 // Checks a board's rules against the model, and against the single cut.
 
-import knife { Board, BoardEdge, Edge, Fraction, Point, Polygon }
+import knife { Board, BoardEdge, Edge, Point, Polygon }
 import random { Rng }
 import ./helpers/board_checks {
   checked_add, expect_same_at_once, lines_of, rings_of, settled_rings_of, turns,
 }
-import ./helpers/generators { distorted, random_blade, random_shape, toward }
+import ./helpers/generators { aimed_stroke, distorted, random_blade, random_shape }
 import ./helpers/model
-import ./helpers/shapes { box, path }
+import ./helpers/shapes { box, notched_square, path }
 
-// Each stroke runs along an edge or a slit, or aims at its end. It may fall short, stop there
-// exactly or go past.
+// It's either a short random blade, or a stroke that's aimed at an edge or a slit.
 fn next_blade(edit rng: Rng, board: Board, grid: Int) -> List<Point> {
   if rng.chance(0.5) {
     return copy random_blade(edit rng, grid).first_items(rng.between(2, 4))
@@ -18,11 +17,7 @@ fn next_blade(edit rng: Rng, board: Board, grid: Int) -> List<Point> {
 
   lines = board.pieces.flat_map(lines_of)
   line = lines[rng.below(lines.size)]
-  source = if rng.chance(0.5) { line.start } else { lines[rng.below(lines.size)].start }
-  blade = [rng.between(-1, 1), rng.between(2, 4)].map(
-    thirds => toward(source, line.end, Fraction(thirds, 3))
-  )
-  if rng.chance(0.5) { blade.reversed() } else { blade }
+  aimed_stroke(edit rng, (line.start, line.end), lines.map(one => one.start), grid)
 }
 
 fn random_board(edit rng: Rng, blade_count: Int) -> Board {
@@ -44,8 +39,8 @@ test "the rules hold after each addition to a random board" (seed: u64) {
 
 test "the rules hold for every last stroke on a small shape that has a cut and a slit" {
   set_time_limit(120s)
-  outline = path([(0, 0), (3, 0), (2, 2), (3, 3), (0, 3)])
-  var start = Board([Polygon(each(outline, outline.reversed()), [path([(0, 1), (1, 1), (1, 2)])])])
+  shape = notched_square()
+  var start = Board([Polygon(each(shape.outline, shape.outline.reversed()), shape.holes)])
   start.add_all([path([(2, 0), (1, 3)]), path([(0, 3), (1, 2)])])
   grid = List.filled_by(16, at => Point(at / 4, at % 4))
   for a in grid {

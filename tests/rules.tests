@@ -1,10 +1,10 @@
 // Checks the rules in NOTES.md against the model, on many shapes and blades.
 
-import knife { Edge, Fraction, Piece, Point, Polygon, Stretch }
+import knife { Edge, Piece, Point, Polygon, Stretch }
 import random { Rng }
 import ./helpers/cut_checks { checked_cut, edges_of, expect_same_area, expect_true_stretches }
-import ./helpers/generators { distorted, random_blade, random_path, random_shape, toward }
-import ./helpers/shapes { path }
+import ./helpers/generators { aimed_stroke, distorted, random_blade, random_path, random_shape }
+import ./helpers/shapes { notched_square }
 
 test "the rules hold for a random cut, and for a second cut of one of its pieces" (seed: u64) {
   var rng = random.new(seed)
@@ -15,28 +15,14 @@ test "the rules hold for a random cut, and for a second cut of one of its pieces
   _ = checked_cut(piece.polygon(), random_blade(edit rng, grid))
 }
 
-// Each stroke runs along an edge that the first cut made, or aims at a corner that it made. It may
-// fall short, stop there exactly or go past.
-fn aimed_blade(edit rng: Rng, piece: Piece, grid: Int) -> List<Point> {
+// Each stroke is aimed at an edge that the first cut made.
+fn second_blade(edit rng: Rng, piece: Piece, grid: Int) -> List<Point> {
   edges = edges_of(piece)
   made = edges.filter(edge => edge.origin is :blade(_))
   var blade = List<Point>()
   for _ in 0..rng.between(1, 3) {
     edge = made[rng.below(made.size)]
-    (target, other_end) = if rng.chance(0.5) {
-      (edge.start, edge.end)
-    } else {
-      (edge.end, edge.start)
-    }
-
-    source = match rng.below(3) {
-      0 => other_end
-      1 => edges[rng.below(edges.size)].start
-      else => random_path(edit rng, 1, grid)[0]
-    }
-
-    blade.push(toward(source, target, Fraction(rng.between(-1, 1), 3)))
-    blade.push(toward(source, target, Fraction(rng.between(2, 4), 3)))
+    blade.append(aimed_stroke(edit rng, (edge.start, edge.end), edges.map(one => one.start), grid))
   }
 
   blade
@@ -54,7 +40,7 @@ test "the rules hold for a second cut through the corners and along the edges of
   }
 
   piece = pieces[rng.below(pieces.size)]
-  _ = checked_cut(piece.polygon(), aimed_blade(edit rng, piece, grid))
+  _ = checked_cut(piece.polygon(), second_blade(edit rng, piece, grid))
 }
 
 test "the same blade again leaves each of its pieces whole" (seed: u64) {
@@ -67,7 +53,7 @@ test "the same blade again leaves each of its pieces whole" (seed: u64) {
 
 test "the rules hold for every three-point blade on a small shape whose hole touches its outline" {
   set_time_limit(120s)
-  shape = Polygon(path([(0, 0), (3, 0), (2, 2), (3, 3), (0, 3)]), [path([(0, 1), (1, 1), (1, 2)])])
+  shape = notched_square()
   grid = List.filled_by(16, at => Point(at / 4, at % 4))
   for a in grid {
     for b in grid {

@@ -34,8 +34,28 @@ pub fn random_blade(edit rng: Rng, grid: Int) -> List<Point> {
   List.filled_by(rng.below(10), _ => Point(rng.between(-1, grid + 1), rng.between(-1, grid + 1)))
 }
 
+// Returns a stroke that runs along a line, or aims at one of its ends, from one of the corners or
+// from anywhere. It may fall short, stop there exactly or go past, and it may be drawn backward.
+pub fn aimed_stroke(
+  edit rng: Rng,
+  line: (Point, Point),
+  corners: [Point],
+  grid: Int,
+) -> List<Point> {
+  (target, other_end) = if rng.chance(0.5) { (line.0, line.1) } else { (line.1, line.0) }
+  source = match rng.below(3) {
+    0 => other_end
+    1 => corners[rng.below(corners.size)]
+    else => random_path(edit rng, 1, grid)[0]
+  }
+
+  thirds = [rng.between(-1, 1), rng.between(2, 4)]
+  stroke = thirds.map(count => toward(source, target, Fraction(count, 3)))
+  if rng.chance(0.5) { stroke.reversed() } else { stroke }
+}
+
 // Returns the point that's this share of the way from start to end.
-pub fn toward(start: Point, end: Point, share: Fraction) -> Point {
+fn toward(start: Point, end: Point, share: Fraction) -> Point {
   Point {
     x: start.x.add(end.x.sub(start.x).mul(share)),
     y: start.y.add(end.y.sub(start.y).mul(share)),

@@ -19,10 +19,7 @@ pub fn is_valid(rings: [List<Point>]) -> Bool {
     if windings.keys() is not ([1] | [-1]) { return false }
   }
 
-  for cell in cells {
-    holes = borders[1..].count(hole => model.encloses(hole, cell.center))
-    if holes > Int(model.encloses(borders[0], cell.center)) { return false }
-  }
+  if cells.any(cell => has_stray_hole(cell.center, borders)) { return false }
 
   inside = cells.filter(cell => model.encloses(walls, cell.center))
   model.rooms(inside, walls).all(room => room == 0)

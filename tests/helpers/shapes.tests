@@ -10,3 +10,8 @@ pub fn box(left: Int, bottom: Int, right: Int, top: Int) -> List<Point> {
 }
 
 pub fn frame() -> Polygon { Polygon(box(0, 0, 9, 9), [box(3, 3, 6, 6)]) }
+
+// Its hole touches its outline, and it's small enough to try every short blade on.
+pub fn notched_square() -> Polygon {
+  Polygon(path([(0, 0), (3, 0), (2, 2), (3, 3), (0, 3)]), [path([(0, 1), (1, 1), (1, 2)])])
+}
