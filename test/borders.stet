@@ -32,7 +32,7 @@ fn check_at_rest(size: Int) {
 }
 
 // Each has about 10,000 corners, and stays more than 1 from the line from (0, 0) to (300, 300).
-type Border = disc | moat | gear | comb | sieve
+type Border = disc | moat | gear | slanted_comb | pinholes
 
 fn Border.polygon(self) -> Polygon {
   match self {
@@ -42,7 +42,7 @@ fn Border.polygon(self) -> Polygon {
       (inner, outer) = (circle(500.0, 10_000), circle(1000.0, 10_000))
       Polygon(List.filled_by(10_000, at => if at % 2 == 0 { inner[at] } else { outer[at] }))
     }
-    :comb => {
+    :slanted_comb => {
       // Its teeth are long and slanted, so most of their boxes hold the whole track.
       teeth = List.filled_by(10_001, at => {
         (x, shift) = (at % 2 * 200_000 - 100_000, 20 * (at / 2) - 50_005)
@@ -51,7 +51,7 @@ fn Border.polygon(self) -> Polygon {
 
       Polygon(teeth + [Point(-200_000, 0), Point(-200_000, -200_000)])
     }
-    :sieve => {
+    :pinholes => {
       var holes = List.filled_by(2500, at => {
         (x, y) = (at % 50 * 40 - 990, at / 50 * 40 - 1010)
         box(x, y, x + 5, y + 5)

@@ -3,6 +3,7 @@
 import knife { Board, Fraction, Point, Polygon }
 import math { tau }
 import random { Rng }
+import ./figures { check, exactly }
 
 const rows = 40
 const columns = 50
@@ -19,12 +20,10 @@ const last_count = 50
 type Grid = integers | floats
 
 fn Grid.point(self, x: F64, y: F64) -> Point {
-  point = match self {
-    :integers => Point.from_floats((x * pitch).round(), (y * pitch).round())
-    :floats => Point.from_floats(x * pitch, y * pitch)
+  match self {
+    :integers => exactly((x * pitch).round(), (y * pitch).round())
+    :floats => exactly(x * pitch, y * pitch)
   }
-
-  point else panic("it's finite")
 }
 
 fn oval(grid: Grid, letter: Int, radius: F64, size: Int) -> List<Point> {
@@ -52,7 +51,7 @@ fn check_areas(board: Board) {
     totals[piece.shape] = totals[piece.shape].add(piece.polygon().area())
   }
 
-  if totals != board.shapes.map(Polygon.area) { panic("the areas don't add up") }
+  check(totals == board.shapes.map(Polygon.area), "the areas add up")
 }
 
 fn run(grid: Grid) {
@@ -66,7 +65,7 @@ fn run(grid: Grid) {
     board.add(blade)
     corners = board.pieces.sum(piece => piece.outline.size)
     times.push(Clock.monotonic() - started)
-    if board.pieces.size < count + drag_width - 1 { panic("a drag missed a letter") }
+    check(board.pieces.size >= count + drag_width - 1, "the drag misses no letter")
   }
 
   check_areas(board)
@@ -75,7 +74,7 @@ fn run(grid: Grid) {
     "{grid.name}: median {all[drag_count / 2]}, slowest {all[drag_count - 1]}, last {times[drag_count - 1]}, {board.pieces.size} pieces, {corners} corners"
   )
 
-  if last[last_count * 9 / 10] > time_limit { panic("the last drags are too slow") }
+  check(last[last_count * 9 / 10] <= time_limit, "the last drags are quick")
 }
 
 fn main() {

@@ -3,6 +3,7 @@
 
 import knife { Point, Polygon }
 import random
+import ./figures { box, check, random_jumps, saw }
 
 const size = 6_000
 const part_size = 8
@@ -14,24 +15,23 @@ data Case { name: Text, blade: List<Point> }
 
 fn cases() -> List<Case> {
   var rng = random.new(1)
-  scribble = List.filled_by(size, _ => Point(rng.below(4000), rng.below(4000)))
+  jumps = random_jumps(edit rng, size)
   approach = List.filled_by(size, at => Point(at - size, at % 2))
-  saw = List.filled_by(3 * size, at => Point((4 * size - at) * (at % 2 * 2 - 1), 1000))
   laps = List.filled_by(size, at => {
     Point((at + 1) / 2 % 2 * 2000 + rng.below(99), at / 2 % 2 * 2000 + rng.below(99))
   })
 
   [
-    Case { name: "scribble", blade: scribble },
-    Case { name: "scribble after a long approach", blade: approach + scribble },
-    Case { name: "scribble after a long rest", blade: List.filled(size, Point(0, 0)) + scribble },
+    Case { name: "jumps", blade: jumps },
+    Case { name: "jumps after a long approach", blade: approach + jumps },
+    Case { name: "jumps after a long rest", blade: List.filled(size, Point(0, 0)) + jumps },
     Case { name: "laps", blade: laps },
-    Case { name: "saw", blade: saw },
+    Case { name: "saw", blade: saw(3 * size, 4 * size, 1000) },
   ]
 }
 
 fn main() {
-  shape = Polygon([Point(500, 500), Point(3500, 500), Point(3500, 3500), Point(500, 3500)])
+  shape = Polygon(box(500, 500, 3500, 3500))
   for case in cases() {
     started = Clock.monotonic()
     for part in case.blade.chunks(part_size) { _ = knife.divide(shape, part) }
@@ -40,6 +40,6 @@ fn main() {
     (parts, whole) = (between - started, Clock.monotonic() - between)
 
     Console.print("{case.name}: parts {parts}, whole {whole}")
-    if whole > parts * slack + 250ms { panic("the whole takes far longer than its parts") }
+    check(whole <= parts * slack + 250ms, "the whole takes about as long as its parts")
   }
 }
