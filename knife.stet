@@ -7,17 +7,17 @@ pub module
 must not panic
 must terminate
 
-import ./cutting/board
-import ./cutting/board_edges
-import ./cutting/board_pieces
-import ./cutting/faces { Faces }
+import ./cutting/board/board
+import ./cutting/board/board_edges
+import ./cutting/board/board_pieces
+import ./cutting/dividing/stretches { are_in_place, find_stretches, joins_into }
+import ./cutting/dividing/tracing { trace_legs }
 import ./cutting/grid
 import ./cutting/overlay { Overlay }
 import ./cutting/pieces { find_pieces }
 import ./cutting/polygon
 import ./cutting/routes { find_legs }
-import ./cutting/stretches { are_in_place, find_stretches, joins_into }
-import ./cutting/tracing { trace_legs }
+import ./cutting/sweep/faces { Faces }
 import ./exact/fraction
 import ./exact/plane
 import ./exact/shapes { list_strokes, strokes_of }

@@ -3,16 +3,16 @@
 
 part overlay_proofs
 
+import ../exact/counting
 import ../exact/plane { Point }
 import ../exact/shapes { Segment, encloses, runs_along, touches }
-import ./arrangement { Arrangement, Link }
-import ./counting
-import ./darts { Dart }
-import ./faces { floor_of }
-import ./history { History, is_grounded, is_shading, toggles }
+import ../exact/track { Track }
 import ./polygon { Edge, Origin, Place, Polygon, is_in_place, segments_of, source_of }
-import ./sweep { arrange, arrange_within, arranges, use_count }
-import ./track { Track }
+import ./sweep/arrangement { Arrangement, Link }
+import ./sweep/darts { Dart }
+import ./sweep/faces { floor_of }
+import ./sweep/history { History, is_grounded, is_shading, toggles }
+import ./sweep/sweep { arrange, arrange_within, arranges, use_count }
 
 pub type Overlay {
   pub readonly edges: List<Edge>,  // The arrangement's segments: the polygon's, then the blade's.

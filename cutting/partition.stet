@@ -1,14 +1,14 @@
 // Why the loops of a face enclose just the points that are in that face.
 
+import ../exact/counting { count_by_value }
 import ../exact/plane { Point }
 import ../exact/shapes { encloses }
-import ./arrangement { Arrangement }
-import ./counting { count_by_value }
-import ./darts { Dart, are_backward }
-import ./faces { Faces, agree }
-import ./history { History, is_shading, toggles }
-import ./loops { Loop, are_beside, is_border, is_closed, times_in }
 import ./overlay { Overlay }
+import ./sweep/arrangement { Arrangement }
+import ./sweep/darts { Dart, are_backward }
+import ./sweep/faces { Faces, agree }
+import ./sweep/history { History, is_shading, toggles }
+import ./sweep/loops { Loop, are_beside, is_border, is_closed, times_in }
 
 // How many of the darts pass below the point.
 pub spec fn darts_below(darts: [Dart], graph: Arrangement, point: Point) -> Int {

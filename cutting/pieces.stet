@@ -4,13 +4,13 @@ import ../exact/fraction { Fraction }
 import ../exact/plane { Point }
 import ../exact/rounding { is_positive }
 import ../exact/shapes { Segment, border_of, encloses, sides_of, strokes_of }
-import ./darts { Dart, backward }
-import ./faces { Faces, agree }
 import ./grid { GridRefusal, is_rounded_copy, round_polygon }
-import ./loops { Loop, find_loops, is_closed }
 import ./overlay { Overlay }
 import ./partition { are_inner_loops, darts_below, have_face_at, is_inside }
 import ./polygon { Edge, Polygon, go_around, ring_edges, segments_of, source_of }
+import ./sweep/darts { Dart, backward }
+import ./sweep/faces { Faces, agree }
+import ./sweep/loops { Loop, find_loops, is_closed }
 
 // A connected part of a polygon.
 pub type Piece {

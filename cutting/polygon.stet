@@ -6,10 +6,10 @@ import ../exact/area { area_between, is_area_between }
 import ../exact/fraction { Fraction }
 import ../exact/plane { Line, Point, is_before }
 import ../exact/shapes { Segment, border_of, encloses, runs_along, side_at, sides_of, touches }
-import ./arrangement { Arrangement, Link }
-import ./darts { Dart }
-import ./faces { Faces }
-import ./sweep { Sweep }
+import ./sweep/arrangement { Arrangement, Link }
+import ./sweep/darts { Dart }
+import ./sweep/faces { Faces }
+import ./sweep/sweep { Sweep }
 
 // Names an edge of the caller's input. Edge n of a ring or a blade runs from its point n to the
 // next one, counting from 0 in the order that the caller gave them.

@@ -2,11 +2,11 @@
 
 import ../exact/plane { Point, precedes }
 import ../exact/shapes { Segment }
-import ./arrangement { Link }
-import ./darts { Dart, backward }
-import ./legs { Leg, add_leg, are_legs, is_part, keeps_place, lead_to }
+import ./dividing/legs { Leg, add_leg, are_legs, is_part, keeps_place, lead_to }
 import ./overlay { Overlay }
 import ./polygon { is_in_place }
+import ./sweep/arrangement { Link }
+import ./sweep/darts { Dart, backward }
 
 // Returns each segment's darts, in the order that the blade passes them.
 pub fn find_routes(overlay: Overlay) -> List<List<Dart>> {

@@ -1,7 +1,7 @@
-import ../exact/plane { Point }
-import ../exact/shapes { Segment }
-import ./pieces { find_pieces }
-import ./polygon { Polygon }
+import ../../exact/plane { Point }
+import ../../exact/shapes { Segment }
+import ../pieces { find_pieces }
+import ../polygon { Polygon }
 
 // Describes the slits in each piece of a square.
 fn slits_of(ends: [(Int, Int, Int, Int)]) -> List<Text> {

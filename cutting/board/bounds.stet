@@ -1,8 +1,8 @@
 // Exact tests on points, segments and rectangles, which try floats first. Each drag makes very many
 // of them, and large fractions are slow.
 
-import ../exact/fraction { Fraction }
-import ../exact/plane { Line, Point, Rectangle }
+import ../../exact/fraction { Fraction }
+import ../../exact/plane { Line, Point, Rectangle }
 import ./board_edges { BoardEdge }
 
 pub type Coordinate { exact: Fraction, rounded: F64? }

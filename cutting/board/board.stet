@@ -1,10 +1,10 @@
 // A cutting board, which holds several shapes and remembers every blade.
 
-import ../exact/plane { Point }
+import ../../exact/plane { Point }
+import ../polygon { Polygon }
 import ./board_edges { name_strokes }
 import ./board_pieces { BoardPiece }
 import ./nearby { StrokeTree }
-import ./polygon { Polygon }
 
 pub type Board {
   pub readonly shapes: List<Polygon>,

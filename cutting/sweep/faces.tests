@@ -1,5 +1,5 @@
-import ../exact/plane { Point }
-import ../exact/shapes { Segment }
+import ../../exact/plane { Point }
+import ../../exact/shapes { Segment }
 import ./loops { Loop, find_loops }
 import ./sweep { arrange }
 

@@ -1,6 +1,6 @@
 import random { Rng }
-import ../exact/plane { Point }
-import ../exact/shapes { Segment }
+import ../../exact/plane { Point }
+import ../../exact/shapes { Segment }
 
 fn track(a: Int, b: Int, c: Int, d: Int) -> Track {
   Track.of(Segment { start: Point(a, b), end: Point(c, d) })

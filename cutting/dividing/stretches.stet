@@ -1,9 +1,9 @@
 // Divides a blade into the stretches that are inside a polygon, outside it and on its border.
 
-import ../exact/plane { Point }
-import ../exact/shapes { Segment, strokes_of }
+import ../../exact/plane { Point }
+import ../../exact/shapes { Segment, strokes_of }
+import ../polygon { Place, Polygon, place_in }
 import ./legs { Leg, are_legs, is_course, is_part, joint, keeps_place }
-import ./polygon { Place, Polygon, place_in }
 
 // A part of the blade that stays in one place. The edge from its point n to the next lies on the
 // blade's segment first_segment + n.

@@ -1,8 +1,8 @@
 // Why a sweep ends. It only stops at landmarks, which are the segments' ends and the points where
 // two of their lines cross, and it never goes back.
 
-import ../exact/plane { Point, cross_at, cross_only_once }
-import ./track { Track, is_ahead }
+import ../../exact/plane { Point, cross_at, cross_only_once }
+import ../../exact/track { Track, is_ahead }
 
 pub spec fn is_landmark(point: Point, tracks: [Track]) -> Bool {
   any track in tracks { marks(track, point, tracks) }

@@ -1,7 +1,7 @@
 // Finds the strokes that reach a piece, so that a drag only cuts the pieces in its way, and each
 // with just its own share of the drag.
 
-import ../exact/plane { EndCoordinate, widest_coordinate }
+import ../../exact/plane { EndCoordinate, widest_coordinate }
 import ./board_edges { BoardEdge }
 import ./bounds { Bounds, Coordinate, Hull, Span, Spot }
 import ./vantage { Vantage }

@@ -5,14 +5,14 @@
 
 part tracing_proofs
 
-import ../exact/plane { Line, Point, are_beside, is_before, precedes }
-import ../exact/shapes { Segment, encloses, list_strokes, runs_along, strokes_of, touches }
+import ../../exact/counting { are_picked }
+import ../../exact/plane { Line, Point, are_beside, is_before, precedes }
+import ../../exact/shapes { Segment, encloses, list_strokes, runs_along, strokes_of, touches }
+import ../../exact/track { Track, follow, list_tracks }
+import ../polygon { Place, Polygon, is_in_place }
+import ../sweep/sorting { sorted }
 import ./contacts { find_contacts, lists_contacts }
-import ./counting { are_picked }
 import ./legs { Leg, add_leg, are_legs, backward, is_course, is_part, lead_to }
-import ./polygon { Place, Polygon, is_in_place }
-import ./sorting { sorted }
-import ./track { Track, follow, list_tracks }
 
 pub fn trace_legs(shape: Polygon, blade: [Point]) -> List<List<Leg>> {
   claim is_course(result, strokes_of(blade), shape.border())

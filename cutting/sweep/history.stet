@@ -2,13 +2,13 @@
 
 part columns, shading
 
-import ../exact/plane { Point, is_under_before, precedes }
+import ../../exact/counting
+import ../../exact/plane { Point, is_under_before, precedes }
+import ../../exact/track { Track, is_ahead }
 import ./agenda { skips_no_end }
 import ./arrangement { Arrangement, Link, around, turns_at }
-import ./counting
 import ./faces { floor_of, is_by_face, is_by_face_at }
 import ./sweep { arrive_in_order, carries_the_active, is_stacked, leave_in_order, use_count }
-import ./track { Track, is_ahead }
 
 // One stop. The active links from `low` up to `high` ended there, and the fresh ones replaced them.
 pub spec data Visit { active: List<Size>, low: Int, high: Int, first: Int, fresh: List<Size> }

@@ -6,14 +6,14 @@
 
 part sweep_proofs
 
-import ../exact/plane { Point, is_under_after, is_under_before }
-import ../exact/shapes { Segment }
+import ../../exact/plane { Point, is_under_after, is_under_before }
+import ../../exact/shapes { Segment }
+import ../../exact/track { Track, is_ahead, list_tracks }
 import ./agenda { Agenda, skips_no_end }
 import ./arrangement { Arrangement, Link, meet_at }
 import ./history { History, Visit }
 import ./landmarks { landmarks_ahead }
 import ./sorting { is_sorted, sorted }
-import ./track { Track, is_ahead, list_tracks }
 
 // Segments that have no length are left out.
 pub fn arrange(segments: [Segment]) -> (Arrangement, ProofOnly<History>) {

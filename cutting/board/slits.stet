@@ -1,10 +1,10 @@
 // Finds the slits: the parts of the strokes that are inside the polygon, but separate nothing.
 
-import ./darts { Dart }
-import ./faces { Faces }
-import ./overlay { Overlay }
-import ./polygon { Edge }
-import ./routes { find_routes, is_leg, is_route, leg_start }
+import ../overlay { Overlay }
+import ../polygon { Edge }
+import ../routes { find_routes, is_leg, is_route, leg_start }
+import ../sweep/darts { Dart }
+import ../sweep/faces { Faces }
 
 // Returns each face's slits under its label, in order of stroke, and then of distance along it.
 pub fn find_slits(overlay: Overlay, faces: Faces) -> List<List<Edge>> {

@@ -1,8 +1,8 @@
 import random { Rng }
-import ../exact/fraction { Fraction }
-import ../exact/plane { Line, Point, is_before }
+import ../../exact/fraction { Fraction }
+import ../../exact/plane { Line, Point, is_before }
+import ../polygon { Polygon }
 import ./board_edges { name_sides }
-import ./polygon { Polygon }
 
 // So far out that rounding can't tell the grid's points apart, and so far that no float holds them.
 fn offsets() -> List<Fraction> {

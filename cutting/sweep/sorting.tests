@@ -1,5 +1,5 @@
-import ../exact/plane { Point }
-import ../exact/shapes { Segment }
+import ../../exact/plane { Point }
+import ../../exact/shapes { Segment }
 
 test "segments go by slope, and then by number" (heights: List<i8>) {
   tracks = heights.map(height => Track.of(Segment { start: Point(0, 0), end: Point(1, height) }))

@@ -1,9 +1,9 @@
 // The edges and slits of a board's pieces. They can't be Edges, since giving Origin a blade's
 // number would break its callers' matches.
 
-import ../exact/plane { Point }
-import ../exact/shapes { Segment, list_strokes, side_at, strokes_of }
-import ./polygon { Polygon, Ring, ring_edges, source_of }
+import ../../exact/plane { Point }
+import ../../exact/shapes { Segment, list_strokes, side_at, strokes_of }
+import ../polygon { Polygon, Ring, ring_edges, source_of }
 
 // Names an edge of the piece's original shape, or a blade and one of its segments.
 pub type BoardOrigin = shape(Ring, Size) | blade(Size, Size)

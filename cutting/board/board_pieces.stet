@@ -3,20 +3,20 @@
 
 part board_proofs
 
-import ../exact/fraction { Fraction }
-import ../exact/plane { Line, Point, is_before }
-import ../exact/rounding { is_positive }
-import ../exact/shapes { Segment, border_of, encloses, sides_of }
+import ../../exact/fraction { Fraction }
+import ../../exact/plane { Line, Point, is_before }
+import ../../exact/rounding { is_positive }
+import ../../exact/shapes { Segment, border_of, encloses, sides_of }
+import ../grid { GridRefusal, is_rounded_copy, round_polygon }
+import ../overlay { Overlay }
+import ../pieces { Piece, find_pieces }
+import ../polygon { Edge, Polygon }
+import ../sweep/faces { Faces }
 import ./board_edges {
   BoardEdge, BoardOrigin, corners, go_around, is_chain, is_ring, lie_on_origins, name_sides,
   segments_of,
 }
 import ./bounds { Bounds }
-import ./faces { Faces }
-import ./grid { GridRefusal, is_rounded_copy, round_polygon }
-import ./overlay { Overlay }
-import ./pieces { Piece, find_pieces }
-import ./polygon { Edge, Polygon }
 import ./slits { find_slits, follows_a_stroke }
 
 pub type BoardPiece {

@@ -1,10 +1,10 @@
 // Tells the sweep where to stop: at each end of a segment, and wherever two neighbors cross.
 
-import ../exact/plane { Line, Point, is_before, is_under_after, is_under_before, precedes }
+import ../../exact/plane { Line, Point, is_before, is_under_after, is_under_before, precedes }
+import ../../exact/track { Track, is_ahead }
 import ./landmarks { is_landmark, landmarks_ahead, passes_a_landmark }
 import ./sorting { is_sorted, sorted }
 import ./stops { Stops }
-import ./track { Track, is_ahead }
 
 pub type Agenda {
   pub readonly tracks: List<Track>,

@@ -1,9 +1,9 @@
 // Finds the sides of a polygon that each stroke touches. Unlike a sweep, it never looks at where
 // the strokes meet each other.
 
-import ../exact/fraction { Fraction }
-import ../exact/plane { EndCoordinate, Rectangle, widest_coordinate }
-import ./track { Track }
+import ../../exact/fraction { Fraction }
+import ../../exact/plane { EndCoordinate, Rectangle, widest_coordinate }
+import ../../exact/track { Track }
 
 // Any of these sides may touch any of these strokes.
 data Suspects { sides: List<Size>, strokes: List<Size> }

@@ -1,5 +1,5 @@
-import ./overlay { Overlay }
-import ./routes { find_legs }
+import ../overlay { Overlay }
+import ../routes { find_legs }
 
 // `divide` only traces a tangled blade, so short ones are tried here.
 test "tracing gives the overlay's legs, for every three-point blade on a small shape" {

@@ -1,9 +1,9 @@
 // The plane graph that segments make when they're split wherever they meet.
 
-import ../exact/plane { Line, Point, coincide, precedes }
-import ../exact/shapes { Segment }
+import ../../exact/plane { Line, Point, coincide, precedes }
+import ../../exact/shapes { Segment }
+import ../../exact/track { Track }
 import ./darts { Dart, Spoke, add_loose, form_wheels, is_wheel, join_wheel }
-import ./track { Track }
 
 // An edge of the graph. Links meet only at their ends.
 pub data Link {

@@ -1,8 +1,8 @@
 // The parts of one stroke that each stay in one place.
 
-import ../exact/plane { Point, side_of }
-import ../exact/shapes { Segment }
-import ./polygon { Place, is_in_place }
+import ../../exact/plane { Point, side_of }
+import ../../exact/shapes { Segment }
+import ../polygon { Place, is_in_place }
 
 // It ends where the next one starts, or else where its stroke ends.
 pub data Leg { start: Point, place: Place }

@@ -1,8 +1,8 @@
 // Sorts segments. As with the heap in stops.stet, a proof can't rely on the order that std's sorts
 // give when the comparison allocates.
 
-import ../exact/plane { is_before, precedes }
-import ./track { Track }
+import ../../exact/plane { is_before, precedes }
+import ../../exact/track { Track }
 
 // Segments with the same slope go in the order of their numbers.
 pub type Order = leftmost_last | by_slope

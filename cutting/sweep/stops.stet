@@ -3,7 +3,7 @@
 // It doesn't use std's Heap, whose order is only proved for a comparison that's sure to return.
 // Comparing big numbers allocates, so to a proof, it might not.
 
-import ../exact/plane { Point, is_before, precedes }
+import ../../exact/plane { Point, is_before, precedes }
 
 // A binary heap, which may hold a point more than once.
 pub type Stops { heap: List<Point> }
