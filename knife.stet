@@ -10,8 +10,8 @@ must terminate
 import ./cutting/board/board
 import ./cutting/board/board_edges
 import ./cutting/board/board_pieces
+import ./cutting/dividing/placing { place_strokes }
 import ./cutting/dividing/stretches { are_in_place, find_stretches, joins_into }
-import ./cutting/dividing/tracing { trace_legs }
 import ./cutting/grid
 import ./cutting/overlay { Overlay }
 import ./cutting/pieces { find_pieces }
@@ -75,7 +75,7 @@ pub fn divide(shape: Polygon, blade: [Point]) -> List<Stretch> {
   meetings = meetings_per_stroke * blade.size + spare_meetings
   course = match Overlay.within(shape, list_strokes(blade), meetings) {
     some(both) => find_legs(both)
-    none => trace_legs(shape, blade)
+    none => place_strokes(shape, blade)
   }
 
   find_stretches(course, shape, blade)

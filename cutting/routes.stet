@@ -1,4 +1,4 @@
-// Finds the darts that each of the blade's segments runs along.
+// Finds each stroke's route, which is the darts of an overlay that it runs along.
 
 import ../exact/plane { Point, precedes }
 import ../exact/shapes { Segment }
@@ -8,7 +8,7 @@ import ./polygon { is_in_place }
 import ./sweep/arrangement { Link }
 import ./sweep/darts { Dart, backward }
 
-// Returns each segment's darts, in the order that the blade passes them.
+// Returns each stroke's darts, in the order that the blade passes them.
 pub fn find_routes(overlay: Overlay) -> List<List<Dart>> {
   claim result.size == overlay.edges.size - overlay.side_count
   claim every at, route in result {
@@ -32,7 +32,7 @@ pub fn find_routes(overlay: Overlay) -> List<List<Dart>> {
   routes
 }
 
-// Returns each segment's legs.
+// Returns each stroke's legs. A leg takes in all the darts in a row that are in one place.
 pub fn find_legs(overlay: Overlay) -> List<List<Leg>> {
   claim result.size == overlay.edges.size - overlay.side_count
   claim every at, each in result {
@@ -52,10 +52,10 @@ fn legs_along(route: [Dart], edge: Size, overlay: Overlay) -> List<Leg> {
   var found = List<Leg>()
   found.reserve(1)  // Most strokes have just one.
   for at, dart in route {
-    invariant lead_to(found, leg_start(route, at, stroke, overlay), stroke, overlay.border)
+    invariant lead_to(found, dart_start(route, at, stroke, overlay), stroke, overlay.border)
 
-    prove is_leg(route, at, stroke, overlay)
-    spec end = leg_start(route, at + 1, stroke, overlay)
+    prove has_true_dart(route, at, stroke, overlay)
+    spec end = dart_start(route, at + 1, stroke, overlay)
     add_leg(
       edit found,
       overlay.place_of(dart),
@@ -112,21 +112,23 @@ spec fn lists_links(darts: [Dart], edge: Size, links: [Link], count: Int) -> Boo
     }
 }
 
-// The darts divide the stroke into legs, which lead from its start to its end.
+// The darts divide the stroke into parts, which lead from its start to its end.
 pub spec fn is_route(route: [Dart], stroke: Segment, overlay: Overlay) -> Bool {
   opaque
 
   route.is_empty() == (stroke.start == stroke.end)
-    and every at in 0..route.size { is_leg(route, at, stroke, overlay) }
+    and every at in 0..route.size { has_true_dart(route, at, stroke, overlay) }
 }
 
-pub spec fn is_leg(route: [Dart], at: Int, stroke: Segment, overlay: Overlay) -> Bool {
-  (start, end) = (leg_start(route, at, stroke, overlay), leg_start(route, at + 1, stroke, overlay))
+// The route's dart at this position is a part of the stroke, and is in the place that it says.
+pub spec fn has_true_dart(route: [Dart], at: Int, stroke: Segment, overlay: Overlay) -> Bool {
+  (start, end) =
+    (dart_start(route, at, stroke, overlay), dart_start(route, at + 1, stroke, overlay))
   overlay.arrangement.has(route[at])
     and is_part(overlay.place_at(route[at].link()), start, end, stroke, overlay.border)
 }
 
-pub spec fn leg_start(route: [Dart], at: Int, stroke: Segment, overlay: Overlay) -> Point {
+pub spec fn dart_start(route: [Dart], at: Int, stroke: Segment, overlay: Overlay) -> Point {
   graph = overlay.arrangement
   if at <= 0 { return stroke.start }
   if route.get(at) is some(dart) and graph.has(dart) {
@@ -154,14 +156,16 @@ proof fn route_is_true(route: [Dart], rightward: [Dart], edge: Size, overlay: Ov
   track = overlay.arrangement.tracks[edge]
   if rightward.first() is some(dart) { overlay.history.lies_within(dart.link(), edge) }
   if track.left != track.right { overlay.history.covers(edge, track.right) }
-  prove every at in 0..route.size { is_leg(route, at, overlay.edges[edge].segment(), overlay) } by {
-    leg_is_true(route, rightward, edge, overlay, at)
+  prove every at in 0..route.size {
+    has_true_dart(route, at, overlay.edges[edge].segment(), overlay)
+  } by {
+    dart_is_true(route, rightward, edge, overlay, at)
   }
 }
 
-proof fn leg_is_true(route: [Dart], rightward: [Dart], edge: Size, overlay: Overlay, at: Int) {
+proof fn dart_is_true(route: [Dart], rightward: [Dart], edge: Size, overlay: Overlay, at: Int) {
   require is_turned(route, rightward, edge, overlay), 0 <= at < route.size
-  claim is_leg(route, at, overlay.edges[edge].segment(), overlay)
+  claim has_true_dart(route, at, overlay.edges[edge].segment(), overlay)
 
   (graph, stroke) = (overlay.arrangement, overlay.edges[edge].segment())
   index = if precedes(stroke.start, stroke.end) { at } else { route.size - 1 - at }

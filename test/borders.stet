@@ -1,4 +1,5 @@
-// Checks that dividing a tangled track takes about as long by a detailed border as by a plain one.
+// Checks that dividing a tangled polyline takes about as long by a detailed border as by a plain
+// one.
 
 import knife { Fraction, Point, Polygon, Stretch }
 import random
@@ -8,12 +9,12 @@ import ./figures { box, check, circle, scribble, square }
 const slack = 6
 
 // Returns the stretches by the detailed border.
-fn compare(name: Str, detailed: Polygon, track: [Point]) -> List<Stretch> {
+fn compare(name: Str, detailed: Polygon, polyline: [Point]) -> List<Stretch> {
   plain = Polygon(circle(1000.0, 4))
   started = Clock.monotonic()
-  _ = knife.divide(plain, track)
+  _ = knife.divide(plain, polyline)
   between = Clock.monotonic()
-  stretches = knife.divide(detailed, track)
+  stretches = knife.divide(detailed, polyline)
   (usual, time) = (between - started, Clock.monotonic() - between)
 
   Console.print("{name}: plain {usual}, detailed {time}")
@@ -22,11 +23,14 @@ fn compare(name: Str, detailed: Polygon, track: [Point]) -> List<Stretch> {
 }
 
 fn check_at_rest(size: Int) {
-  (disc, track) = (Polygon(circle(1000.0, 10_000)), scribble(size))
-  staying = compare("{size} points at rest", disc, track)
-  check(staying == [Stretch { place: :inside, points: track, first_segment: 0 }], "it's all inside")
+  (disc, polyline) = (Polygon(circle(1000.0, 10_000)), scribble(size))
+  staying = compare("{size} points at rest", disc, polyline)
+  check(
+    staying == [Stretch { place: :inside, points: polyline, first_segment: 0 }],
+    "it's all inside",
+  )
 
-  leaving = compare("{size} points, then leaving", disc, track + [Point(2000, 0)])
+  leaving = compare("{size} points, then leaving", disc, polyline + [Point(2000, 0)])
   sizes = leaving.map(stretch => (stretch.place, stretch.points.size))
   check(sizes == [(:inside, size + 1), (:outside, 2)], "it leaves on its last stroke")
 }
@@ -43,7 +47,7 @@ fn Border.polygon(self) -> Polygon {
       Polygon(List.filled_by(10_000, at => if at % 2 == 0 { inner[at] } else { outer[at] }))
     }
     :slanted_comb => {
-      // Its teeth are long and slanted, so most of their boxes hold the whole track.
+      // Its teeth are long and slanted, so most of their boxes hold the whole polyline.
       teeth = List.filled_by(10_001, at => {
         (x, shift) = (at % 2 * 200_000 - 100_000, 20 * (at / 2) - 50_005)
         Point(x, x + shift)
@@ -64,9 +68,9 @@ fn Border.polygon(self) -> Polygon {
   }
 }
 
-type Track = at_rest | with_trips | commuting
+type Journey = at_rest | with_trips | commuting
 
-fn Track.points(self) -> List<Point> {
+fn Journey.points(self) -> List<Point> {
   var points = scribble(2500)
   for at, edit point in points {
     is_away = match self {
@@ -105,9 +109,9 @@ fn check_spiral() {
 fn main() {
   for border in Border.all {
     shape = border.polygon()
-    for track in Track.all {
-      points = track.points()
-      stretches = compare("{border.name}, {track.name}", shape, points)
+    for journey in Journey.all {
+      points = journey.points()
+      stretches = compare("{border.name}, {journey.name}", shape, points)
       place = shape.locate(points[0])
       check(stretches == [Stretch { place, points, first_segment: 0 }], "it stays in one place")
     }

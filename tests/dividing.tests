@@ -63,12 +63,12 @@ test "a blade with no length is given back as it is" {
 }
 
 test "a polyline that crosses itself millions of times, and never the border, is divided at once" {
-  // It's like the track of a GPS receiver that was left on a table.
+  // It's like the readings of a GPS receiver that was left on a table.
   var rng = random.new(1)
-  track = List.filled_by(5_000, _ => {
+  polyline = List.filled_by(5_000, _ => {
     Point.from_floats(1.0 + rng.float(), 1.0 + rng.float()) else panic("it's finite")
   })
 
-  expect knife.divide(Polygon(box(0, 0, 9, 9)), track)
-    == [Stretch { place: :inside, points: track, first_segment: 0 }]
+  expect knife.divide(Polygon(box(0, 0, 9, 9)), polyline)
+    == [Stretch { place: :inside, points: polyline, first_segment: 0 }]
 }

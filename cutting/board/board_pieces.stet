@@ -138,19 +138,20 @@ fn BoardPiece.child(
     enclose_alike(result.outline, result.holes, part.outline, part.holes, point)
   }
 
-  outline = @trace_ring(part.outline, strokes, area, original, blades)
+  outline = @rename_ring(part.outline, strokes, area, original, blades)
   BoardPiece {
     shape: @shape,
     parent: @parent,
     bounds: Bounds.around(outline),
     outline,
-    holes: part.holes.map(hole => @trace_ring(hole, strokes, area, original, blades)),
-    slits: slits.map(slit => @trace_back(slit, strokes, area, original, blades)),
+    holes: part.holes.map(hole => @rename_ring(hole, strokes, area, original, blades)),
+    slits: slits.map(slit => @rename_edge(slit, strokes, area, original, blades)),
     is_clockwise: @is_clockwise,
   }
 }
 
-fn BoardPiece.trace_ring(
+// Gives a ring from one cut of this piece the origins that name the caller's input.
+fn BoardPiece.rename_ring(
   self,
   ring: [Edge],
   strokes: [BoardEdge],
@@ -160,7 +161,9 @@ fn BoardPiece.trace_ring(
 ) -> List<BoardEdge> {
   proved require @is_cut_from(area, strokes, original, blades)
   proved require pieces.is_ring(ring) and pieces.lie_on_origins(ring, area, segments_of(strokes))
-  claim is_ring(result) and lie_on_origins(result, original, blades) and traces(result, ring)
+  claim is_ring(result)
+    and lie_on_origins(result, original, blades)
+    and enclose_the_same(result, ring)
 
   var edges = List<BoardEdge>()
   for at, edge in ring {
@@ -173,7 +176,7 @@ fn BoardPiece.trace_ring(
         == ring[..at].count(each => each.segment().passes_below(point)) % 2
     }
 
-    part = @trace_back(edge, strokes, area, original, blades)
+    part = @rename_edge(edge, strokes, area, original, blades)
     extend(edit edges, part, original, blades)
   }
 
@@ -213,7 +216,7 @@ fn extend(
 }
 
 // The edge names one of this piece's edges or one of the strokes, and inherits its origin.
-fn BoardPiece.trace_back(
+fn BoardPiece.rename_edge(
   self,
   edge: Edge,
   strokes: [BoardEdge],
@@ -233,9 +236,9 @@ fn BoardPiece.trace_back(
     :blade(at) => strokes[at]
   }
 
-  traced = BoardEdge { start: edge.start, end: edge.end, origin: source.origin }
-  proof inherits_origin(traced, source, original, blades)
-  traced
+  renamed = BoardEdge { start: edge.start, end: edge.end, origin: source.origin }
+  proof inherits_origin(renamed, source, original, blades)
+  renamed
 }
 
 // Within a shape, this is the order that one cut gives: by leftmost corner, and from bottom to top

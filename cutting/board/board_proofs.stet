@@ -1,4 +1,4 @@
-// Why what's true of one cut of a piece stays true when it's traced back to the caller's input.
+// Why what's true of one cut of a piece stays true when its edges name the caller's input.
 
 part of board_pieces
 
@@ -67,34 +67,34 @@ proof fn join_on_origin(
 }
 
 // The two rings enclose the same points.
-spec fn traces(traced: [BoardEdge], ring: [Edge]) -> Bool {
+spec fn enclose_the_same(renamed: [BoardEdge], ring: [Edge]) -> Bool {
   opaque
 
   every point: Point {
-    encloses(sides_of(corners(traced)), point) == encloses(sides_of(pieces.corners(ring)), point)
+    encloses(sides_of(corners(renamed)), point) == encloses(sides_of(pieces.corners(ring)), point)
   }
 }
 
 proof fn enclose_alike(
-  traced_outline: [BoardEdge],
-  traced_holes: [List<BoardEdge>],
+  renamed_outline: [BoardEdge],
+  renamed_holes: [List<BoardEdge>],
   outline: [Edge],
   holes: [List<Edge>],
   point: Point,
 ) {
-  spec traced_rings = traced_holes.map(hole => corners(hole))
+  spec renamed_rings = renamed_holes.map(hole => corners(hole))
   spec rings = holes.map(hole => pieces.corners(hole))
 
-  require traces(traced_outline, outline), traced_holes.size == holes.size
-  require every at, hole in holes { traces(traced_holes[at], hole) }
+  require enclose_the_same(renamed_outline, outline), renamed_holes.size == holes.size
+  require every at, hole in holes { enclose_the_same(renamed_holes[at], hole) }
 
-  claim encloses(border_of(corners(traced_outline), traced_rings), point)
+  claim encloses(border_of(corners(renamed_outline), renamed_rings), point)
     == encloses(border_of(pieces.corners(outline), rings), point)
 
   if holes.is_empty() { return }
   last = holes.size - 1
-  enclose_alike(traced_outline, traced_holes[..last], outline, holes[..last], point)
-  prove encloses(sides_of(traced_rings[last]), point) == encloses(sides_of(rings[last]), point)
+  enclose_alike(renamed_outline, renamed_holes[..last], outline, holes[..last], point)
+  prove encloses(sides_of(renamed_rings[last]), point) == encloses(sides_of(rings[last]), point)
 }
 
 internal proof fn BoardPiece.starts_true(self, shape: Polygon) {

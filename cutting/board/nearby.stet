@@ -91,20 +91,20 @@ pub fn StrokeTree.strokes_in(
   for hole in holes { border.append(hole.map(Span.of)) }
 
   vantage = Vantage(@spot_in(top), @bundles[top].hull, border)
-  var numbers = List<Size>(), pending: List<Visit> = [Visit { bundle: top, vantage }]
-  while pending.pop() is some(visit) {
+  var numbers = List<Size>(), pending: List<Branch> = [Branch { bundle: top, vantage }]
+  while pending.pop() is some(branch) {
     invariant are_below(numbers, @strokes.size)
     invariant every each in pending { each.bundle < @bundles.size and each.vantage.is_of(border) }
     decreases work_left(pending, @bundles.size)
 
-    if visit.vantage.is_clear() or @is_leaf(visit.bundle) {
-      numbers.append(@members_in(visit, bounds, border))
+    if branch.vantage.is_clear() or @is_leaf(branch.bundle) {
+      numbers.append(@members_in(branch, bounds, border))
     } else {
-      if @enter(2 * visit.bundle + 1, visit.vantage, bounds, border) is some(first) {
+      if @enter(2 * branch.bundle + 1, branch.vantage, bounds, border) is some(first) {
         pending.push(first)
       }
 
-      if @enter(2 * visit.bundle + 2, visit.vantage, bounds, border) is some(second) {
+      if @enter(2 * branch.bundle + 2, branch.vantage, bounds, border) is some(second) {
         pending.push(second)
       }
     }
@@ -114,24 +114,24 @@ pub fn StrokeTree.strokes_in(
 }
 
 // A bundle that's still to be searched, and the piece as it's seen from that bundle's hull.
-data Visit { bundle: Size, vantage: Vantage }
+data Branch { bundle: Size, vantage: Vantage }
 
-fn StrokeTree.enter(self, half: Size, from: Vantage, bounds: Bounds, border: [Span]) -> Visit? {
+fn StrokeTree.enter(self, half: Size, from: Vantage, bounds: Bounds, border: [Span]) -> Branch? {
   proved require from.is_of(border)
-  claim if result is some(visit) {
-    @is_no_larger(visit.bundle, half) and visit.vantage.is_of(border)
+  claim if result is some(branch) {
+    @is_no_larger(branch.bundle, half) and branch.vantage.is_of(border)
   }
 
   bundle = try @narrow(half, bounds)
-  Visit { bundle, vantage: from.moved(@spot_in(bundle), @bundles[bundle].hull, border) }
+  Branch { bundle, vantage: from.moved(@spot_in(bundle), @bundles[bundle].hull, border) }
 }
 
 // Returns the numbers of the bundle's strokes that reach the piece.
-fn StrokeTree.members_in(self, visit: Visit, bounds: Bounds, border: [Span]) -> List<Size> {
-  proved require visit.bundle < @bundles.size and visit.vantage.is_of(border)
+fn StrokeTree.members_in(self, branch: Branch, bounds: Bounds, border: [Span]) -> List<Size> {
+  proved require branch.bundle < @bundles.size and branch.vantage.is_of(border)
   claim are_below(result, @strokes.size)
 
-  (bundle, vantage) = (@bundles[visit.bundle], visit.vantage)
+  (bundle, vantage) = (@bundles[branch.bundle], branch.vantage)
   members = @order[bundle.first..bundle.end]
   if vantage.is_clear() {
     return if vantage.is_inside { copy members } else { [] }
@@ -182,8 +182,8 @@ spec fn StrokeTree.is_no_larger(self, at: Int, other: Int) -> Bool {
   at < @bundles.size and family_size(at, @bundles.size) <= family_size(other, @bundles.size)
 }
 
-spec fn work_left(pending: [Visit], bundle_count: Int) -> Int {
-  pending.sum(visit => family_size(visit.bundle, bundle_count))
+spec fn work_left(pending: [Branch], bundle_count: Int) -> Int {
+  pending.sum(branch => family_size(branch.bundle, bundle_count))
 }
 
 // Counts a bundle, its halves, their halves and so on.

@@ -2,7 +2,7 @@
 
 import ../overlay { Overlay }
 import ../polygon { Edge }
-import ../routes { find_routes, is_leg, is_route, leg_start }
+import ../routes { find_routes, has_true_dart, is_route, dart_start }
 import ../sweep/darts { Dart }
 import ../sweep/faces { Faces }
 
@@ -32,9 +32,9 @@ fn add_slits(edit slits: [List<Edge>], route: [Dart], edge: Size, overlay: Overl
   stroke = overlay.edges[edge]
   var start = stroke.start
   for at, dart in route {
-    invariant stroke.segment().has_in_order(start, leg_start(route, at, stroke.segment(), overlay))
+    invariant stroke.segment().has_in_order(start, dart_start(route, at, stroke.segment(), overlay))
 
-    prove is_leg(route, at, stroke.segment(), overlay)
+    prove has_true_dart(route, at, stroke.segment(), overlay)
     face = face_around(dart, edge, overlay, faces)
     is_last = at + 1 == route.size
     if not is_last and face_around(route[at + 1], edge, overlay, faces) == face { continue }

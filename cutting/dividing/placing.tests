@@ -1,8 +1,8 @@
 import ../overlay { Overlay }
 import ../routes { find_legs }
 
-// `divide` only traces a tangled blade, so short ones are tried here.
-test "tracing gives the overlay's legs, for every three-point blade on a small shape" {
+// `divide` only places the strokes of a tangled blade, so short ones are tried here.
+test "placing gives the overlay's legs, for every three-point blade on a small shape" {
   outline = [
     Point(0, 0),
     Point(1, 0),
@@ -17,7 +17,7 @@ test "tracing gives the overlay's legs, for every three-point blade on a small s
   for a in grid {
     for b in grid {
       for c in grid {
-        expect trace_legs(shape, [a, b, c]) == find_legs(Overlay(shape, list_strokes([a, b, c])))
+        expect place_strokes(shape, [a, b, c]) == find_legs(Overlay(shape, list_strokes([a, b, c])))
       }
     }
   }

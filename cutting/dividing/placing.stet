@@ -3,7 +3,7 @@
 // Along a stroke's line, each side that crosses it leads in or out. Only the sides that touch the
 // stroke do so between its ends, so the rest count the same all along it.
 
-part tracing_proofs
+part placing_proofs
 
 import ../../exact/counting { are_picked }
 import ../../exact/plane { Line, Point, are_beside, is_before, precedes }
@@ -14,7 +14,7 @@ import ../sweep/sorting { sorted }
 import ./contacts { find_contacts, lists_contacts }
 import ./legs { Leg, add_leg, are_legs, backward, is_course, is_part, lead_to }
 
-pub fn trace_legs(shape: Polygon, blade: [Point]) -> List<List<Leg>> {
+pub fn place_strokes(shape: Polygon, blade: [Point]) -> List<List<Leg>> {
   claim is_course(result, strokes_of(blade), shape.border())
 
   if blade.is_empty() { return [] }
@@ -35,7 +35,7 @@ pub fn trace_legs(shape: Polygon, blade: [Point]) -> List<List<Leg>> {
 
     near = pick(sides, numbers)
     proof near_is_enough(near, numbers, sides, shape, tracks[at])
-    course.push(trace_stroke(strokes[at], tracks[at], near, edit is_inside, proof_only(border)))
+    course.push(place_stroke(strokes[at], tracks[at], near, edit is_inside, proof_only(border)))
   }
 
   course
@@ -49,7 +49,7 @@ fn pick(tracks: [Track], numbers: [Size]) -> List<Track> {
 }
 
 // `is_inside` goes from the stroke's start to its end.
-fn trace_stroke(
+fn place_stroke(
   stroke: Segment,
   track: Track,
   near: [Track],

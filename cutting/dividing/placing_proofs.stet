@@ -1,6 +1,6 @@
 // Why the sides that touch a stroke are enough to place each of its points.
 
-part of tracing
+part of placing
 
 spec fn is_low(end: Point, line: Line, point: Point) -> Bool {
   precedes(end, point) and line.side_of(end) < 0
