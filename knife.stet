@@ -10,13 +10,12 @@ must terminate
 import ./cutting/board/board
 import ./cutting/board/board_edges
 import ./cutting/board/board_pieces
-import ./cutting/dividing/placing { place_strokes }
-import ./cutting/dividing/stretches { are_in_place, find_stretches, joins_into }
+import ./cutting/dividing/dividing { find_stretches }
+import ./cutting/dividing/stretches { are_in_place, joins_into }
 import ./cutting/grid
 import ./cutting/overlay { Overlay }
 import ./cutting/pieces { find_pieces }
 import ./cutting/polygon
-import ./cutting/routes { find_legs }
 import ./cutting/sweep/faces { Faces }
 import ./exact/fraction
 import ./exact/plane
@@ -55,28 +54,13 @@ pub fn cut(shape: Polygon, blade: [Point]) -> Cut {
   both = Overlay(shape, list_strokes(blade))
   Cut {
     pieces: find_pieces(both, Faces.of(both.arrangement), shape, proof_only(strokes_of(blade))).0,
-    stretches: find_stretches(find_legs(both), shape, blade),
+    stretches: find_stretches(shape, blade, both),
   }
 }
-
-// A polyline that meets itself more often than this is tangled. The spare ones are for a short one,
-// which is quicker to finish than to start again.
-const meetings_per_stroke = 2
-const spare_meetings = 128
 
 // Divides a polyline into its stretches inside the polygon, outside it and on its border, in order.
 pub fn divide(shape: Polygon, blade: [Point]) -> List<Stretch> {
   claim joins_into(result, blade) and are_in_place(result, shape, blade)
 
-  if blade.is_empty() { return [] }
-
-  // An overlay finds every place where the strokes meet each other, which stretches don't need. But
-  // unless there are many of those, it's the surer way, since no form of border slows it down.
-  meetings = meetings_per_stroke * blade.size + spare_meetings
-  course = match Overlay.within(shape, list_strokes(blade), meetings) {
-    some(both) => find_legs(both)
-    none => place_strokes(shape, blade)
-  }
-
-  find_stretches(course, shape, blade)
+  find_stretches(shape, blade)
 }

@@ -12,7 +12,7 @@ import ./sweep/arrangement { Arrangement, Link }
 import ./sweep/darts { Dart }
 import ./sweep/faces { floor_of }
 import ./sweep/history { History, is_grounded, is_shading, toggles }
-import ./sweep/sweep { arrange, arrange_within, arranges, use_count }
+import ./sweep/sweep { Sweep, use_count }
 
 pub type Overlay {
   pub readonly edges: List<Edge>,  // The arrangement's segments: the polygon's, then the blade's.
@@ -60,19 +60,31 @@ spec fn are_edges_of(edges: [Edge], shape: Polygon, strokes: [Segment]) -> Bool 
 pub fn Overlay.new(shape: Polygon, strokes: [Segment]) -> Overlay {
   claim result.is_of(shape, strokes)
 
-  edges = list_edges(shape, strokes)
-  (arrangement, history) = arrange(edges.map(edge => edge.segment()))
-  Overlay.of(edges, arrangement, history, proof_only(shape), strokes)
+  Draft(shape, strokes).finish()
 }
 
-// Returns none if the strokes meet each other more than this many times.
-pub fn Overlay.within(shape: Polygon, strokes: [Segment], meetings: Size) -> Overlay? {
-  claim if result is some(overlay) { overlay.is_of(shape, strokes) }
+// An overlay whose sweep is under way, for a caller that may want to give up on it.
+pub type Draft {
+  edges: List<Edge>,
+  pub readonly side_count: Size,
+  pub readonly sweep: Sweep,
+  pub readonly shape: ProofOnly<Polygon>,
+  pub readonly strokes: ProofOnly<List<Segment>>,
+}
+  claim are_edges_of(@edges, @shape, @strokes) and @side_count == @shape.border().size
+  claim @sweep.arrangement.is_of(segments_of(@edges))
+
+pub fn Draft.new(shape: Polygon, strokes: [Segment]) -> Draft {
+  claim result.shape == shape and result.strokes == strokes
 
   edges = list_edges(shape, strokes)
-  (arrangement, history) =
-    try arrange_within(edges.map(edge => edge.segment()), edges.size - strokes.size, meetings)
-  Overlay.of(edges, arrangement, history, proof_only(shape), strokes)
+  Draft {
+    side_count: edges.size - strokes.size,
+    sweep: Sweep(edges.map(edge => edge.segment())),
+    edges,
+    shape: proof_only(shape),
+    strokes: proof_only(strokes),
+  }
 }
 
 fn list_edges(shape: Polygon, strokes: [Segment]) -> List<Edge> {
@@ -90,18 +102,13 @@ fn list_edges(shape: Polygon, strokes: [Segment]) -> List<Edge> {
   edges
 }
 
-fn Overlay.of(
-  take edges: List<Edge>,
-  take arrangement: Arrangement,
-  history: ProofOnly<History>,
-  shape: ProofOnly<Polygon>,
-  strokes: [Segment],
-) -> Overlay {
-  proved require are_edges_of(edges, shape, strokes)
-  proved require arranges(arrangement, history, segments_of(edges))
-  claim result.is_of(shape, strokes)
+pub fn Draft.advance(edit self) -> Bool { @sweep.advance() }
 
-  side_count = edges.size - strokes.size
+pub fn Draft.finish(take self) -> Overlay {
+  claim result.is_of(old @shape, old @strokes)
+
+  Draft { edges, side_count, sweep, shape, .. } = take self
+  (arrangement, history) = sweep.finish()
   is_inside_on_left = shade_inside(arrangement, side_count)
   is_border = arrangement.links.map(link => link.segments.count(edge => edge < side_count) > 0)
 

@@ -15,20 +15,20 @@ import ./contacts { find_contacts, lists_contacts }
 import ./legs { Leg, add_leg, are_legs, backward, is_course, is_part, lead_to }
 
 pub fn place_strokes(shape: Polygon, blade: [Point]) -> List<List<Leg>> {
+  proved require blade.size > 0
   claim is_course(result, strokes_of(blade), shape.border())
-
-  if blade.is_empty() { return [] }
 
   spec border = shape.border()
   sides = list_tracks(shape.edges().map(edge => edge.segment()))
   strokes = list_strokes(blade)
   tracks = list_tracks(strokes)
+  start = blade[0]
 
   prove follow(sides, border)
-  proof count_alike(sides, border, blade[0])
+  proof count_alike(sides, border, start)
 
   var course = List<List<Leg>>()
-  var is_inside = sides.count(side => side.passes_below(blade[0])) % 2 == 1
+  var is_inside = sides.count(side => side.passes_below(start)) % 2 == 1
   for at, numbers in find_contacts(sides, tracks) {
     invariant is_inside == encloses(border, blade[at])
     invariant is_course(course, strokes[..at], border)

@@ -1,4 +1,4 @@
-// Divides a blade into the stretches that are inside a polygon, outside it and on its border.
+// The stretches of a blade that are inside a polygon, outside it and on its border.
 
 import ../../exact/plane { Point }
 import ../../exact/shapes { Segment, strokes_of }
@@ -10,11 +10,9 @@ import ./legs { Leg, are_legs, is_course, is_part, joint, keeps_place }
 pub data Stretch { place: Place, points: List<Point>, first_segment: Size }
 
 // Joins the legs of each of the blade's segments.
-pub fn find_stretches(course: [List<Leg>], shape: Polygon, blade: [Point]) -> List<Stretch> {
-  proved require is_course(course, strokes_of(blade), shape.border())
+pub fn join_legs(course: [List<Leg>], shape: Polygon, blade: [Point]) -> List<Stretch> {
+  proved require blade.size > 0 and is_course(course, strokes_of(blade), shape.border())
   claim joins_into(result, blade) and are_in_place(result, shape, blade)
-
-  if blade.is_empty() { return [] }
 
   prove every segment, legs in course { are_legs(legs, stroke_at(blade, segment), shape.border()) }
   prove never_moves(blade) == every legs in course { legs.is_empty() }

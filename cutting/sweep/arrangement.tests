@@ -1,7 +1,7 @@
-import ./sweep { arrange }
+import ./sweep { Sweep }
 
 fn arranged(segments: [(Int, Int, Int, Int)]) -> Arrangement {
-  arrange(segments.map(((a, b, c, d)) => Segment { start: Point(a, b), end: Point(c, d) })).0
+  Sweep(segments.map(((a, b, c, d)) => Segment { start: Point(a, b), end: Point(c, d) })).finish().0
 }
 
 fn Arrangement.described(self) -> List<Text> {

@@ -1,7 +1,7 @@
 import ../../exact/plane { Point }
 import ../../exact/shapes { Segment }
 import ./loops { Loop, find_loops }
-import ./sweep { arrange }
+import ./sweep { Sweep }
 
 // Describes each face by the number of darts in each of its loops, which is negative for a hole.
 fn face_sizes(paths: [List<(Int, Int)>]) -> List<List<Int>> {
@@ -13,7 +13,7 @@ fn face_sizes(paths: [List<(Int, Int)>]) -> List<List<Int>> {
     }
   }
 
-  arrangement = arrange(segments).0
+  arrangement = Sweep(segments).finish().0
   by_face = find_loops(Faces.of(arrangement), arrangement).group_by(each => each.face)
   by_face.map((_, loops) => loops.map(signed_size).sorted()).sorted()
 }

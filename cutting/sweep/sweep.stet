@@ -15,51 +15,7 @@ import ./history { History, Visit }
 import ./landmarks { landmarks_ahead }
 import ./sorting { is_sorted, sorted }
 
-// Segments that have no length are left out.
-pub fn arrange(segments: [Segment]) -> (Arrangement, ProofOnly<History>) {
-  claim arranges(result.0, result.1, segments)
-
-  var sweep = Sweep(segments)
-  loop {
-    decreases sweep.remaining()
-
-    if not sweep.advance() { return (take sweep.arrangement, sweep.history) }
-  }
-}
-
-// The segments from `first_stroke` on are strokes. It gives up if they meet each other more than
-// this many times.
-pub fn arrange_within(
-  segments: [Segment],
-  first_stroke: Size,
-  meetings: Size,
-) -> (Arrangement, ProofOnly<History>)? {
-  claim if result is some((graph, history)) { arranges(graph, history, segments) }
-
-  var sweep = Sweep(segments), left: Size = meetings
-  loop {
-    decreases sweep.remaining()
-
-    first = sweep.arrangement.links.size
-    if not sweep.advance() { return (take sweep.arrangement, sweep.history) }
-
-    // The first stroke that leaves a vertex hasn't met another.
-    var is_first = true
-    for link in sweep.arrangement.links[first..] {
-      for segment in link.segments {
-        if segment < first_stroke { continue }
-        if not is_first { left = try Size.of(left - 1) }
-        is_first = false
-      }
-    }
-  }
-}
-
-pub spec fn arranges(graph: Arrangement, history: History, segments: [Segment]) -> Bool {
-  graph.is_of(segments) and identical(history.graph, graph) and history.is_finished()
-}
-
-// An arrangement that's being built, for a caller that may want to stop early.
+// An arrangement that's being built. A caller can finish it at once, or look at each step.
 pub type Sweep {
   pub readonly arrangement: Arrangement,
   agenda: Agenda,
@@ -73,12 +29,24 @@ pub type Sweep {
   claim carries_the_active(@active, @arrangement.links, @agenda.tracks, @agenda.now)
   claim every at in 1..@active.size { is_watched(@agenda, @arrangement.links, @active, at) }
 
+// Segments that have no length are left out.
 pub fn Sweep.new(segments: [Segment]) -> Sweep {
   claim result.arrangement.is_of(segments) and result.arrangement.links.is_empty()
 
   agenda = Agenda(list_tracks(segments))
   arrangement = Arrangement.empty(agenda.tracks)
   Sweep { history: proof_only(History.start(arrangement)), arrangement, agenda }
+}
+
+pub fn Sweep.finish(take self) -> (Arrangement, ProofOnly<History>) {
+  claim identical(result.0.tracks, old @arrangement.tracks)
+  claim identical(result.1.graph, result.0) and result.1.is_finished()
+
+  loop {
+    decreases @remaining()
+
+    if not @advance() { return (take @arrangement, @history) }
+  }
 }
 
 pub spec fn Sweep.remaining(self) -> Int { landmarks_ahead(@agenda.tracks, @agenda.now) }
