@@ -7,7 +7,8 @@ import ../exact/counting
 import ../exact/plane { Point }
 import ../exact/shapes { Segment, encloses, runs_along, touches }
 import ../exact/track { Track }
-import ./polygon { Edge, Origin, Place, Polygon, is_in_place, segments_of, source_of }
+import ./polygon { Edge, Origin, Place, Polygon, is_in_place, source_of }
+import ./rings { segments_of }
 import ./sweep/arrangement { Arrangement, Link }
 import ./sweep/darts { Dart }
 import ./sweep/faces { floor_of }

@@ -7,7 +7,8 @@ import ../exact/shapes { Segment, border_of, encloses, sides_of, strokes_of }
 import ./grid { GridRefusal, is_rounded_copy, round_polygon }
 import ./overlay { Overlay }
 import ./partition { are_inner_loops, darts_below, have_face_at, is_inside }
-import ./polygon { Edge, Polygon, go_around, ring_edges, segments_of, source_of }
+import ./polygon { Edge, Polygon, ring_edges, source_of }
+import ./rings { corners, count_below, extend, go_around, is_chain, is_ring, segments_of }
 import ./sweep/darts { Dart, backward }
 import ./sweep/faces { Faces, agree }
 import ./sweep/loops { Loop, find_loops, is_closed }
@@ -216,16 +217,10 @@ fn trace_edges(
     invariant at == 0 or edges[0].start == graph.vertices[graph.tail(darts[0])]
     invariant at == 0 or edges[edges.size - 1].end == graph.vertices[graph.head(darts[at - 1])]
     invariant every point: Point {
-      edges.count(edge => edge.segment().passes_below(point)) % 2
-        == darts_below(darts[..at], graph, point) % 2
+      count_below(edges, point) % 2 == darts_below(darts[..at], graph, point) % 2
     }
 
-    part = edge_along(overlay, dart, shape, strokes)
-    if edit edges.last() is some(last) and last.origin == part.origin {
-      last.end = part.end
-    } else {
-      edges.push(part)
-    }
+    extend(edit edges, edge_along(overlay, dart, shape, strokes))
   }
 
   prove sides_of(corners(edges)) == segments_of(edges)
@@ -284,17 +279,6 @@ fn edge_along(
 
   edge
 }
-
-// Each edge ends where the next one starts, and the last where the first does.
-pub spec fn is_ring(edges: [Edge]) -> Bool {
-  edges.size > 0 and is_chain(edges) and edges[edges.size - 1].end == edges[0].start
-}
-
-spec fn is_chain(edges: [Edge]) -> Bool {
-  every at in 1..edges.size { edges[at - 1].end == edges[at].start }
-}
-
-pub spec fn corners(ring: [Edge]) -> [Point] { ring.map(edge => edge.start) }
 
 pub spec fn Piece.covers(self, point: Point) -> Bool { encloses(@border(), point) }
 

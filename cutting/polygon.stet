@@ -6,6 +6,7 @@ import ../exact/area { area_between, is_area_between }
 import ../exact/fraction { Fraction }
 import ../exact/plane { Line, Point, is_before }
 import ../exact/shapes { Segment, border_of, encloses, runs_along, side_at, sides_of, touches }
+import ./rings { RingEdge, go_around, segments_of }
 import ./sweep/arrangement { Arrangement, Link }
 import ./sweep/darts { Dart }
 import ./sweep/faces { Faces }
@@ -37,7 +38,15 @@ pub Origin is Shown {
 
 pub data Edge { start: Point, end: Point, origin: Origin }
 
-internal fn Edge.segment(self) -> Segment { Segment { start: @start, end: @end } }
+pub Edge is RingEdge {
+  fn segment(self) -> Segment { Segment { start: @start, end: @end } }
+  fn has_origin_of(self, other: Edge) -> Bool { @origin == other.origin }
+  fn take_in(edit self, take next: Edge) { @end = next.end }
+
+  spec fn names_side(self, ring: Ring, side: Int) -> Bool {
+    @origin is :shape(named, at) and named == ring and at == side
+  }
+}
 
 pub type Place = inside | outside | border
 
@@ -163,10 +172,6 @@ pub spec fn Polygon.covers(self, point: Point) -> Bool { encloses(@border(), poi
 
 internal spec fn Polygon.border(self) -> [Segment] { border_of(@outline, @holes) }
 
-pub spec fn segments_of(edges: [Edge]) -> [Segment] {
-  edges.map(edge => Segment { start: edge.start, end: edge.end })
-}
-
 pub spec fn place_in(border: [Segment], point: Point) -> Place {
   if touches(border, point) {
     :border
@@ -188,16 +193,6 @@ pub spec fn is_in_place(point: Point, stroke: Segment, place: Place, border: [Se
 
 pub spec fn are_rings(outline: [Point], holes: [List<Point>]) -> Bool {
   outline.size > 0 and every hole in holes { hole.size > 0 }
-}
-
-// The edges are the ring's sides, in order, and each has its own number as its origin.
-pub spec fn go_around(edges: [Edge], ring: Ring, points: [Point]) -> Bool {
-  edges.size == points.size and every at, edge in edges {
-    edge.segment() == side_at(points, at)
-      and edge.origin is :shape(named, side)
-      and named == ring
-      and side == at
-  }
 }
 
 pub spec fn are_named(edges: [Edge], outline: [Point], holes: [List<Point>]) -> Bool {

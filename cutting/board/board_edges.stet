@@ -2,8 +2,9 @@
 // number would break its callers' matches.
 
 import ../../exact/plane { Point }
-import ../../exact/shapes { Segment, list_strokes, side_at, strokes_of }
+import ../../exact/shapes { Segment, list_strokes, strokes_of }
 import ../polygon { Polygon, Ring, ring_edges, source_of }
+import ../rings { RingEdge, corners, go_around, is_ring }
 
 // Names an edge of the piece's original shape, or a blade and one of its segments.
 pub type BoardOrigin = shape(Ring, Size) | blade(Size, Size)
@@ -19,7 +20,15 @@ pub BoardOrigin is Shown {
 
 pub data BoardEdge { start: Point, end: Point, origin: BoardOrigin }
 
-internal fn BoardEdge.segment(self) -> Segment { Segment { start: @start, end: @end } }
+pub BoardEdge is RingEdge {
+  fn segment(self) -> Segment { Segment { start: @start, end: @end } }
+  fn has_origin_of(self, other: BoardEdge) -> Bool { @origin == other.origin }
+  fn take_in(edit self, take next: BoardEdge) { @end = next.end }
+
+  spec fn names_side(self, ring: Ring, side: Int) -> Bool {
+    @origin is :shape(named, at) and named == ring and at == side
+  }
+}
 
 pub fn name_sides(ring: Ring, points: [Point]) -> List<BoardEdge> {
   claim go_around(result, ring, points) and corners(result) == points
@@ -75,29 +84,6 @@ pub spec fn BoardEdge.follows_origin(self, blades: [List<Point>]) -> Bool {
   @origin.stroke(blades) is some(source) and source.has_in_order(@start, @end)
 }
 
-pub spec fn lie_on_origins(edges: [BoardEdge], shape: Polygon, blades: [List<Point>]) -> Bool {
+pub spec fn lie_on_inputs(edges: [BoardEdge], shape: Polygon, blades: [List<Point>]) -> Bool {
   every edge in edges { edge.lies_on_origin(shape, blades) }
 }
-
-// Each edge ends where the next one starts, and the last where the first does.
-pub spec fn is_ring(edges: [BoardEdge]) -> Bool {
-  edges.size > 0 and is_chain(edges) and edges[edges.size - 1].end == edges[0].start
-}
-
-pub spec fn is_chain(edges: [BoardEdge]) -> Bool {
-  every at in 1..edges.size { edges[at - 1].end == edges[at].start }
-}
-
-pub spec fn corners(ring: [BoardEdge]) -> [Point] { ring.map(edge => edge.start) }
-
-// The edges are the ring's sides, in order, and each has its own number as its origin.
-pub spec fn go_around(edges: [BoardEdge], ring: Ring, points: [Point]) -> Bool {
-  edges.size == points.size and every at, edge in edges {
-    edge.segment() == side_at(points, at)
-      and edge.origin is :shape(named, side)
-      and named == ring
-      and side == at
-  }
-}
-
-pub spec fn segments_of(edges: [BoardEdge]) -> [Segment] { edges.map(edge => edge.segment()) }

@@ -9,13 +9,11 @@ import ../../exact/rounding { is_positive }
 import ../../exact/shapes { Segment, border_of, encloses, sides_of }
 import ../grid { GridRefusal, is_rounded_copy, round_polygon }
 import ../overlay { Overlay }
-import ../pieces { Piece, find_pieces }
+import ../pieces { Piece, find_pieces, lie_on_origins, lies_on_origin }
 import ../polygon { Edge, Polygon }
+import ../rings { corners, count_below, extend, go_around, is_chain, is_ring, segments_of }
 import ../sweep/faces { Faces }
-import ./board_edges {
-  BoardEdge, BoardOrigin, corners, go_around, is_chain, is_ring, lie_on_origins, name_sides,
-  segments_of,
-}
+import ./board_edges { BoardEdge, BoardOrigin, lie_on_inputs, name_sides }
 import ./bounds { Bounds }
 import ./slits { find_slits, follows_a_stroke }
 
@@ -160,59 +158,38 @@ fn BoardPiece.rename_ring(
   blades: ProofOnly<List<List<Point>>>,
 ) -> List<BoardEdge> {
   proved require @is_cut_from(area, strokes, original, blades)
-  proved require pieces.is_ring(ring) and pieces.lie_on_origins(ring, area, segments_of(strokes))
+  proved require is_ring(ring) and lie_on_origins(ring, area, segments_of(strokes))
   claim is_ring(result)
-    and lie_on_origins(result, original, blades)
+    and lie_on_inputs(result, original, blades)
     and enclose_the_same(result, ring)
 
   var edges = List<BoardEdge>()
   for at, edge in ring {
-    invariant is_chain(edges) and lie_on_origins(edges, original, blades)
+    invariant is_chain(edges) and lie_on_inputs(edges, original, blades)
     invariant edges.is_empty() == (at == 0)
     invariant at == 0
       or (edges[0].start == ring[0].start and edges[edges.size - 1].end == ring[at - 1].end)
     invariant every point: Point {
-      edges.count(each => each.segment().passes_below(point)) % 2
-        == ring[..at].count(each => each.segment().passes_below(point)) % 2
+      count_below(edges, point) % 2 == count_below(ring[..at], point) % 2
     }
 
     part = @rename_edge(edge, strokes, area, original, blades)
-    extend(edit edges, part, original, blades)
+    proof if edges.last() is some(last) and last.origin == part.origin {
+      join_on_origin(last, part, original, blades)
+    }
+
+    // One segment may have made both an edge and the slit that continues it. If that slit has
+    // become an edge too, the two are joined.
+    extend(edit edges, part)
   }
 
   prove sides_of(corners(edges)) == segments_of(edges)
-  prove sides_of(pieces.corners(ring)) == ring.map(edge => edge.segment())
+  prove sides_of(corners(ring)) == segments_of(ring)
+  prove every point: Point {
+    encloses(segments_of(edges), point) == encloses(segments_of(ring), point)
+  }
+
   edges
-}
-
-// One segment may have made both an edge and the slit that continues it. If that slit has become an
-// edge too, the two are joined.
-fn extend(
-  edit edges: List<BoardEdge>,
-  part: BoardEdge,
-  original: ProofOnly<Polygon>,
-  blades: ProofOnly<List<List<Point>>>,
-) {
-  proved require is_chain(edges) and lie_on_origins(edges, original, blades)
-  proved require part.lies_on_origin(original, blades)
-    and (edges.is_empty() or edges[edges.size - 1].end == part.start)
-  claim is_chain(edges) and lie_on_origins(edges, original, blades)
-  claim edges.size > 0 and edges[edges.size - 1].end == part.end
-  claim edges[0].start == ((old edges).first() else part).start
-  claim every point: Point {
-    edges.count(each => each.segment().passes_below(point)) % 2
-      == (
-        (old edges).count(each => each.segment().passes_below(point))
-          + Int(part.segment().passes_below(point))
-      ) % 2
-  }
-
-  if edit edges.last() is some(last) and last.origin == part.origin {
-    proof join_on_origin(last, part, original, blades)
-    last.end = part.end
-  } else {
-    edges.push(part)
-  }
 }
 
 // The edge names one of this piece's edges or one of the strokes, and inherits its origin.
@@ -225,7 +202,7 @@ fn BoardPiece.rename_edge(
   blades: ProofOnly<List<List<Point>>>,
 ) -> BoardEdge {
   proved require @is_cut_from(area, strokes, original, blades)
-  proved require pieces.lies_on_origin(edge, area, segments_of(strokes))
+  proved require lies_on_origin(edge, area, segments_of(strokes))
   claim result.start == edge.start and result.end == edge.end
   claim result.lies_on_origin(original, blades)
   claim if is_slit_of(edge, strokes) { result.follows_origin(blades) }
@@ -275,8 +252,8 @@ pub spec fn BoardPiece.is_whole(self, shape: Polygon) -> Bool {
 pub spec fn BoardPiece.has_true_origins(self, shape: Polygon, blades: [List<Point>]) -> Bool {
   opaque
 
-  lie_on_origins(@outline, shape, blades)
-    and (every hole in @holes { lie_on_origins(hole, shape, blades) })
+  lie_on_inputs(@outline, shape, blades)
+    and (every hole in @holes { lie_on_inputs(hole, shape, blades) })
     and every slit in @slits { slit.follows_origin(blades) }
 }
 

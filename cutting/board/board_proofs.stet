@@ -71,7 +71,7 @@ spec fn enclose_the_same(renamed: [BoardEdge], ring: [Edge]) -> Bool {
   opaque
 
   every point: Point {
-    encloses(sides_of(corners(renamed)), point) == encloses(sides_of(pieces.corners(ring)), point)
+    encloses(sides_of(corners(renamed)), point) == encloses(sides_of(corners(ring)), point)
   }
 }
 
@@ -83,13 +83,13 @@ proof fn enclose_alike(
   point: Point,
 ) {
   spec renamed_rings = renamed_holes.map(hole => corners(hole))
-  spec rings = holes.map(hole => pieces.corners(hole))
+  spec rings = holes.map(hole => corners(hole))
 
   require enclose_the_same(renamed_outline, outline), renamed_holes.size == holes.size
   require every at, hole in holes { enclose_the_same(renamed_holes[at], hole) }
 
   claim encloses(border_of(corners(renamed_outline), renamed_rings), point)
-    == encloses(border_of(pieces.corners(outline), rings), point)
+    == encloses(border_of(corners(outline), rings), point)
 
   if holes.is_empty() { return }
   last = holes.size - 1
