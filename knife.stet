@@ -13,13 +13,11 @@ import ./cutting/board/board_pieces
 import ./cutting/dividing/dividing { find_stretches }
 import ./cutting/dividing/stretches { are_in_place, joins_into }
 import ./cutting/grid
-import ./cutting/overlay { Overlay }
-import ./cutting/pieces { find_pieces }
+import ./cutting/pieces { Dissection, dissect }
 import ./cutting/polygon
-import ./cutting/sweep/faces { Faces }
 import ./exact/fraction
 import ./exact/plane
-import ./exact/shapes { list_strokes, strokes_of }
+import ./exact/shapes { list_strokes }
 
 pub type Fraction = fraction.Fraction
 pub type Point = plane.Point
@@ -51,11 +49,8 @@ pub fn cut(shape: Polygon, blade: [Point]) -> Cut {
   claim if result.pieces is [piece] { piece.is_whole(shape) and piece.polygon() == shape }
   claim joins_into(result.stretches, blade) and are_in_place(result.stretches, shape, blade)
 
-  both = Overlay(shape, list_strokes(blade))
-  Cut {
-    pieces: find_pieces(both, Faces.of(both.arrangement), shape, proof_only(strokes_of(blade))).0,
-    stretches: find_stretches(shape, blade, both),
-  }
+  Dissection { overlay, pieces: found, .. } = dissect(shape, list_strokes(blade))
+  Cut { pieces: found, stretches: find_stretches(shape, blade, overlay) }
 }
 
 // Divides a polyline into its stretches inside the polygon, outside it and on its border, in order.

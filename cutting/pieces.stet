@@ -1,4 +1,4 @@
-// Turns the faces that are inside the polygon into pieces.
+// Lays strokes over a polygon, and turns the faces that are inside it into pieces.
 
 import ../exact/fraction { Fraction }
 import ../exact/plane { Point }
@@ -49,26 +49,30 @@ pub fn Piece.on_grid(self, step: Fraction) -> Polygon fails GridRefusal {
   round_polygon(@polygon(), step)
 }
 
-// Returns the pieces, and the label of each one's face.
-pub fn find_pieces(
+// What some strokes do to a polygon. A single cut and a board both start from this.
+pub data Dissection {
   overlay: Overlay,
   faces: Faces,
-  shape: Polygon,
-  strokes: ProofOnly<List<Segment>>,
-) -> (List<Piece>, List<Size>) {
-  proved require overlay.is_of(shape, strokes)
-  proved require faces.are_of(overlay.arrangement)
-    and agree(overlay.is_inside_on_left, faces.labels)
-  claim result.1.size == result.0.size and every label in result.1 { label < faces.labels.size }
-  claim every piece in result.0 { piece.comes_from(shape, strokes) }
-  claim if result.0 is [piece] { piece.is_whole(shape) }
+  pieces: List<Piece>,
+  labels: List<Size>,  // The label of each piece's face.
+}
+
+pub fn dissect(shape: Polygon, strokes: [Segment]) -> Dissection {
+  claim result.overlay.is_of(shape, strokes) and result.faces.are_of(result.overlay.arrangement)
+  claim result.labels.size == result.pieces.size
+    and every label in result.labels { label < result.faces.labels.size }
+  claim every piece in result.pieces { piece.comes_from(shape, strokes) }
+  claim if result.pieces is [piece] { piece.is_whole(shape) }
   claim every point: Point {
-    result.0.count(piece => piece.covers(point)) == Int(shape.covers(point))
+    result.pieces.count(piece => piece.covers(point)) == Int(shape.covers(point))
   }
 
+  overlay = Overlay(shape, strokes)
+  faces = Faces.of(overlay.arrangement)
   loops = inner_loops(faces, overlay)
   if loops.size > 0 and loops[0].face == loops[loops.size - 1].face {
-    return ([whole(shape, strokes)], [loops[0].face])
+    only = whole(shape, proof_only(strokes))
+    return Dissection { overlay, faces, pieces: [only], labels: [loops[0].face] }
   }
 
   var pieces = List<Piece>(), labels = List<Size>(), start = 0
@@ -87,7 +91,7 @@ pub fn find_pieces(
     end = at + 1
     if end < loops.size and loops[end].face == border.face { continue }
 
-    piece = trace_piece(overlay, loops[start..end], shape, strokes)
+    piece = trace_piece(overlay, loops[start..end], shape, proof_only(strokes))
     prove every point: Point {
       Int(have_face_at(point, loops[..end], faces, overlay))
         == Int(have_face_at(point, loops[..start], faces, overlay)) + Int(piece.covers(point))
@@ -106,7 +110,7 @@ pub fn find_pieces(
     partition.cover_the_inside(loops, faces, overlay, point)
   }
 
-  (pieces, labels)
+  Dissection { overlay, faces, pieces, labels }
 }
 
 // Returns the loops of the faces that are inside. Each outline is followed by its holes.

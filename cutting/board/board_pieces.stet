@@ -9,10 +9,9 @@ import ../../exact/rounding { is_positive }
 import ../../exact/shapes { Segment, border_of, encloses, sides_of }
 import ../grid { GridRefusal, is_rounded_copy, round_polygon }
 import ../overlay { Overlay }
-import ../pieces { Piece, find_pieces, lie_on_origins, lies_on_origin }
+import ../pieces { Dissection, Piece, dissect, lie_on_origins, lies_on_origin }
 import ../polygon { Edge, Polygon }
 import ../rings { corners, count_below, extend, go_around, is_chain, is_ring, segments_of }
-import ../sweep/faces { Faces }
 import ./board_edges { BoardEdge, BoardOrigin, lie_on_inputs, name_sides }
 import ./bounds { Bounds }
 import ./slits { find_slits, follows_a_stroke }
@@ -93,11 +92,10 @@ internal fn BoardPiece.cut(
 
   // The slits are older, so they go first, and win where a new stroke runs along one.
   strokes = @slits + added
-  (area, segments) = (@polygon(), strokes.map(stroke => stroke.segment()))
-  both = Overlay(area, segments)
-  regions = Faces.of(both.arrangement)
-  (parts, labels) = find_pieces(both, regions, area, proof_only(segments))
-  slits_by_face = find_slits(both, regions)
+  area = @polygon()
+  Dissection { overlay, faces, pieces: parts, labels } =
+    dissect(area, strokes.map(stroke => stroke.segment()))
+  slits_by_face = find_slits(overlay, faces)
 
   var children = List<BoardPiece>()
   for at, part in parts {
@@ -107,7 +105,7 @@ internal fn BoardPiece.cut(
     }
 
     prove every slit in slits_by_face[labels[at]] { is_slit_of(slit, strokes) } by {
-      names_its_stroke(slit, both, area, strokes)
+      names_its_stroke(slit, overlay, area, strokes)
     }
 
     children.push(

@@ -24,8 +24,8 @@ spec fn is_slit_of(slit: Edge, strokes: [BoardEdge]) -> Bool {
     and strokes[at].segment().has_in_order(slit.start, slit.end)
 }
 
-proof fn names_its_stroke(slit: Edge, both: Overlay, area: Polygon, strokes: [BoardEdge]) {
-  require both.is_of(area, segments_of(strokes)), follows_a_stroke(slit, both)
+proof fn names_its_stroke(slit: Edge, overlay: Overlay, area: Polygon, strokes: [BoardEdge]) {
+  require overlay.is_of(area, segments_of(strokes)), follows_a_stroke(slit, overlay)
   claim is_slit_of(slit, strokes)
 }
 

@@ -1,17 +1,15 @@
 import ../../exact/plane { Point }
 import ../../exact/shapes { Segment }
-import ../pieces { find_pieces }
+import ../pieces { dissect }
 import ../polygon { Polygon }
 
 // Describes the slits in each piece of a square.
 fn slits_of(ends: [(Int, Int, Int, Int)]) -> List<Text> {
   square = Polygon([Point(0, 0), Point(9, 0), Point(9, 9), Point(0, 9)])
   strokes = ends.map(((a, b, c, d)) => Segment { start: Point(a, b), end: Point(c, d) })
-  both = Overlay(square, strokes)
-  areas = Faces.of(both.arrangement)
-  found = find_slits(both, areas)
-  (_, labels) = find_pieces(both, areas, square, proof_only(strokes))
-  labels.map(label => found[label].map(slit => "{slit.start}{slit.end}").join(" "))
+  cut = dissect(square, strokes)
+  found = find_slits(cut.overlay, cut.faces)
+  cut.labels.map(label => found[label].map(slit => "{slit.start}{slit.end}").join(" "))
 }
 
 test "a stroke that's outside, on the border or between pieces isn't a slit" {
