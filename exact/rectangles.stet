@@ -1,4 +1,4 @@
-// Upright rectangles, and what they show about the points in them.
+// Upright rectangles, and what they show about the points in them. Their twin is in quick/.
 
 part of plane
 

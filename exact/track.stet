@@ -1,5 +1,6 @@
 // A track is one segment, in the form in which points and other segments are tested against it. The
-// sweep, the search for contacts and the placing of strokes all work on tracks.
+// sweep, the search for contacts and the placing of strokes all work on tracks. Its twin is in
+// quick/.
 
 import ../exact/plane { Line, Point, are_aside, are_beside, is_before, precedes }
 import ../exact/shapes { Segment }

@@ -1,8 +1,9 @@
 // The edges and slits of a board's pieces. They can't be Edges, since giving Origin a blade's
 // number would break its callers' matches.
 
-import ../../exact/plane { Point }
+import ../../exact/plane { Point, Rectangle }
 import ../../exact/shapes { Segment, list_strokes, strokes_of }
+import ../../quick/quick_rectangle { QuickRectangle }
 import ../polygon { Polygon, Ring, ring_edges, source_of }
 import ../rings { RingEdge, corners, go_around, is_ring }
 
@@ -56,6 +57,18 @@ pub fn name_strokes(blades: [List<Point>], first: Size) -> List<BoardEdge> {
   }
 
   strokes
+}
+
+pub fn bounds_of(edges: [BoardEdge]) -> QuickRectangle {
+  proved require edges.size > 0
+
+  var exact = Rectangle.at(edges[0].start)
+  for edge in edges {
+    exact.include(edge.start)
+    exact.include(edge.end)
+  }
+
+  QuickRectangle.of(exact)
 }
 
 // The side of the shape or the segment of a blade that it names, if there is one.

@@ -7,13 +7,13 @@ import ../../exact/fraction { Fraction }
 import ../../exact/plane { Line, Point, is_before }
 import ../../exact/rounding { is_positive }
 import ../../exact/shapes { Segment, border_of, encloses, sides_of }
+import ../../quick/quick_rectangle { QuickRectangle }
 import ../grid { GridRefusal, is_rounded_copy, round_polygon }
 import ../overlay { Overlay }
 import ../pieces { Dissection, Piece, dissect, lie_on_origins, lies_on_origin }
 import ../polygon { Edge, Polygon }
 import ../rings { corners, count_below, extend, go_around, is_chain, is_ring, segments_of }
-import ./board_edges { BoardEdge, BoardOrigin, lie_on_inputs, name_sides }
-import ./bounds { Bounds }
+import ./board_edges { BoardEdge, BoardOrigin, bounds_of, lie_on_inputs, name_sides }
 import ./slits { find_slits, follows_a_stroke }
 
 pub type BoardPiece {
@@ -23,7 +23,7 @@ pub type BoardPiece {
   pub readonly holes: List<List<BoardEdge>>,
   pub readonly slits: List<BoardEdge>,
   is_clockwise: Bool,
-  internal readonly bounds: Bounds,
+  internal readonly bounds: QuickRectangle,
 }
   // Its rings are closed, and each slit has some length.
   claim is_ring(@outline) and every hole in @holes { is_ring(hole) }
@@ -59,7 +59,7 @@ internal fn BoardPiece.whole(shape: Polygon, number: Size) -> BoardPiece {
   BoardPiece {
     shape: number,
     parent: number,
-    bounds: Bounds.around(outline),
+    bounds: bounds_of(outline),
     outline,
     holes: List.filled_by(shape.holes.size, hole => name_sides(:hole(hole), shape.holes[hole])),
     slits: [],
@@ -138,7 +138,7 @@ fn BoardPiece.child(
   BoardPiece {
     shape: @shape,
     parent: @parent,
-    bounds: Bounds.around(outline),
+    bounds: bounds_of(outline),
     outline,
     holes: part.holes.map(hole => @rename_ring(hole, strokes, area, original, blades)),
     slits: slits.map(slit => @rename_edge(slit, strokes, area, original, blades)),

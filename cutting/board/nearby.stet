@@ -1,24 +1,28 @@
 // Finds the strokes that reach a piece, so that a drag only cuts the pieces in its way, and each
 // with just its own share of the drag.
 
+import ../../exact/hull { are_below }
 import ../../exact/plane { EndCoordinate, widest_coordinate }
+import ../../quick/quick_hull { QuickHull }
+import ../../quick/quick_point { QuickFraction, QuickPoint }
+import ../../quick/quick_rectangle { QuickRectangle }
+import ../../quick/quick_track { QuickTrack }
 import ./board_edges { BoardEdge }
-import ./bounds { Bounds, Coordinate, Hull, Span, Spot }
 import ./vantage { Vantage }
 
 // An addition's strokes, halved again and again by place. So their order makes no difference to a
 // search.
 pub type StrokeTree {
   pub readonly strokes: List<BoardEdge>,
-  spans: List<Span>,      // One for each stroke.
-  order: List<Size>,      // The strokes' numbers, with each bundle's side by side.
-  bundles: List<Bundle>,  // The halves of bundle n, if it has any, are 2n + 1 and 2n + 2.
+  tracks: List<QuickTrack>,  // One for each stroke.
+  order: List<Size>,         // The strokes' numbers, with each bundle's side by side.
+  bundles: List<Bundle>,     // The halves of bundle n, if it has any, are 2n + 1 and 2n + 2.
 }
-  claim @spans.size == @strokes.size and are_below(@order, @strokes.size)
+  claim @tracks.size == @strokes.size and are_below(@order, @strokes.size)
   claim every bundle in @bundles { bundle.first < bundle.end <= @order.size }
 
 // The strokes in one range of the tree's order.
-data Bundle { first: Size, end: Size, hull: Hull }
+data Bundle { first: Size, end: Size, hull: QuickHull }
 
 // Bundles are halved until they have about this many strokes.
 const leaf_size = 8
@@ -26,71 +30,67 @@ const leaf_size = 8
 pub fn StrokeTree.new(take strokes: List<BoardEdge>) -> StrokeTree {
   claim result.strokes == old strokes
 
-  spans = strokes.map(Span.of)
-  var order = List.filled_by(spans.size, number => Size(number)), bundles = List<Bundle>()
-  if order.size > 0 { bundles.push(Bundle.of(order, 0, order.size, spans)) }
+  tracks = strokes.map(track_of)
+  var order = List.filled_by(tracks.size, number => Size(number)), bundles = List<Bundle>()
+  if order.size > 0 { bundles.push(Bundle.of(order, 0, order.size, tracks)) }
 
   for at in 0..order.size {
-    invariant are_below(order, spans.size)
+    invariant are_below(order, tracks.size)
 
     if at >= bundles.size or bundles[at].end - bundles[at].first <= leaf_size { break }
 
     (first, end) = (bundles[at].first, bundles[at].end)
     middle = first + (end - first) / 2
-    bundles[at].sort(edit order[first..end], spans)
-    bundles.push(Bundle.of(order, first, middle, spans))
-    bundles.push(Bundle.of(order, middle, end, spans))
+    bundles[at].sort(edit order[first..end], tracks)
+    bundles.push(Bundle.of(order, first, middle, tracks))
+    bundles.push(Bundle.of(order, middle, end, tracks))
   }
 
-  StrokeTree { strokes, spans, order, bundles }
+  StrokeTree { strokes, tracks, order, bundles }
 }
 
-fn Bundle.of(order: [Size], first: Size, end: Size, spans: [Span]) -> Bundle {
-  proved require first < end <= order.size and are_below(order, spans.size)
+fn track_of(edge: BoardEdge) -> QuickTrack { QuickTrack.between(edge.start, edge.end) }
 
-  var lefts = Bounds.at(spans[order[first]].left), rights = Bounds.at(spans[order[first]].right)
-  for number in order[first..end] {
-    lefts.include(spans[number].left)
-    rights.include(spans[number].right)
-  }
+fn Bundle.of(order: [Size], first: Size, end: Size, tracks: [QuickTrack]) -> Bundle {
+  proved require first < end <= order.size and are_below(order, tracks.size)
 
-  Bundle { first, end, hull: Hull(lefts, rights) }
+  Bundle { first, end, hull: QuickHull.of(order[first..end], tracks) }
 }
 
 // Sorts its strokes' numbers by the coordinate in which they differ most.
-fn Bundle.sort(self, edit numbers: [Size], spans: [Span]) {
-  proved require are_below(numbers, spans.size)
-  claim are_below(numbers, spans.size)
+fn Bundle.sort(self, edit numbers: [Size], tracks: [QuickTrack]) {
+  proved require are_below(numbers, tracks.size)
+  claim are_below(numbers, tracks.size)
 
   widest = widest_coordinate(@hull.lefts.exact(), @hull.rights.exact())
-  var keyed = numbers.map(number => (copy coordinate(spans[number], widest), number))
+  var keyed = numbers.map(number => (copy coordinate(tracks[number], widest), number))
   keyed.sort_with((a, b) => a.0.is_below(b.0))
   for at, (_, number) in keyed { numbers[at] = number }
 }
 
-fn coordinate(span: Span, which: EndCoordinate) -> read Coordinate {
+fn coordinate(track: QuickTrack, which: EndCoordinate) -> read QuickFraction {
   match which {
-    :left_x => span.left.x
-    :left_y => span.left.y
-    :right_x => span.right.x
-    :right_y => span.right.y
+    :left_x => track.left.x
+    :left_y => track.left.y
+    :right_x => track.right.x
+    :right_y => track.right.y
   }
 }
 
 // Returns the strokes that are in a piece or touch it, in the order in which they were given.
 pub fn StrokeTree.strokes_in(
   self,
-  bounds: Bounds,
+  bounds: QuickRectangle,
   outline: [BoardEdge],
   holes: [List<BoardEdge>],
 ) -> List<BoardEdge> {
   claim every stroke in result { @strokes.has(stroke) }
 
   top = @narrow(0, bounds) else return []
-  var border = outline.map(Span.of)
-  for hole in holes { border.append(hole.map(Span.of)) }
+  var border = outline.map(track_of)
+  for hole in holes { border.append(hole.map(track_of)) }
 
-  vantage = Vantage(@spot_in(top), @bundles[top].hull, border)
+  vantage = Vantage(@point_in(top), @bundles[top].hull, border)
   var numbers = List<Size>(), pending: List<Branch> = [Branch { bundle: top, vantage }]
   while pending.pop() is some(branch) {
     invariant are_below(numbers, @strokes.size)
@@ -116,18 +116,29 @@ pub fn StrokeTree.strokes_in(
 // A bundle that's still to be searched, and the piece as it's seen from that bundle's hull.
 data Branch { bundle: Size, vantage: Vantage }
 
-fn StrokeTree.enter(self, half: Size, from: Vantage, bounds: Bounds, border: [Span]) -> Branch? {
+fn StrokeTree.enter(
+  self,
+  half: Size,
+  from: Vantage,
+  bounds: QuickRectangle,
+  border: [QuickTrack],
+) -> Branch? {
   proved require from.is_of(border)
   claim if result is some(branch) {
     @is_no_larger(branch.bundle, half) and branch.vantage.is_of(border)
   }
 
   bundle = try @narrow(half, bounds)
-  Branch { bundle, vantage: from.moved(@spot_in(bundle), @bundles[bundle].hull, border) }
+  Branch { bundle, vantage: from.moved(@point_in(bundle), @bundles[bundle].hull, border) }
 }
 
 // Returns the numbers of the bundle's strokes that reach the piece.
-fn StrokeTree.members_in(self, branch: Branch, bounds: Bounds, border: [Span]) -> List<Size> {
+fn StrokeTree.members_in(
+  self,
+  branch: Branch,
+  bounds: QuickRectangle,
+  border: [QuickTrack],
+) -> List<Size> {
   proved require branch.bundle < @bundles.size and branch.vantage.is_of(border)
   claim are_below(result, @strokes.size)
 
@@ -138,23 +149,23 @@ fn StrokeTree.members_in(self, branch: Branch, bounds: Bounds, border: [Span]) -
   }
 
   members.filter(
-    number => bounds.meets_span(@spans[number]) and vantage.is_reached_by(@spans[number], border)
+    number => bounds.meets(@tracks[number]) and vantage.is_reached_by(@tracks[number], border)
   )
 }
 
 // Goes down from a bundle for as long as just one half meets the bounds. Returns none if nothing
 // does. This is all that most pieces need, and it doesn't look at their edges.
-fn StrokeTree.narrow(self, from: Size, bounds: Bounds) -> Size? {
+fn StrokeTree.narrow(self, from: Size, bounds: QuickRectangle) -> Size? {
   claim if result is some(at) { @is_no_larger(at, from) }
 
-  if from >= @bundles.size or not @bundles[from].hull.meets(bounds) { return none }
+  if from >= @bundles.size or not @bundles[from].hull.overlaps(bounds) { return none }
 
   var at: Size = from
   while not @is_leaf(at) {
     decreases @bundles.size - at
 
     (first, second) = (2 * at + 1, 2 * at + 2)
-    match (@bundles[first].hull.meets(bounds), @bundles[second].hull.meets(bounds)) {
+    match (@bundles[first].hull.overlaps(bounds), @bundles[second].hull.overlaps(bounds)) {
       (true, true) => break
       (true, false) => at = first
       (false, true) => at = second
@@ -168,14 +179,10 @@ fn StrokeTree.narrow(self, from: Size, bounds: Bounds) -> Size? {
 fn StrokeTree.is_leaf(self, at: Size) -> Bool { 2 * at + 2 >= @bundles.size }
 
 // Returns a point in the bundle's hull.
-fn StrokeTree.spot_in(self, at: Size) -> read Spot {
+fn StrokeTree.point_in(self, at: Size) -> read QuickPoint {
   proved require at < @bundles.size
 
-  @spans[@order[@bundles[at].first]].left
-}
-
-spec fn are_below(numbers: [Size], limit: Int) -> Bool {
-  every number in numbers { number < limit }
+  @tracks[@order[@bundles[at].first]].left
 }
 
 spec fn StrokeTree.is_no_larger(self, at: Int, other: Int) -> Bool {

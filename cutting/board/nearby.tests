@@ -2,7 +2,7 @@ import random { Rng }
 import ../../exact/fraction { Fraction }
 import ../../exact/plane { Line, Point, is_before }
 import ../polygon { Polygon }
-import ./board_edges { name_sides }
+import ./board_edges { bounds_of, name_sides }
 
 // So far out that rounding can't tell the grid's points apart, and so far that no float holds them.
 fn offsets() -> List<Fraction> {
@@ -34,7 +34,7 @@ test "a stroke is found just if it meets a square, however its coordinates round
   (low, high) = (strokes[0].start, strokes[0].end)
   square = [low, Point { x: high.x, y: low.y }, high, Point { x: low.x, y: high.y }]
   outline = name_sides(:outline, square)
-  expect StrokeTree(strokes).strokes_in(Bounds.around(outline), outline, []) == strokes[..5]
+  expect StrokeTree(strokes).strokes_in(bounds_of(outline), outline, []) == strokes[..5]
 }
 
 fn share_a_point(first: BoardEdge, second: BoardEdge) -> Bool {
@@ -77,9 +77,8 @@ test "a tree finds just the strokes that reach a piece, in order" (seed: u64) {
     shape = Polygon.unchecked(rings[0], copy rings[1..], is_clockwise: false)
     sides = rings.map(ring => name_sides(:outline, ring))
     border = sides.join([])
-    expect tree.strokes_in(Bounds.around(border), sides[0], sides[1..])
-      == strokes.filter(stroke => {
-        shape.locate(stroke.start) != :outside or border.any(side => share_a_point(side, stroke))
-      })
+    expect tree.strokes_in(bounds_of(border), sides[0], sides[1..]) == strokes.filter(stroke => {
+      shape.locate(stroke.start) != :outside or border.any(side => share_a_point(side, stroke))
+    })
   }
 }

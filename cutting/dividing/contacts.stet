@@ -2,7 +2,8 @@
 // the strokes meet each other.
 
 import ../../exact/fraction { Fraction }
-import ../../exact/plane { EndCoordinate, Rectangle, widest_coordinate }
+import ../../exact/hull { Hull, are_below }
+import ../../exact/plane { EndCoordinate, widest_coordinate }
 import ../../exact/track { Track }
 
 // Any of these sides may touch any of these strokes.
@@ -58,8 +59,8 @@ fn in_order(numbers: [Size]) -> List<Size> {
 
 fn try_all(edit found: [List<Size>], suspects: Suspects, sides: [Track], strokes: [Track]) {
   proved require found.size == strokes.size and suspects.are_in(sides, strokes)
-  proved require every near in found { are_in(near, sides) }
-  claim every near in found { are_in(near, sides) }
+  proved require every near in found { are_below(near, sides.size) }
+  claim every near in found { are_below(near, sides.size) }
   claim every stroke, track in strokes {
     every side, other in sides {
       if (old found)[stroke].has(side)
@@ -70,7 +71,7 @@ fn try_all(edit found: [List<Size>], suspects: Suspects, sides: [Track], strokes
   }
 
   for at, stroke in suspects.strokes {
-    invariant every near in found { are_in(near, sides) }
+    invariant every near in found { are_below(near, sides.size) }
     invariant every number, track in strokes {
       every side, other in sides {
         if (old found)[number].has(side)
@@ -120,8 +121,8 @@ fn keep_near(
   others: [Size],
   other_tracks: [Track],
 ) -> List<Size> {
-  proved require are_in(numbers, tracks) and are_in(others, other_tracks)
-  claim are_in(result, tracks) and result.size <= numbers.size
+  proved require are_below(numbers, tracks.size) and are_below(others, other_tracks.size)
+  claim are_below(result, tracks.size) and result.size <= numbers.size
   claim every number in numbers {
     every other in others {
       result.has(number) or tracks[number].misses(other_tracks[other])
@@ -129,18 +130,18 @@ fn keep_near(
   }
 
   if others.is_empty() { return [] }
-  ends = Ends.of(others, other_tracks)
-  numbers.filter(number => not ends.rule_out(tracks[number]))
+  around = Hull.of(others, other_tracks)
+  numbers.filter(number => around.may_meet(tracks[number]))
 }
 
 // Splits the tracks by the coordinate in which they differ most.
 fn halves(numbers: [Size], tracks: [Track]) -> (List<Size>, List<Size>) {
-  proved require numbers.size >= 2 and are_in(numbers, tracks)
-  claim are_in(result.0, tracks) and are_in(result.1, tracks)
+  proved require numbers.size >= 2 and are_below(numbers, tracks.size)
+  claim are_below(result.0, tracks.size) and are_below(result.1, tracks.size)
   claim result.0.size == numbers.size / 2 and result.0.size + result.1.size == numbers.size
   claim every number in numbers { result.0.has(number) or result.1.has(number) }
 
-  Ends { lefts, rights, .. } = Ends.of(numbers, tracks)
+  Hull { lefts, rights, .. } = Hull.of(numbers, tracks)
   widest = widest_coordinate(lefts, rights)
   var keyed = numbers.map(number => (copy coordinate(tracks[number], widest), number))
   keyed.sort_with((a, b) => a.0.compare(b.0) < 0)
@@ -158,53 +159,10 @@ fn coordinate(track: Track, which: EndCoordinate) -> read Fraction {
   }
 }
 
-// The bounds of some tracks' left ends, of their right ends, and of both.
-data Ends { lefts: Rectangle, rights: Rectangle, both: Rectangle }
-
-fn Ends.of(numbers: [Size], tracks: [Track]) -> Ends {
-  proved require numbers.size > 0 and are_in(numbers, tracks)
-  claim every number in numbers { result.hold(tracks[number]) }
-
-  first = tracks[numbers[0]]
-  var lefts = Rectangle.at(first.left), rights = Rectangle.at(first.right)
-  for number in numbers {
-    lefts.include(tracks[number].left)
-    rights.include(tracks[number].right)
-  }
-
-  Ends { both: lefts.join(rights), lefts, rights }
-}
-
-// A long, slanted track may pass between the ends of others like it, so each end is tested alone.
-fn Ends.rule_out(self, track: Track) -> Bool {
-  claim every other: Track {
-    if result and @hold(other) { track.misses(other) }
-  } by {
-    if @hold(other) {
-      @both.keeps_aside(track.left, track.right, other.left, other.right)
-    }
-
-    track.misses_if_aside(other)
-    other.misses_if_aside(track)
-  }
-
-  if @both.excludes(track.left, track.right) { return true }
-
-  side = @lefts.side(track.line)
-  side != 0 and @rights.side(track.line) == side
-}
-
-spec fn Ends.hold(self, track: Track) -> Bool {
-  @lefts.has(track.left)
-    and @rights.has(track.right)
-    and @both.has(track.left)
-    and @both.has(track.right)
-}
-
 // The numbers are in order, and include every side that doesn't miss the stroke.
 pub spec fn lists_contacts(near: [Size], sides: [Track], stroke: Track) -> Bool {
   ascend(near)
-    and are_in(near, sides)
+    and are_below(near, sides.size)
     and every at, side in sides { near.has(at) or side.misses(stroke) }
 }
 
@@ -214,12 +172,8 @@ pub spec fn ascend(numbers: [Size]) -> Bool {
   }
 }
 
-spec fn are_in(numbers: [Size], tracks: [Track]) -> Bool {
-  every number in numbers { number < tracks.size }
-}
-
 spec fn Suspects.are_in(self, sides: [Track], strokes: [Track]) -> Bool {
-  are_in(@sides, sides) and are_in(@strokes, strokes)
+  are_below(@sides, sides.size) and are_below(@strokes, strokes.size)
 }
 
 spec fn Suspects.have(self, side: Int, stroke: Int) -> Bool {

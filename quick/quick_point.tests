@@ -31,7 +31,8 @@ test "a point's side is exact, however near the line it is, and at any scale" (s
       y: offset.add(y).add(up).mul(y_scale),
     })
 
-    (start, end, spot) = (Spot.of(points[0]), Spot.of(points[1]), Spot.of(points[2]))
-    expect side(start, end, spot.x, spot.y) == Line.through(points[0], points[1]).side(points[2])
+    (start, end, point) =
+      (QuickPoint.of(points[0]), QuickPoint.of(points[1]), QuickPoint.of(points[2]))
+    expect side(start, end, point.x, point.y) == Line.through(points[0], points[1]).side(points[2])
   }
 }
