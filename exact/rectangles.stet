@@ -81,24 +81,6 @@ fn Rectangle.corner(self, line: Line, side: Int) -> Point {
   }
 }
 
-pub type EndCoordinate = left_x | left_y | right_x | right_y
-
-// Given the bounds of some segments' left and right ends, returns the coordinate in which they
-// differ most. If they're split by that, long ones only stay together if both of their ends are
-// close.
-pub fn widest_coordinate(lefts: Rectangle, rights: Rectangle) -> EndCoordinate {
-  var widest = EndCoordinate.left_x, most = lefts.high.x.sub(lefts.low.x)
-  for (coordinate, range) in [
-    (EndCoordinate.left_y, lefts.high.y.sub(lefts.low.y)),
-    (EndCoordinate.right_x, rights.high.x.sub(rights.low.x)),
-    (EndCoordinate.right_y, rights.high.y.sub(rights.low.y)),
-  ] {
-    if range.compare(most) > 0 { (widest, most) = (coordinate, range) }
-  }
-
-  widest
-}
-
 pub spec fn Rectangle.has(self, point: Point) -> Bool {
   not (is_less(point.x, @low.x)
     or is_less(@high.x, point.x)

@@ -1,12 +1,13 @@
 // Finds the strokes that reach a piece, so that a drag only cuts the pieces in its way, and each
-// with just its own share of the drag.
+// with just its own share of the drag. It tries floats first, so it's only tested, and `divide` has
+// a proved search of its own (see ../halving.stet).
 
 import ../../exact/hull { are_below }
-import ../../exact/plane { EndCoordinate, widest_coordinate }
 import ../../quick/quick_hull { QuickHull }
-import ../../quick/quick_point { QuickFraction, QuickPoint }
+import ../../quick/quick_point { QuickPoint }
 import ../../quick/quick_rectangle { QuickRectangle }
 import ../../quick/quick_track { QuickTrack }
+import ../halving { sort_for_halving }
 import ./board_edges { BoardEdge }
 import ./vantage { Vantage }
 
@@ -41,7 +42,8 @@ pub fn StrokeTree.new(take strokes: List<BoardEdge>) -> StrokeTree {
 
     (first, end) = (bundles[at].first, bundles[at].end)
     middle = first + (end - first) / 2
-    bundles[at].sort(edit order[first..end], tracks)
+    (lefts, rights) = (bundles[at].hull.lefts.exact(), bundles[at].hull.rights.exact())
+    order.replace_range(first, end, sort_for_halving(order[first..end], tracks, lefts, rights))
     bundles.push(Bundle.of(order, first, middle, tracks))
     bundles.push(Bundle.of(order, middle, end, tracks))
   }
@@ -55,26 +57,6 @@ fn Bundle.of(order: [Size], first: Size, end: Size, tracks: [QuickTrack]) -> Bun
   proved require first < end <= order.size and are_below(order, tracks.size)
 
   Bundle { first, end, hull: QuickHull.of(order[first..end], tracks) }
-}
-
-// Sorts its strokes' numbers by the coordinate in which they differ most.
-fn Bundle.sort(self, edit numbers: [Size], tracks: [QuickTrack]) {
-  proved require are_below(numbers, tracks.size)
-  claim are_below(numbers, tracks.size)
-
-  widest = widest_coordinate(@hull.lefts.exact(), @hull.rights.exact())
-  var keyed = numbers.map(number => (copy coordinate(tracks[number], widest), number))
-  keyed.sort_with((a, b) => a.0.is_below(b.0))
-  for at, (_, number) in keyed { numbers[at] = number }
-}
-
-fn coordinate(track: QuickTrack, which: EndCoordinate) -> read QuickFraction {
-  match which {
-    :left_x => track.left.x
-    :left_y => track.left.y
-    :right_x => track.right.x
-    :right_y => track.right.y
-  }
 }
 
 // Returns the strokes that are in a piece or touch it, in the order in which they were given.

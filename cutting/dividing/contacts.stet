@@ -1,10 +1,10 @@
 // Finds the sides of a polygon that each stroke touches. Unlike a sweep, it never looks at where
-// the strokes meet each other.
+// the strokes meet each other. It can't use the board's search, which isn't proved to miss nothing
+// (see ../halving.stet).
 
-import ../../exact/fraction { Fraction }
 import ../../exact/hull { Hull, are_below }
-import ../../exact/plane { EndCoordinate, widest_coordinate }
 import ../../exact/track { Track }
+import ../halving { sort_for_halving }
 
 // Any of these sides may touch any of these strokes.
 data Suspects { sides: List<Size>, strokes: List<Size> }
@@ -134,7 +134,6 @@ fn keep_near(
   numbers.filter(number => around.may_meet(tracks[number]))
 }
 
-// Splits the tracks by the coordinate in which they differ most.
 fn halves(numbers: [Size], tracks: [Track]) -> (List<Size>, List<Size>) {
   proved require numbers.size >= 2 and are_below(numbers, tracks.size)
   claim are_below(result.0, tracks.size) and are_below(result.1, tracks.size)
@@ -142,21 +141,9 @@ fn halves(numbers: [Size], tracks: [Track]) -> (List<Size>, List<Size>) {
   claim every number in numbers { result.0.has(number) or result.1.has(number) }
 
   Hull { lefts, rights, .. } = Hull.of(numbers, tracks)
-  widest = widest_coordinate(lefts, rights)
-  var keyed = numbers.map(number => (copy coordinate(tracks[number], widest), number))
-  keyed.sort_with((a, b) => a.0.compare(b.0) < 0)
-  var low = keyed.map(((_, number)) => number)
+  var low = sort_for_halving(numbers, tracks, lefts, rights)
   high = low.split_off(numbers.size / 2)
   (low, high)
-}
-
-fn coordinate(track: Track, which: EndCoordinate) -> read Fraction {
-  match which {
-    :left_x => track.left.x
-    :left_y => track.left.y
-    :right_x => track.right.x
-    :right_y => track.right.y
-  }
 }
 
 // The numbers are in order, and include every side that doesn't miss the stroke.
