@@ -10,7 +10,7 @@ must terminate
 import ./cutting/board/board
 import ./cutting/board/board_edges
 import ./cutting/board/board_pieces
-import ./cutting/dividing/dividing { find_stretches }
+import ./cutting/dividing/dividing { find_stretches, read_stretches }
 import ./cutting/dividing/stretches { are_in_place, joins_into }
 import ./cutting/grid
 import ./cutting/pieces { Dissection, dissect }
@@ -50,7 +50,7 @@ pub fn cut(shape: Polygon, blade: [Point]) -> Cut {
   claim joins_into(result.stretches, blade) and are_in_place(result.stretches, shape, blade)
 
   Dissection { overlay, pieces: found, .. } = dissect(shape, list_strokes(blade))
-  Cut { pieces: found, stretches: find_stretches(shape, blade, overlay) }
+  Cut { pieces: found, stretches: read_stretches(overlay, shape, blade) }
 }
 
 // Divides a polyline into its stretches inside the polygon, outside it and on its border, in order.

@@ -19,15 +19,27 @@ import ./stretches { Stretch, are_in_place, join_legs, joins_into }
 const meetings_per_stroke = 2
 const spare_meetings = 128
 
-// A cut has laid the blade over the polygon already, so it passes that overlay in.
-pub fn find_stretches(shape: Polygon, blade: [Point], laid: read Overlay? = none) -> List<Stretch> {
-  proved require if laid is some(overlay) { overlay.is_of(shape, strokes_of(blade)) }
+// Reads the stretches from an overlay that a cut has made already.
+pub fn read_stretches(overlay: Overlay, shape: Polygon, blade: [Point]) -> List<Stretch> {
+  proved require overlay.is_of(shape, strokes_of(blade))
   claim joins_into(result, blade) and are_in_place(result, shape, blade)
 
-  if blade.is_empty() { return [] }
+  stretches_by(shape, blade, () => find_legs(overlay))
+}
 
-  course = if laid is some(overlay) { find_legs(overlay) } else { find_course(shape, blade) }
-  join_legs(course, shape, blade)
+pub fn find_stretches(shape: Polygon, blade: [Point]) -> List<Stretch> {
+  claim joins_into(result, blade) and are_in_place(result, shape, blade)
+
+  stretches_by(shape, blade, () => find_course(shape, blade))
+}
+
+// The way to the legs is passed in, so that a caller who only cuts needn't prove the other way.
+inline fn stretches_by(
+  shape: Polygon,
+  blade: [Point],
+  course: fn() -> List<List<Leg>>,
+) -> List<Stretch> {
+  if blade.is_empty() { [] } else { join_legs(course(), shape, blade) }
 }
 
 fn find_course(shape: Polygon, blade: [Point]) -> List<List<Leg>> {
