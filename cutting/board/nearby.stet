@@ -75,7 +75,6 @@ pub fn StrokeTree.strokes_in(
   vantage = Vantage(@point_in(top), @bundles[top].hull, border)
   var numbers = List<Size>(), pending: List<Branch> = [Branch { bundle: top, vantage }]
   while pending.pop() is some(branch) {
-    invariant are_below(numbers, @strokes.size)
     invariant every each in pending { each.bundle < @bundles.size and each.vantage.is_of(border) }
     decreases work_left(pending, @bundles.size)
 

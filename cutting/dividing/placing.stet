@@ -101,7 +101,6 @@ fn meetings_in_order(
 
   var meetings = List<Track>()
   for at, side in near {
-    invariant every meeting in meetings { meeting.lies_on(track.line) }
     invariant every point: Point {
       if track.has(point) { agree_at(meetings, near[..at], track.line, point) }
     }
@@ -111,7 +110,6 @@ fn meetings_in_order(
 
   order = sorted(List.filled_by(meetings.size, at => Size(at)), meetings, :leftmost_last).reversed()
   ordered = pick(meetings, order)
-  prove explain(meetings, base, border, track)
   proof order_is_irrelevant(ordered, order, meetings, base, border, track)
   ordered
 }
@@ -155,8 +153,10 @@ fn walk(
 
   var legs = List<Leg>(), here = copy track.left, is_inside = base
   for at, meeting in meetings {
-    // The legs have got to `here`, and `is_inside` has turned over at each crossing so far.
+    // The legs have got to `here`.
     invariant track.has(here) and lead_to(legs, here, track.segment(), border)
+
+    // `is_inside` has turned over at each crossing so far.
     invariant have_passed(meetings[..at], here, is_inside, base, track)
 
     proof stays_off_border(meetings, at, here, meeting.left, is_inside, base, border, track)

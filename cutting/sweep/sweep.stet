@@ -109,11 +109,7 @@ fn find_arriving(active: [Size], links: [Link], tracks: [Track], point: Point) -
     if side(links[active[middle]], tracks, point) > 0 { low = middle + 1 } else { high = middle }
   }
 
-  while high < active.size and side(links[active[high]], tracks, point) == 0 {
-    invariant low <= high <= active.size
-
-    high += 1
-  }
+  while high < active.size and side(links[active[high]], tracks, point) == 0 { high += 1 }
 
   (low, high)
 }
