@@ -2,11 +2,9 @@
 
 import knife { Board, BoardEdge, Edge, Point, Polygon }
 import random { Rng }
-import ./helpers/board_checks {
-  checked_add, expect_same_at_once, lines_of, rings_of, settled_rings_of, turns,
-}
+import ./helpers/board_checks { checked_add, expect_same_at_once, lines_of, rings_of }
 import ./helpers/generators { aimed_stroke, distorted, random_blade, random_shape }
-import ./helpers/model
+import ./helpers/model { Spot, Wall }
 import ./helpers/shapes { box, notched_square, path }
 
 // It's either a short random blade, or a stroke that's aimed at an edge or a slit.
@@ -58,7 +56,6 @@ test "the rules hold for blades through the middle of a clover-shaped hole" {
   checked_add(edit board, [path([(-9, -3), (9, 3)])])
 }
 
-// In turn, these two holes keep their order. At once, the second blade swaps them.
 test "the rules hold for a stroke that ends on one of two holes that touch" {
   holes = [path([(3, 3), (4, 5), (5, 3)]), path([(4, 1), (5, 3), (5, 2)])]
   var board = Board([Polygon(box(0, 0, 9, 9), holes)])
@@ -116,6 +113,17 @@ test "a long, winding blade gives the single cut's pieces, in additions of any s
     == knife.cut(shape, blade).pieces.map(piece => [piece.outline] + piece.holes)
 }
 
+// Leaves out the corners where only the origin changes.
+fn turns(ring: [BoardEdge]) -> List<Point> {
+  var corners = List<Point>()
+  for at, edge in ring {
+    shortcut = Wall { start: Spot.of(edge.start), end: Spot.of(ring[(at + 1) % ring.size].end) }
+    if not shortcut.has(Spot.of(edge.end)) { corners.push(edge.end) }
+  }
+
+  corners
+}
+
 test "the same lines separate the same areas, in any order, direction and blades" (seed: u64) {
   var rng = random.new(seed)
   board = random_board(edit rng, 8)
@@ -130,8 +138,8 @@ test "the same lines separate the same areas, in any order, direction and blades
     shuffled.add(if rng.chance(0.5) { half.reversed() } else { half })
   }
 
-  expect shuffled.pieces.map(piece => settled_rings_of(piece).map(ring => turns(ring)))
-    == board.pieces.map(piece => settled_rings_of(piece).map(ring => turns(ring)))
+  expect shuffled.pieces.map(piece => rings_of(piece).map(ring => turns(ring)))
+    == board.pieces.map(piece => rings_of(piece).map(ring => turns(ring)))
 }
 
 test "huge and tiny coordinates give the same board, to scale" (seed: u64) {

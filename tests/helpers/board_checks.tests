@@ -110,34 +110,6 @@ pub fn checked_add(edit board: Board, take blades: List<List<Point>>) {
 pub fn expect_same_at_once(board: Board) {
   var at_once = Board(copy board.shapes)
   at_once.add_all(copy board.blades)
-  expect board.pieces.map(piece => (piece.shape, settled_rings_of(piece), piece.slits))
-    == at_once.pieces.map(piece => (piece.parent, settled_rings_of(piece), piece.slits))
-}
-
-// Holes that touch each other may come in either order (see NOTES.md), so this sorts them among
-// their own positions. Every other ring stays where it is.
-pub fn settled_rings_of(piece: BoardPiece) -> List<List<BoardEdge>> {
-  var holes = copy piece.holes
-  touching = List.filled_by(holes.size, at => at).filter(at => touches_another(holes, at))
-  in_order = touching.map(at => copy holes[at]).sorted_by(hole => "{turns(hole)}")
-  for rank, at in touching { holes[at] = in_order[rank] }
-  [piece.outline] + holes
-}
-
-fn touches_another(holes: [List<BoardEdge>], at: Int) -> Bool {
-  others = (holes[..at] + holes[at + 1..]).join([]).map(wall_of)
-  holes[at].map(wall_of).any(wall => {
-    others.any(other => wall.has(other.start) or other.has(wall.start))
-  })
-}
-
-// Leaves out the corners where only the origin changes.
-pub fn turns(ring: [BoardEdge]) -> List<Point> {
-  var corners = List<Point>()
-  for at, edge in ring {
-    shortcut = Wall { start: Spot.of(edge.start), end: Spot.of(ring[(at + 1) % ring.size].end) }
-    if not shortcut.has(Spot.of(edge.end)) { corners.push(edge.end) }
-  }
-
-  corners
+  expect board.pieces.map(piece => (piece.shape, rings_of(piece), piece.slits))
+    == at_once.pieces.map(piece => (piece.parent, rings_of(piece), piece.slits))
 }
