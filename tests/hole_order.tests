@@ -1,6 +1,10 @@
 // The order of a piece's holes, for a single cut and on a board.
 
 import knife { Board, Fraction, Point, Polygon }
+import random { Rng }
+import ./helpers/board_checks { checked_add }
+import ./helpers/cut_checks { checked_cut }
+import ./helpers/generators { aimed_stroke, random_path }
 import ./helpers/shapes { box, path }
 
 fn square(take holes: List<List<Point>>) -> Polygon { Polygon(box(0, 0, 9, 9), holes) }
@@ -74,4 +78,39 @@ test "a hole that touches the outline takes its turn among the others" {
 test "a shape that's left whole keeps its holes in their given order" {
   holes: List<List<Point>> = [right_hole(), left_hole()]
   expect_cut(square(holes), short_stroke(), "[157/2]", holes)
+}
+
+// Its holes often touch each other and the outline, since each starts on the outline or at a corner
+// of an earlier one. None of them reaches the upright.
+fn crowded_square(edit rng: Rng) -> Polygon {
+  outline = if rng.chance(0.5) { box(0, 0, 9, 9) } else { box(0, 0, 9, 9).reversed() }
+  var shape = Polygon(outline)
+  for _ in 0..30 {
+    corners = path([(0, 0), (0, 4), (4, 0)]) + shape.holes.join([])
+    hole = [corners[rng.below(corners.size)]] + random_path(edit rng, 2, 7)
+    shape = Polygon(outline, shape.holes + [hole]) catch _ { continue }
+  }
+
+  shape
+}
+
+fn stroke_at_an_edge(edit rng: Rng, shape: Polygon) -> List<Point> {
+  edges = shape.edges()
+  edge = edges[rng.below(edges.size)]
+  aimed_stroke(edit rng, (edge.start, edge.end), edges.map(one => one.start), 9)
+}
+
+test "the rules hold for a cut among holes that touch" (seed: u64) {
+  var rng = random.new(seed)
+  shape = crowded_square(edit rng)
+  _ = checked_cut(shape, upright() + stroke_at_an_edge(edit rng, shape))
+}
+
+test "the rules hold after each addition among holes that touch" (seed: u64) {
+  var rng = random.new(seed)
+  shape = crowded_square(edit rng)
+  var blades = List.filled_by(2, _ => stroke_at_an_edge(edit rng, shape)) + [upright()]
+  rng.shuffle(edit blades)
+  var board = Board([shape])
+  for blade in blades { checked_add(edit board, [blade]) }
 }

@@ -1,7 +1,7 @@
 // Checks a board against the model.
 
 import knife { Board, BoardEdge, BoardOrigin, BoardPiece, Point, Polygon }
-import ./cut_checks { expect_one_piece_per_room }
+import ./cut_checks { expect_holes_in_order, expect_one_piece_per_room }
 import ./model { Spot, Wall, border_of }
 
 fn wall_of(edge: BoardEdge) -> Wall { Wall { start: Spot.of(edge.start), end: Spot.of(edge.end) } }
@@ -100,6 +100,7 @@ pub fn checked_add(edit board: Board, take blades: List<List<Point>>) {
       polygon = piece.polygon()
       expect polygon
         == if pieces.size == 1 { shape } else { Polygon(polygon.outline, polygon.holes) }
+      if pieces.size > 1 { expect_holes_in_order(polygon) }
     }
   }
 

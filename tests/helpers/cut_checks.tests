@@ -37,6 +37,18 @@ pub fn expect_one_piece_per_room(shape: Polygon, strokes: [Wall], pieces: [Polyg
   }
 }
 
+// A hole's first cell is at its leftmost corner, and lies below those of any higher hole that
+// shares the corner. So the holes are in order just if their first cells are.
+pub fn expect_holes_in_order(piece: Polygon) {
+  borders = piece.holes.map(hole => model.walls_around(hole))
+  cells = model.cells_between(borders.join([]))
+  firsts = borders.map(border => {
+    cells.find_where(cell => model.encloses(border, cell.center)) else panic("a hole has some area")
+  })
+
+  expect firsts == firsts.sorted()
+}
+
 fn source_of(origin: Origin, shape: Polygon, blade: [Point]) -> Wall {
   match origin {
     :shape(:outline, edge) => model.walls_around(shape.outline)[edge]
@@ -67,10 +79,11 @@ fn expect_valid(shape: Polygon, piece: Piece) {
 
 fn is_in_order(a: Point, b: Point) -> Bool { (a.x.compare(b.x), a.y.compare(b.y)) <= (0, 0) }
 
-// Holes run the other way. Each ring starts at its leftmost corner, doesn't touch itself, and
-// changes origin at every corner.
+// Holes are in order, and run the other way. Each ring starts at its leftmost corner, doesn't touch
+// itself, and changes origin at every corner.
 fn expect_tidy(piece: Piece) {
   polygon = piece.polygon()
+  expect_holes_in_order(polygon)
   for hole in polygon.holes { expect Polygon(hole).is_clockwise != polygon.is_clockwise }
   for ring in [piece.outline] + piece.holes {
     for at, edge in ring {

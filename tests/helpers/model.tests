@@ -178,6 +178,7 @@ fn is_within(from: Spot, middle: Spot, to: Spot) -> Bool {
 // A trapezoid that no wall passes through.
 pub data Cell { left: Ratio, right: Ratio, floor: Wall, ceiling: Wall, center: Spot }
 
+// They come strip by strip from left to right, and within a strip from bottom to top.
 pub fn cells_between(walls: [Wall]) -> List<Cell> {
   var cells = List<Cell>()
   for (left, right) in gaps(
