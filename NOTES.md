@@ -1,7 +1,7 @@
 # Notes
 
 ## Open questions
-- **Should holes that touch each other have a fixed order in a piece?** No rule gives one, and today a stroke that separates nothing can swap them. Give the square (0,0) (9,0) (9,9) (0,9) the holes (3,3) (4,5) (5,3) and (4,1) (5,3) (5,2), and add the blades (8,-1) (8,10) and (4,4) (4,3) to a board of it. Added in turn, they leave the holes in that order, and added at once, in the other. The holes themselves are the same. Fixing an order would change some of `cut`'s answers too, so it's left to the owner.
+None.
 
 ## Rules that must always hold
 On a board, the rules for a cut hold after every addition, for each shape and all the blades so far.
@@ -17,6 +17,8 @@ On a board, the rules for a cut hold after every addition, for each shape and al
 9. A copy on a grid is a valid polygon, which can be used like any other. It's refused just if it wouldn't be, or if the step is zero or less.
 10. When a polygon or a copy is refused, the refusal names one fault, which is really there. So the point in `:edges_cross` is one where rings cross, and don't just touch. `:disconnected` is only given when every hole is within the outline, and clear of the other holes' insides.
 11. No polygon, blade or step makes a call panic or run forever.
+12. The same blades, in the same order, give the same pieces, ring for ring and slit for slit, however they're grouped into additions. Only the parents may differ.
+13. The order of a piece's holes depends only on where they lie, unless the shape is whole. They come in order of their leftmost corners, from left to right and then from bottom to top, and of holes that share that corner, the lower comes first. That holds whichever way the outline runs, and whatever the holes touch. A shape with nothing separated keeps its holes in their given order.
 
 ## Other rules
 **Polygons**

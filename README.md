@@ -34,7 +34,7 @@ outside: [(9, 13/3), (11, 5)]
 
 **Polygons.** In `Polygon(outline, holes)`, a ring may run either way and repeat a point, and rings may touch at single points. The call fails with an `InvalidPolygon` if a ring has fewer than three corners, edges cross or overlap, a hole is outside the outline or in another hole, or the area isn't connected. A polygon has an `area()` and its `edges()`, and `locate(point)` gives `:inside`, `:outside` or `:border`. A point in a hole is outside.
 
-**Pieces.** Any list of points is a blade. If it separates nothing, the one piece is the polygon just as you gave it. Otherwise each piece's `outline` runs the same way as the original's, and its `holes` run the other way. `piece.polygon()` gives a polygon to measure or cut again, whose edges are numbered as the piece's are.
+**Pieces.** Any list of points is a blade. If it separates nothing, the one piece is the polygon just as you gave it. Otherwise each piece's `outline` runs the same way as the original's, and its `holes` run the other way. The holes come in order of their leftmost corners, from left to right and then from bottom to top, and of those that share that corner, the lower comes first. `piece.polygon()` gives a polygon to measure or cut again, whose edges are numbered as the piece's are.
 
 **Origins.** An edge's origin is `:shape(:outline, n)`, `:shape(:hole(h), n)` or `:blade(n)`, where edge `n` runs from your point `n` to the next, counting from 0. Where several lie along one line, the shape wins, and then the blade's earliest segment.
 
@@ -69,7 +69,7 @@ shape 0, parent 0, area 42
 shape 0, parent 0, area 42
 ```
 
-`board.add(blade)` and `board.add_all(blades)` each make one *addition*. Every blade takes a number in `board.blades`, even an empty one. `board.pieces` lists the pieces shape by shape, and within a shape their order, rings and corners follow a single cut's rules.
+`board.add(blade)` and `board.add_all(blades)` each make one *addition*. Every blade takes a number in `board.blades`, even an empty one. `board.pieces` lists the pieces shape by shape, and within a shape their order, rings and corners follow a single cut's rules. The same blades in the same order give the same pieces, apart from their parents, however you group them into additions. So you can restore a board by adding its saved blades all at once.
 
 - A piece's `shape` is its shape's number in `board.shapes`. Its `parent` is the position, before the latest addition, of the piece that it came from, even if it's unchanged. On a new board, each piece is its own parent.
 - An origin always names your input, so `:blade(b, n)` is segment `n` of blade `b`. The shape wins a shared line, then the earliest blade, and then its earliest segment.
@@ -139,7 +139,8 @@ The tests in tests/ check these on random and exhaustive cases, mostly against a
 - Each piece is a valid polygon whose rings run the right way, and the pieces' `area()`s add up to the original's. The proof is only about the points that they cover.
 - A board forgets no drag, and each slit is in the right piece, in order, and as long as it can be. That rests on a search for the strokes that reach each piece, which is only tested.
 - A board leaves a shape as you gave it until something is separated, and with one blade it has the pieces that `cut` gives.
-- The order of the pieces, their corners, and the origin that wins a shared line are as described.
+- The order of the pieces and of their holes, their corners, and the origin that wins a shared line are as described.
+- Blades give the same rings and slits, in the same order, whether they're added in turn or at once.
 - A polygon is accepted exactly when it's valid, and what a refusal says is true.
 - A copy on a grid is refused just when its rounded rings are invalid, and otherwise can be cut like any polygon. Its validity is checked on every call, as `Polygon` does.
 

@@ -113,7 +113,9 @@ pub fn dissect(shape: Polygon, strokes: [Segment]) -> Dissection {
   Dissection { overlay, faces, pieces, labels }
 }
 
-// Returns the loops of the faces that are inside. Each outline is followed by its holes.
+// Returns the loops of the faces that are inside. Each outline is followed by its holes. Links
+// are numbered by where they lie, so a face's loops come in order of their leftmost vertices, and
+// from bottom to top where they share one. That puts the outline first, since it's around the rest.
 fn inner_loops(faces: Faces, overlay: Overlay) -> List<Loop> {
   proved require faces.are_of(overlay.arrangement)
     and agree(overlay.is_inside_on_left, faces.labels)
@@ -123,7 +125,7 @@ fn inner_loops(faces: Faces, overlay: Overlay) -> List<Loop> {
   spec all = loops
 
   loops.retain(border => overlay.is_inside_on_left[border.face])
-  loops.sort_by(border => (border.face, border.is_hole))
+  loops.sort_by(border => (border.face, border.lowest.number))
   proof partition.inner_loops_enclose_faces(all, loops, faces, overlay)
   loops
 }

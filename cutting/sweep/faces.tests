@@ -19,7 +19,7 @@ fn face_sizes(paths: [List<(Int, Int)>]) -> List<List<Int>> {
 }
 
 fn signed_size(border: Loop) -> Int {
-  if border.is_hole { -border.darts.size } else { border.darts.size }
+  if border.lowest.is_rightward() { border.darts.size } else { -border.darts.size }
 }
 
 const square: List<(Int, Int)> = [(0, 0), (9, 0), (9, 9), (0, 9), (0, 0)]

@@ -6,10 +6,14 @@ import ./faces { Faces, is_by_face_at }
 
 // A closed path that passes no vertex twice, and has its face on the left. It starts at its
 // leftmost vertex.
-pub data Loop { face: Size, darts: List<Dart>, is_hole: Bool } where darts.size > 0
+pub data Loop {
+  face: Size,
+  darts: List<Dart>,
+  lowest: Dart,  // Its dart with the lowest number, which is the lower of the two at that vertex.
+} where darts.size > 0
 
-// Returns the borders of all the faces. A link with the same face on both sides separates nothing,
-// so it's in none of them.
+// Returns the borders of all the faces, in no useful order. A link with the same face on both sides
+// separates nothing, so it's in none of them.
 pub fn find_loops(faces: Faces, graph: Arrangement) -> List<Loop> {
   proved require faces.are_of(graph)
   claim every border in result { border.is_of(faces, graph) }
@@ -23,7 +27,6 @@ pub fn find_loops(faces: Faces, graph: Arrangement) -> List<Loop> {
       times_in(loops, dart) == Int(is_border(dart, faces) and is_walked[dart.number])
     }
 
-    // A walk that began on a slit would find its loops earlier, and so change their order.
     start = Dart { number }
     if is_walked[number] or faces.left_of(start) == faces.left_of(start.reversed()) { continue }
 
@@ -152,8 +155,8 @@ fn extend(
   darts
 }
 
-// The link with the lowest number is the lower of the two at the loop's leftmost vertex. A hole
-// runs clockwise, so it arrives there by that link, and any other loop leaves by it.
+// A hole runs clockwise, so it arrives at its leftmost vertex by its lowest dart, and any other
+// loop leaves by it.
 fn Loop.of(
   face: Size,
   darts: [Dart],
@@ -168,7 +171,7 @@ fn Loop.of(
   is_hole = not darts[lowest].is_rightward()
   start = if is_hole { lowest + 1 } else { lowest }
   prove darts == darts[..start] + darts[start..]
-  Loop { face, darts: darts[start..] + darts[..start], is_hole }
+  Loop { face, darts: darts[start..] + darts[..start], lowest: darts[lowest] }
 }
 
 pub spec fn Loop.is_of(self, faces: Faces, graph: Arrangement) -> Bool {
